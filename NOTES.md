@@ -1,0 +1,36 @@
+# Notes
+
+## Open questions
+- **Who withdraws a wrong rating once its machinist has left?** Nobody, since the brief lets people withdraw only their own. A foreman can retire the grid and start a fresh one, which leaves the old ratings on record.
+- **Which square wins when several share the fastest feed?** The one with the lowest spindle speed, which runs coolest.
+- **How far out should the app send someone to try a square?** Only next to what's known. A faster square counts as a lead when it and its four neighbors include a clean square and nothing worse than clean. The untried ones among those five are pointed out.
+- **Which units?** RPM and inches per minute. There's no feed per revolution, where the highest number needn't be the fastest cut.
+
+## Rules that always hold
+Who may do what:
+- A visitor sees nothing but the sign-in form. People get in by invitation, since nobody could take back a stranger's rating.
+- A machinist sees every grid and every rating, rates squares, and withdraws their own ratings.
+- A foreman also sets up, changes and retires grids, and invites and disables machinists. Only foremen and admins see email addresses.
+- An admin is a foreman who also gives out roles.
+
+Ratings:
+- Nobody rates in someone else's name, or backdates a rating.
+- Only the person who gave a rating can withdraw it. A foreman or an admin can't.
+- A rating is never edited or erased. A withdrawn one stays on record, and no longer counts.
+- A new rating is for a square of a grid that's in use.
+- No change to a grid gets rid of a rating. A speed or a feed with a standing rating stays on the grid, and a grid that has been rated is never deleted or given another tool or metal.
+
+Grids:
+- Only a foreman sets up or changes a grid.
+- A tool and a metal have only one grid in use.
+- Each square shows its worst standing rating, however many better ones it has. With none, it's untried.
+- A recommended square is clean, and so are all four of its neighbors. So it's never on an edge, or beside an untried square.
+- No square with that much room has a faster feed than the recommended one. If any square has that room, one is recommended.
+- A square that's pointed out is untried. If it and the rest of its lead ran clean, a faster feed would be recommended, or a first one.
+
+## Other rules that you'd notice
+- A grid has 3 to 15 speeds and 3 to 15 feeds. A speed is a whole number up to 200,000, and a feed has up to three decimals and goes up to 10,000.
+- Tools and metals that differ only in capitals or spacing are the same.
+- Neighbors are the next speeds and feeds on the grid, however far apart those are. So adding or removing one can move the recommendation.
+- A machinist may rate a square again after each run. Their earlier ratings stand until they withdraw them.
+- A retired grid keeps its colors, but recommends nothing, since nobody could report new damage on it. Its ratings can still be withdrawn.
