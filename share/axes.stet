@@ -1,0 +1,25 @@
+// The two sides of a grid: its spindle speeds and its feed rates.
+
+// In revolutions per minute.
+pub type Speed = Int where 1 <= it <= 200_000
+
+// In inches per minute.
+pub type Rate = Decimal(3)
+pub type Feed = Rate where 0.001 <= it <= 10_000
+
+// With fewer than three, no square would have a neighbor on both sides.
+pub const min_steps = 3
+pub const max_steps = 15
+
+pub type Speeds = List<Speed> where min_steps <= it.size <= max_steps and is_rising(it)
+pub type Feeds = List<Feed> where min_steps <= it.size <= max_steps and is_rising(it)
+
+pub data Axes { speeds: Speeds, feeds: Feeds }
+
+pub fn is_rising<T: Ordered>(steps: [T]) -> Bool {
+  for i in 1..steps.size {
+    if steps[i - 1] >= steps[i] { return false }
+  }
+
+  true
+}
