@@ -15,3 +15,5 @@
 .sign-in-again > .row { order: -1 }
 .sign-in-again::backdrop { background: var(--background) }
 fieldset[name=code] { display: contents }
+.sign-in { margin-top: 8vh }
+.sign-in .logo { width: 3rem; height: 3rem; margin-bottom: 0.75rem }

@@ -45,7 +45,7 @@ pub const store_options: saved_state.Options = saved_state.Options {
 pub State is saved_state.Stored {
   keeps_members = true
   keeps_jobs = true
-  staff_role = Role.staff.rank()  // The lowest rank for an export that takes `Staff`.
+  staff_role = Role.foreman.rank()  // The lowest rank for an export that takes `Staff`.
 
   // This runs after every change, whichever mutation, job or sign-up made it. If a rule is broken,
   // nothing is saved. state.tests breaks each one on purpose.
@@ -54,14 +54,14 @@ pub State is saved_state.Stored {
 
     only_own_name = names.all_changes(before.names, (member_id, _, _) => member_id == tx.user_id)
     tx.guard_rule(
-      "only staff can set someone else's name",
-      only_own_name or tx.role >= Role.staff.rank(),
+      "only a foreman can set someone else's name",
+      only_own_name or tx.role >= Role.foreman.rank(),
     )
 
     no_grid_changed = grids.all_changes(before.grids, (_, _, _) => false)
     tx.guard_rule(
       "only a foreman sets up or changes a grid",
-      no_grid_changed or tx.role >= Role.staff.rank(),
+      no_grid_changed or tx.role >= Role.foreman.rank(),
     )
   }
 }

@@ -16,14 +16,14 @@ fn is_allowed(user_id: Str, role: Int = 0, make_edit: fn(edit State)) -> Bool {
   tx.broken_rule is none  // It's an Error, whose text() is the rule's message, or else its name.
 }
 
-test "only staff can set someone else's name" {
+test "only a foreman can set someone else's name" {
   expect is_allowed("ann", current => current.names.put("ann", "Ann"))
   expect not is_allowed("bo", current => current.names.put("ann", "Ann"))
-  expect is_allowed("bo", Role.staff.rank(), current => current.names.put("ann", "Ann"))
+  expect is_allowed("bo", Role.foreman.rank(), current => current.names.put("ann", "Ann"))
 }
 
 test "only a foreman sets up or changes a grid" {
-  foreman = Role.staff.rank()
+  foreman = Role.foreman.rank()
   changed = Grid { ..end_mill(), notes: "Dry" }
   id = each("mill", "another")
   expect is_allowed("dale", foreman, current => current.grids.put(id, changed))

@@ -2,6 +2,7 @@
 import avatar { Avatar }
 import icons { Icon }
 import router
+import widgets/toasts
 import ../../src/account
 import ./sign_in { SignInAgain }
 
@@ -23,7 +24,7 @@ pub view Layout(children: view()) {
 // shop.
 pub view Shell(children: view()) in Layout {
   live name = await Server.account.my_name()
-  live is_staff = await Server.account.is_staff()
+  live is_foreman = await Server.account.is_foreman()
   live section = router.segments().first() else "grids"
 
   task live { await Server.follow_changes() }
@@ -36,7 +37,7 @@ pub view Shell(children: view()) in Layout {
           <Icon name={icons.grid_3x3}/>
           "Grids"
         </a>
-        if @is_staff {
+        if @is_foreman {
           <a href="/people" aria-current={if @section == "people" { "page" }}>
             <Icon name={icons.users}/>
             "People"
@@ -53,6 +54,7 @@ pub view Shell(children: view()) in Layout {
     </header>
     children()
   </div>
+  <toasts.ToastList/>
 }
 
 // A square and its four neighbors.
