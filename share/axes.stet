@@ -23,3 +23,10 @@ pub fn is_rising<T: Ordered>(steps: [T]) -> Bool {
 
   true
 }
+
+// Writes a rate without trailing zeros, as in 12.5 or 30.
+pub fn rate_text(rate: Rate) -> Text {
+  var text = "{rate}"
+  while text.ends_with("0") { text.truncate(text.size - 1) }
+  Text(text.strip_suffix(".") else text)
+}

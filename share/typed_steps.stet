@@ -1,0 +1,105 @@
+// Reads a grid's speeds or feeds as a foreman types them: "5, 7.5, 10", "2,000 to 5,000 by 500", or
+// a mix of both. The page uses this for its preview, and the server for what it saves.
+import ./axes { Feed, Feeds, Rate, Speed, Speeds, max_steps, min_steps, rate_text }
+
+pub data Mistake { message: Text }
+
+pub fn read_speeds(typed: Str) -> Speeds {
+  var speeds = List<Speed>()
+  for step in read_steps(typed) {
+    whole = step.to_int(:down)
+    if Rate(whole) != step {
+      fail Mistake { message: "A speed has to be a whole number." }
+    }
+
+    speeds.push(Speed.of(whole) else fail Mistake { message: "A speed can't be over 200,000." })
+  }
+
+  speeds
+}
+
+pub fn read_feeds(typed: Str) -> Feeds {
+  var feeds = List<Feed>()
+  for step in read_steps(typed) {
+    feeds.push(Feed.of(step) else fail Mistake { message: "A feed can't be over 10,000." })
+  }
+
+  feeds
+}
+
+pub fn write_speeds(speeds: [Speed]) -> Text { speeds.map(speed => "{speed}").join(", ") }
+pub fn write_feeds(feeds: [Feed]) -> Text { feeds.map(feed => rate_text(feed)).join(", ") }
+
+// Returns the steps from lowest to highest, each once.
+fn read_steps(typed: Str) -> List<Rate> {
+  words = words_of(typed)
+  var steps = Set<Rate>(), at = 0
+  while at < words.size {
+    if words[at..] is [first, "to", last, "by", stride, ..] {
+      for step in run_of(number(first), number(last), number(stride)) { steps.add(step) }
+      at += 5
+    } else {
+      steps.add(number(words[at]))
+      at += 1
+    }
+
+    if steps.size > max_steps { fail too_many() }
+  }
+
+  if steps.size < min_steps {
+    fail Mistake { message: "List at least {min_steps}, so that one has a neighbor on each side." }
+  }
+
+  var sorted = List<Rate>()
+  for step in steps { sorted.push(step) }
+  sorted.sort()
+  sorted
+}
+
+fn run_of(first: Rate, last: Rate, stride: Rate) -> List<Rate> {
+  if last < first { fail Mistake { message: "Write a run from low to high." } }
+  strides = (last - first).units / stride.units
+  if strides >= max_steps { fail too_many() }
+  List.filled_by(strides + 1, count => first + stride * count)
+}
+
+fn too_many() -> Mistake {
+  Mistake { message: "A grid has room for {max_steps} at most." }
+}
+
+fn number(word: Str) -> Rate {
+  if word is "to" | "by" {
+    fail Mistake { message: "Write a run like this: 10 to 40 by 5." }
+  }
+
+  // Machinists often leave out the zero before a decimal point.
+  digits = if word.starts_with(".") { "0{word}" } else { Text(word) }
+  value = Rate.read(digits)
+    else fail Mistake { message: "“{word}” isn't a number with up to three decimals." }
+  if value <= 0 {
+    fail Mistake { message: "Each number has to be more than zero." }
+  }
+
+  value
+}
+
+// A comma separates two numbers, unless it marks the thousands of one, as in 2,500.
+fn words_of(typed: Str) -> List<Text> {
+  var words = List<Text>()
+  for word in typed.lower_ascii().words() {
+    parts = word.split(',').list().filter(part => not part.is_empty())
+    if parts is [thousands, rest]
+        and thousands.size <= 3
+        and rest.size == 3
+        and is_digits(thousands)
+        and is_digits(rest) {
+      words.push("{thousands}{rest}")
+    } else {
+      for part in parts { words.push(part) }
+    }
+  }
+
+  words
+}
+
+fn is_digits(text: Str) -> Bool { text.bytes.all(byte => byte.is_digit()) }

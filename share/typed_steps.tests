@@ -1,0 +1,44 @@
+test "a list may be in any order, with commas or spaces, and repeats count once" {
+  expect read_speeds("3000, 1000 2000,1000") == [1000, 2000, 3000]
+  expect read_speeds("100,200,300") == [100, 200, 300]
+  expect read_feeds(".5, 7.25, 10") == [0.5, 7.25, 10]
+}
+
+test "a comma may mark thousands" {
+  expect read_speeds("900, 2,500, 12,000") == [900, 2500, 12000]
+}
+
+test "a run stops at its end, or just short of it, and mixes with single numbers" {
+  expect read_speeds("2,000 to 3,000 by 500") == [2000, 2500, 3000]
+  expect read_feeds("1, 5 To 11 By 2.5, 40") == [1, 5, 7.5, 10, 40]
+  expect read_feeds("1 to 15 by 1").size == 15
+}
+
+fn mistake_in(speeds: Str) -> Text {
+  _ = read_speeds(speeds) catch mistake { return copy mistake.message }
+  "none"
+}
+
+test "each mistake is explained" {
+  too_few = "List at least 3, so that one has a neighbor on each side."
+  expect mistake_in(each("", "1, 2", "1, 2, 2")) == too_few
+  expect mistake_in(each("1 to 16 by 1", "1 to 15 by 1, 16", "1 to 9000000000000 by .001"))
+    == "A grid has room for 15 at most."
+  expect mistake_in("1, 2, fast") == "“fast” isn't a number with up to three decimals."
+  expect mistake_in(each("0, 1, 2", "-1, 1, 2", "1 to 5 by 0"))
+    == "Each number has to be more than zero."
+  expect mistake_in("1 to 5") == "Write a run like this: 10 to 40 by 5."
+  expect mistake_in("5 to 1 by 1") == "Write a run from low to high."
+  expect mistake_in("1, 2, 2.5") == "A speed has to be a whole number."
+  expect mistake_in("1, 2, 200001") == "A speed can't be over 200,000."
+  expect read_feeds("1, 2, 10000.001") fails Mistake { message: "A feed can't be over 10,000." }
+  expect read_feeds("1, 2, 2.0005") fails _
+}
+
+test "saved steps read back as they were" (first: Feed, second: Feed, third: Feed) {
+  feeds = [first, second, third].sorted()
+  if axes.is_rising(feeds) { expect read_feeds(write_feeds(feeds)) == feeds }
+  expect read_speeds(write_speeds([1, 100, 200, 200_000])) == [1, 100, 200, 200_000]
+}
+
+test "any text is read or explained, without a panic" (typed: Text) { _ = mistake_in(typed) }
