@@ -17,3 +17,5 @@
 fieldset[name=code] { display: contents }
 .sign-in { margin-top: 8vh }
 .sign-in .logo { width: 3rem; height: 3rem; margin-bottom: 0.75rem }
+
+main.setup { max-width: 56rem; margin-inline: auto }

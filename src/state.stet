@@ -1,5 +1,6 @@
 // What the server saves, and the rules that it follows. Rows are held in memory, and each change is
 // synced to a log on disk before the reply is sent.
+import unicode
 import server/members
 import server/saved_state
 import server/store
@@ -20,11 +21,22 @@ pub type SetupNotes = Text where it.char_count() <= 1_000, "Keep the notes to 1,
 
 pub data Grid { tool: Tool, metal: Metal, notes: SetupNotes, axes: Axes }
 
+// Two grids with the same key are for the same tool and metal.
+pub fn Grid.pairing(self) -> (Text, Text) { (name_key(@tool), name_key(@metal)) }
+
+fn name_key(name: Str) -> Text { unicode.name_key(name).words().list().join(" ") }
+
+pub data GridIndexes { pairing: store.Index<(Text, Text)> }
+
+pub GridIndexes is store.Indexes<Text, Grid> {
+  fn add_keys(edit self, _id: Text, grid: Grid) { @pairing.add_unique(grid.pairing()) }
+}
+
 // Everyone in the shop may see all of these rows.
 pub type State {
   // By user id. Show these to others, and not email addresses.
   pub names: store.Table<Text, UserName> = store.Table(),
-  pub grids: store.Table<Text, Grid> = store.Table(),  // by id
+  pub grids: store.Table<Text, Grid, store.InMemory, GridIndexes> = store.Table(),  // by id
 }
 
 pub State is store.Tables

@@ -1,0 +1,31 @@
+// A foreman's screens. For anyone else their queries are refused, and they get the error page.
+import editing { Draft }
+import router
+import ../../src/setup { Setup }
+import ./layout { Shell }
+import ./setup_fields { SetupFields }
+
+view NewGridScreen() at "/new-grid" in Shell {
+  live known = await Server.setup.known_names()
+  var draft = Draft<Setup>.blank()
+
+  <title>"New grid"</title>
+  <main class="flow setup">
+    <h1>"New grid"</h1>
+    <form
+      class="card"
+      edits={edit @draft}
+      key={1}
+      on.submit={
+        _ = await Server.setup.add(form)
+        router.push("/")
+      }
+    >
+      <SetupFields draft={edit @draft} known={@known}/>
+      <footer>
+        <button type="button" on.click={router.push("/")}>"Cancel"</button>
+        <button class="primary">"Create grid"</button>
+      </footer>
+    </form>
+  </main>
+}

@@ -1,0 +1,56 @@
+// How a foreman sets up grids. Each export takes `Staff`, so a machinist is refused.
+import calls
+import text_search
+import unicode
+import server/backend { Staff, Tx }
+import ../share/axes { Axes }
+import ../share/typed_steps
+import ./state { Grid, Metal, SetupNotes, State, Tool }
+
+// A grid as the foreman's form has it, with the speeds and feeds as they were typed.
+pub data Setup { tool: Tool, metal: Metal, notes: SetupNotes, speeds: Text, feeds: Text }
+
+// The names that are already in use, for the form to offer.
+pub data KnownNames { tools: List<Text>, metals: List<Text> }
+
+export query known_names(_: Staff, db: State) -> KnownNames {
+  grids = db.grids.all().values()
+  KnownNames {
+    tools: each_once(grids.map(grid => Text(grid.tool))),
+    metals: each_once(grids.map(grid => Text(grid.metal))),
+  }
+}
+
+fn each_once(names: [Text]) -> List<Text> {
+  Map.of(names, name => (name, ())).keys().sorted_by(name => text_search.fold(name))
+}
+
+// Returns the new grid's id.
+export mutation add(_: Staff, edit db: State, edit tx: Tx, setup: Setup) -> Text {
+  (id, grid) = (tx.new_id(), grid_from(setup))
+  check_no_twin(db, id, grid)
+  db.grids.insert(id, grid)
+  id
+}
+
+fn grid_from(setup: Setup) -> Grid {
+  tool = Tool.of(unicode.trim(setup.tool)) else fail calls.invalid("Name the tool.", field: "tool")
+  metal =
+    Metal.of(unicode.trim(setup.metal)) else fail calls.invalid("Name the metal.", field: "metal")
+  speeds = typed_steps.read_speeds(setup.speeds) catch mistake {
+    fail calls.invalid(mistake.message, field: "speeds")
+  }
+
+  feeds = typed_steps.read_feeds(setup.feeds) catch mistake {
+    fail calls.invalid(mistake.message, field: "feeds")
+  }
+
+  Grid { tool, metal, notes: setup.notes, axes: Axes { speeds, feeds } }
+}
+
+// With two grids for one job, damage could be reported on one while the other recommends it.
+fn check_no_twin(db: State, id: Str, grid: Grid) {
+  if db.grids.find(it => it.pairing, grid.pairing()) is some((other_id, other)) and other_id != id {
+    fail calls.invalid("There's already a grid for {other.tool} in {other.metal}.")
+  }
+}
