@@ -16,6 +16,13 @@ pub type Feeds = List<Feed> where min_steps <= it.size <= max_steps and is_risin
 
 pub data Axes { speeds: Speeds, feeds: Feeds }
 
+// Ratings are saved under their real speed and feed, so they stay put when a grid gains a row.
+pub data Setting { speed: Speed, feed: Feed }
+
+pub fn Axes.has(self, setting: Setting) -> Bool {
+  @speeds.has(setting.speed) and @feeds.has(setting.feed)
+}
+
 pub fn is_rising<T: Ordered>(steps: [T]) -> Bool {
   for i in 1..steps.size {
     if steps[i - 1] >= steps[i] { return false }

@@ -1,11 +1,15 @@
+import calls { Seen }
 import server/access_test { Customer }
 import server/scenarios { anonymous }
 import server/two_worlds
+import ../share/axes { Setting }
 import ./account { joined, signed_in }
+import ./grids { GridName }
 import ./main { play }
 import ./people { invited }
 import ./setup { Setup }
 import ./shop { end_mill }
+import ./ratings
 
 // This fails if a user can see or change what's another's, or use what's only for staff. It finds
 // each export by itself, so keep it when you replace the example. If the app is meant to share
@@ -15,7 +19,9 @@ test "each route keeps users apart" with scenarios {
   access_test.run(play, set_up_users, [
     :shared("/_calls/account/join"),
     :shared("/_calls/reset/*"),
-    :shared("/_calls/grids/list"),
+    :shared("/_calls/grids/*"),
+    :shared("/_calls/ratings/add"),
+    :shared("/_calls/ratings/at_square"),
   ])
 }
 
@@ -48,7 +54,11 @@ fn set_up_users(name: Str) -> Customer {
   expect signed_out.post("/_calls/sign_out", "").status() == 204
   ((clerk, _), (leaver, leaver_id)) =
     (invited("clerk-{name}", :foreman), invited("left-{name}", :foreman))
-  _ = clerk.send(Server.setup.add(Setup { ..end_mill, tool: "{name}'s end mill" }))
+  tool = "{name}'s end mill"
+  id = clerk.send(Server.setup.add(Setup { ..end_mill, tool }))
+  (grid, setting) = (GridName { id, tool, metal: "Brass" }, Setting { speed: 2000, feed: 10 })
+  _ = user.send(Server.ratings.add(Seen.of(grid), setting, :clean, "{name}'s note"))
+  _ = user.send(Server.ratings.at_square(id, setting))
   Customer {
     people: [user],
     staff: [copy admin, copy clerk],  // They may see every user's data.

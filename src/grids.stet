@@ -1,7 +1,13 @@
 // Reading the shop's grids. Everyone who is signed in sees them all.
 import text_search
 import server/backend { User }
-import ./state { State }
+import ./state { Grid, State }
+
+pub data GridName { key id: Text, tool: Text, metal: Text }
+
+pub fn name_of(id: Str, grid: Grid) -> GridName {
+  GridName { id, tool: grid.tool, metal: grid.metal }
+}
 
 pub data ListedGrid { key id: Text, tool: Text, metal: Text }
 

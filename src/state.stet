@@ -4,7 +4,8 @@ import unicode
 import server/members
 import server/saved_state
 import server/store
-import ../share/axes { Axes }
+import ../share/axes { Axes, Setting }
+import ../share/verdicts { Verdict }
 import ./roles { Role }
 
 // A form shows the message that follows each `where`.
@@ -32,11 +33,34 @@ pub GridIndexes is store.Indexes<Text, Grid> {
   fn add_keys(edit self, _id: Text, grid: Grid) { @pairing.add_unique(grid.pairing()) }
 }
 
+pub type RatingNote = Text where it.char_count() <= 300, "Keep the note to 300 characters."
+
+pub data Rating {
+  grid_id: Text,
+  setting: Setting,
+  verdict: Verdict,
+  note: RatingNote,
+  author_id: Text,
+  rated_at: Moment,
+  withdrawn_at: Moment? = none,
+}
+
+pub fn Rating.is_standing(self) -> Bool { @withdrawn_at is none }
+
+pub data RatingIndexes { grid: store.Index<Text> }
+
+pub RatingIndexes is store.Indexes<Text, Rating> {
+  fn add_keys(edit self, _id: Text, rating: Rating) { @grid.add(rating.grid_id) }
+}
+
 // Everyone in the shop may see all of these rows.
 pub type State {
   // By user id. Show these to others, and not email addresses.
   pub names: store.Table<Text, UserName> = store.Table(),
   pub grids: store.Table<Text, Grid, store.InMemory, GridIndexes> = store.Table(),  // by id
+
+  // By id, which puts them in the order that they were given.
+  pub ratings: store.Table<Text, Rating, store.InMemory, RatingIndexes> = store.Table(),
 }
 
 pub State is store.Tables
@@ -62,7 +86,7 @@ pub State is saved_state.Stored {
   // This runs after every change, whichever mutation, job or sign-up made it. If a rule is broken,
   // nothing is saved. state.tests breaks each one on purpose.
   fn rules(before: State, after: State, edit tx: saved_state.Tx) {
-    State { names, grids } = after
+    State { names, grids, ratings } = after
 
     only_own_name = names.all_changes(before.names, (member_id, _, _) => member_id == tx.user_id)
     tx.guard_rule(
@@ -70,10 +94,43 @@ pub State is saved_state.Stored {
       only_own_name or tx.role >= Role.foreman.rank(),
     )
 
-    no_grid_changed = grids.all_changes(before.grids, (_, _, _) => false)
-    tx.guard_rule(
-      "only a foreman sets up or changes a grid",
-      no_grid_changed or tx.role >= Role.foreman.rank(),
+    is_foreman_or_no_change =
+      tx.role >= Role.foreman.rank() or grids.all_changes(before.grids, (_, _, _) => false)
+    kept_is_foreman_or_no_change =
+      tx.keeps_rule("only a foreman sets up or changes a grid", is_foreman_or_no_change)
+    proved require kept_is_foreman_or_no_change
+
+    is_signed_honestly = ratings.all_changes(before.ratings, (_, old_rating, new_rating) => {
+      added = new_rating else return true
+      old_rating is not none or (added.author_id == tx.user_id and added.rated_at == tx.now)
+    })
+
+    kept_is_signed_honestly = tx.keeps_rule(
+      "nobody rates in someone else's name, or backdates a rating",
+      is_signed_honestly,
     )
+    proved require kept_is_signed_honestly
+
+    only_own_ratings =
+      ratings.all_old_rows(before.ratings, rating => rating.author_id == tx.user_id)
+    kept_only_own_ratings =
+      tx.keeps_rule("only the person who gave a rating can withdraw it", only_own_ratings)
+    proved require kept_only_own_ratings
+
+    only_withdrawals = ratings.all_changes(before.ratings, (_, old_rating, new_rating) => {
+      previous = old_rating else return true
+      previous.withdrawn_at is none and new_rating == Rating { ..previous, withdrawn_at: tx.now }
+    })
+
+    kept_only_withdrawals = tx.keeps_rule("a rating is never edited or erased", only_withdrawals)
+    proved require kept_only_withdrawals
+
+    is_on_a_square = ratings.all_new_values(
+      before.ratings,
+      rating => (rating.grid_id, rating.setting),
+      ((grid_id, setting)) => grids.get(grid_id) is some(grid) and grid.axes.has(setting),
+    )
+    kept_is_on_a_square = tx.keeps_rule("a new rating is for a square of a grid", is_on_a_square)
+    proved require kept_is_on_a_square
   }
 }

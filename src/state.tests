@@ -6,10 +6,23 @@ fn end_mill() -> Grid {
   Grid { tool: "End mill", metal: "Brass", notes: "", axes }
 }
 
-// Returns whether the rules let `user_id` make this edit, starting from a State with one grid.
+fn anns_rating() -> Rating {
+  Rating {
+    grid_id: "mill",
+    setting: Setting { speed: 2000, feed: 10 },
+    verdict: :damaging,
+    note: "",
+    author_id: "ann",
+    rated_at: Moment.epoch(),
+  }
+}
+
+// Returns whether the rules let `user_id` make this edit, starting from a State with one grid,
+// which Ann has rated.
 fn is_allowed(user_id: Str, role: Int = 0, make_edit: fn(edit State)) -> Bool {
   var before = State {}
   before.grids.insert("mill", end_mill())
+  before.ratings.insert("1", anns_rating())
   var after = copy before, tx = saved_state.fake_tx(user_id, Moment.epoch(), role)
   make_edit(edit after)
   saved_state.run_rules(before, after, edit tx)
@@ -29,4 +42,32 @@ test "only a foreman sets up or changes a grid" {
   expect is_allowed("dale", foreman, current => current.grids.put(id, changed))
   expect not is_allowed("ann", current => current.grids.put(id, changed))
   expect not is_allowed("ann", current => current.grids.remove("mill"))
+}
+
+test "nobody rates in someone else's name, or backdates a rating" {
+  expect is_allowed("ann", current => current.ratings.put("2", anns_rating()))
+  expect not is_allowed("bo", each(0, 5), current => current.ratings.put("2", anns_rating()))
+  backdated = Rating { ..anns_rating(), rated_at: Moment.epoch() - 1h }
+  expect not is_allowed("ann", current => current.ratings.put("2", backdated))
+}
+
+test "only the person who gave a rating can withdraw it" {
+  withdrawn = Rating { ..anns_rating(), withdrawn_at: Moment.epoch() }
+  expect is_allowed("ann", current => current.ratings.put("1", withdrawn))
+  expect not is_allowed("bo", each(0, 1, 5), current => current.ratings.put("1", withdrawn))
+}
+
+test "a rating is never edited or erased, even by its author" {
+  softened = Rating { ..anns_rating(), verdict: :clean }
+  expect not is_allowed("ann", current => current.ratings.put("1", softened))
+  expect not is_allowed("ann", current => current.ratings.remove("1"))
+}
+
+test "a new rating is for a square of a grid" {
+  astray = each(
+    Rating { ..anns_rating(), grid_id: "another" },
+    Rating { ..anns_rating(), setting: Setting { speed: 2500, feed: 10 } },
+    Rating { ..anns_rating(), setting: Setting { speed: 2000, feed: 12 } },
+  )
+  expect not is_allowed("ann", current => current.ratings.put("2", astray))
 }
