@@ -5,6 +5,14 @@
 
 :root { --font-size: 15px; --radius: 6px }
 
+.is-clean { --fill: light-dark(#bfe6cb, #1f4a32); --ink: light-dark(#14532d, #b5ebc8) }
+.is-rough { --fill: light-dark(#fbd36b, #c9962a); --ink: light-dark(#5c3a00, #291a00) }
+.is-damaging { --fill: light-dark(#c9352d, #b93730); --ink: #fff }
+.is-untried { --fill: var(--secondary); --ink: var(--muted-foreground) }
+
+main { print-color-adjust: exact }
+h1, .notes { overflow-wrap: anywhere }
+.notes { white-space: pre-line }
 .logo { width: 1.5rem; height: 1.5rem; flex: none }
 .account-link { display: flex; align-items: center; gap: 0.5rem; color: inherit; text-decoration: none }
 

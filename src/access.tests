@@ -4,7 +4,7 @@ import server/scenarios { anonymous }
 import server/two_worlds
 import ../share/axes { Setting }
 import ./account { joined, signed_in }
-import ./grids { GridName }
+import ./board { GridName }
 import ./main { play }
 import ./people { invited }
 import ./setup { Setup }

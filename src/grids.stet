@@ -1,21 +1,16 @@
 // Reading the shop's grids. Everyone who is signed in sees them all.
 import text_search
 import server/backend { User }
-import ./state { Grid, State }
-
-pub data GridName { key id: Text, tool: Text, metal: Text }
-
-pub fn name_of(id: Str, grid: Grid) -> GridName {
-  GridName { id, tool: grid.tool, metal: grid.metal }
-}
-
-pub data ListedGrid { key id: Text, tool: Text, metal: Text }
+import ./access
+import ./board { Board, board_of }
+import ./state { State }
 
 // Lists the grids by metal, and then by tool.
-export query list(_: User, db: State) -> List<ListedGrid> {
-  listed = db.grids.all()
-    .to_list()
-    .map(((id, grid)) => ListedGrid { id, tool: grid.tool, metal: grid.metal })
+export query list(_: User, db: State) -> List<Board> {
+  boards = db.grids.all().to_list().map(((id, grid)) => board_of(id, grid, db.ratings_of(id)))
+  boards.sorted_by(it => (text_search.fold(it.name.metal), text_search.fold(it.name.tool)))
+}
 
-  listed.sorted_by(grid => (text_search.fold(grid.metal), text_search.fold(grid.tool)))
+export query one(_: User, db: State, id: Text) -> Board {
+  board_of(id, access.grid(db, id), db.ratings_of(id))
 }

@@ -1,7 +1,10 @@
-import test_tabs { open_tab }
+import test_tabs { css }
 import server/scenarios { anonymous }
 import ./account { joined }
 import ./main { play }
+import ./setup { Setup }
+import ./shop { end_mill, in_shop, picture_on }
+import ./ratings
 
 test "a new shop has no grids, and signing out clears every tab" with scenarios, test_tabs {
   play(() => {
@@ -11,5 +14,34 @@ test "a new shop has no grids, and signing out clears every tab" with scenarios,
     ann.open_tab("/account").click("Sign out")
     expect tab.is_visible("Sign in") and not tab.is_visible("No grids yet")
     expect anonymous().send(Server.grids.list()) fails e and e.kind is :signed_out
+  })
+}
+
+test "each square shows its worst standing rating, whichever came first" with scenarios, test_tabs {
+  in_shop(shop => {
+    shop.paint(shop.ann, [".....", ".....", ".....", "d....", "ccrd.", "c...r"])
+    shop.paint(shop.bo, [".....", ".....", ".....", "r....", "crcc.", "....d"])
+    shop.paint(shop.dale, [".....", ".....", ".....", ".....", "c..c.", "....."])
+    shop.bo.send(Server.ratings.withdraw(shop.rate(shop.bo, 1000, 5, :damaging)))
+    shop.bo.send(Server.ratings.withdraw(shop.rate(shop.bo, 5000, 25, :clean)))
+
+    tab = shop.ann.open_tab("/")
+    tab.click("End mill in Brass")
+    expect picture_on(tab) == [".....", ".....", ".....", "d....", "crrd.", "c...d"]
+    expect tab.texts(css(".matrix tbody th")) == ["25", "20", "15", "10", "7.5", "5"]
+    expect tab.texts(css(".matrix tfoot th")) == ["1,000", "2,000", "3,000", "4,000", "5,000"]
+    expect tab.texts(css(".matrix .count")) == ["2", "3", "2", "2", "3", "2"]
+    expect tab.is_visible("7.5 in/min at 4,000 RPM: damaging") and tab.is_visible("Flood coolant")
+  })
+}
+
+test "a rating colors only its own grid" with scenarios, test_tabs {
+  in_shop(shop => {
+    other = shop.dale.send(Server.setup.add(Setup { ..end_mill, metal: "Bronze" }))
+    _ = shop.rate(shop.ann, 2000, 10, :damaging)
+    tab = shop.ann.open_tab("/grids/{other}")
+    expect tab.count(css(".square.is-untried")) == 30
+    tab.visit("/grids/nothing")
+    expect tab.is_visible("There's no such grid. It may have been deleted.")
   })
 }

@@ -5,7 +5,7 @@ import ../share/axes { Setting }
 import ../share/verdicts { Verdict }
 import ./access
 import ./account
-import ./grids { GridName }
+import ./board { GridName }
 import ./state { Rating, RatingNote, State }
 
 pub data ShownRating {
@@ -59,7 +59,7 @@ export mutation add(
 ) -> Text {
   grid_id = seen.value.id
   grid = access.grid(db, grid_id)
-  seen.check_unchanged(grids.name_of(grid_id, grid))
+  seen.check_unchanged(board.name_of(grid_id, grid))
   if not grid.axes.has(setting) {
     fail calls.invalid("That speed and feed aren't on this grid. The foreman may have changed it.")
   }

@@ -19,7 +19,8 @@ test "a foreman previews a grid and creates it" with scenarios, test_tabs {
     expect tab.texts(css(".preview th")) == ["4", "2.5", "2", "900", "1,200", "1,500", "1,800"]
     expect tab.is_visible("12 squares, of which 2 could be recommended")
     tab.click("Create grid")
-    expect shop.ann.send(Server.grids.list()).map(grid => grid.tool) == ["Drill", "End mill"]
+    expect tab.texts(css("h1")) == ["Drill in Aluminum"]
+    expect shop.ann.send(Server.grids.list()).map(grid => grid.name.tool) == ["Drill", "End mill"]
   })
 }
 

@@ -65,6 +65,11 @@ pub type State {
 
 pub State is store.Tables
 
+// Returns all of a grid's ratings, including those that were withdrawn.
+pub fn State.ratings_of(self, grid_id: Str) -> List<Rating> {
+  @ratings.all_with_key(it => it.grid, grid_id).values()
+}
+
 pub const database = saved_state.Database<State>.new()
 
 // Users sign in with an email address that they've shown is theirs. Their session is in a cookie.

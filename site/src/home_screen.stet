@@ -3,6 +3,7 @@ import icons { Icon }
 import ../../src/account
 import ../../src/grids
 import ./layout { Shell }
+import ./words { grid_title }
 
 view HomeScreen() at "/" in Shell {
   live all_grids = await Server.grids.list()
@@ -20,7 +21,9 @@ view HomeScreen() at "/" in Shell {
       <div class="empty"><h2>"No grids yet"</h2></div>
     }
     <ul class="list">
-      for grid in @all_grids { <li>"{grid.tool} in {grid.metal}"</li> }
+      for board in @all_grids key board.name.id {
+        <li><a href="/grids/{board.name.id}">{grid_title(board.name)}</a></li>
+      }
     </ul>
   </main>
 }

@@ -17,8 +17,8 @@ view NewGridScreen() at "/new-grid" in Shell {
       edits={edit @draft}
       key={1}
       on.submit={
-        _ = await Server.setup.add(form)
-        router.push("/")
+        id = await Server.setup.add(form)
+        router.push("/grids/{id}")
       }
     >
       <SetupFields draft={edit @draft} known={@known}/>

@@ -1,0 +1,11 @@
+// How the screens word things.
+import ../../share/axes { Feed, Setting, Speed, rate_text }
+import ../../src/board { GridName }
+
+pub fn grid_title(name: GridName) -> Text { "{name.tool} in {name.metal}" }
+pub fn speed_text(speed: Speed) -> Text { "{speed.with_commas()} RPM" }
+pub fn feed_text(feed: Feed) -> Text { "{rate_text(feed)} in/min" }
+
+pub fn setting_text(setting: Setting) -> Text {
+  "{feed_text(setting.feed)} at {speed_text(setting.speed)}"
+}
