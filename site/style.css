@@ -9,6 +9,9 @@
 .is-rough { --fill: light-dark(#fbd36b, #c9962a); --ink: light-dark(#5c3a00, #291a00) }
 .is-damaging { --fill: light-dark(#c9352d, #b93730); --ink: #fff }
 .is-untried { --fill: var(--secondary); --ink: var(--muted-foreground) }
+.has-room { --fill: light-dark(#7cc998, #2c7049); --ink: light-dark(#0b3b1e, #e3fbec) }
+.is-recommended { --fill: light-dark(#14603a, #6fdc9b); --ink: light-dark(#fff, #062b14) }
+.is-recommended svg { fill: currentColor }
 
 main { print-color-adjust: exact }
 h1, .notes { overflow-wrap: anywhere }

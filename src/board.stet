@@ -2,24 +2,70 @@
 import ../share/axes { Feed, Setting, Speed }
 import ../share/verdicts { Verdict }
 import ./chart { Chart }
+import ./promises { qualifies, stands_at }
+import ./room
 import ./state { Grid, Rating }
 
 pub data GridName { key id: Text, tool: Text, metal: Text }
 
 // An untried square has no verdict.
-pub data Square { setting: Setting, verdict: Verdict?, standing_ratings: Int }
+pub data Square { setting: Setting, verdict: Verdict?, standing_ratings: Int, has_room: Bool }
 
 pub data Row { feed: Feed, squares: List<Square> }
 
 // The rows run from the fastest feed down, as they're drawn.
-pub data Board { name: GridName, notes: Text, speeds: List<Speed>, rows: List<Row> }
+pub data Board {
+  name: GridName,
+  notes: Text,
+  speeds: List<Speed>,
+  rows: List<Row>,
+  recommended: Setting?,
+}
 
 pub fn name_of(id: Str, grid: Grid) -> GridName {
   GridName { id, tool: grid.tool, metal: grid.metal }
 }
 
 pub fn board_of(id: Str, grid: Grid, ratings: [Rating]) -> Board {
+  spec speeds = grid.axes.speeds
+  spec feeds = grid.axes.feeds
+
+  // The recommended square is clean, and so are all four of its neighbors.
+  claim if result.recommended is some(best) {
+    any column in 0..speeds.size {
+      any row in 0..feeds.size {
+        speeds[column] == best.speed
+          and feeds[row] == best.feed
+          and qualifies(grid.axes, ratings, column, row)
+      }
+    }
+  }
+
+  // If any square qualifies, one is recommended, and its feed is at least as fast.
+  claim every column in 0..speeds.size {
+    every row in 0..feeds.size {
+      if qualifies(grid.axes, ratings, column, row) {
+        result.recommended is some(best) and best.feed >= feeds[row]
+      }
+    }
+  }
+
+  // Nobody is sent to a setting that someone still says is rough or damaging.
+  claim every rating in ratings {
+    if result.recommended is some(best) and stands_at(rating, best.speed, best.feed) {
+      rating.verdict is :clean
+    }
+  }
+
   chart = Chart.of(grid.axes, ratings)
+  roomy = room.with_room(chart)
+  prove every column in 1..speeds.size - 1 {
+    every row in 1..feeds.size - 1 {
+      qualifies(grid.axes, ratings, column, row)
+        == room.is_all_clean(chart, room.cross_at(grid.axes, column, row))
+    }
+  }
+
   counts = standing_counts(ratings)
   rows = grid.axes.feeds.reversed().map(feed => {
     squares = grid.axes.speeds.map(speed => {
@@ -28,13 +74,20 @@ pub fn board_of(id: Str, grid: Grid, ratings: [Rating]) -> Board {
         setting,
         verdict: chart.verdicts.get(setting),
         standing_ratings: counts.get(setting) else 0,
+        has_room: roomy.has(setting),
       }
     })
 
     Row { feed, squares }
   })
 
-  Board { name: name_of(id, grid), notes: grid.notes, speeds: grid.axes.speeds, rows }
+  Board {
+    name: name_of(id, grid),
+    notes: grid.notes,
+    speeds: grid.axes.speeds,
+    rows,
+    recommended: room.fastest(roomy),
+  }
 }
 
 fn standing_counts(ratings: [Rating]) -> Map<Setting, Int> {

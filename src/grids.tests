@@ -1,4 +1,4 @@
-import test_tabs { css }
+import test_tabs { css, wait }
 import server/scenarios { anonymous }
 import ./account { joined }
 import ./main { play }
@@ -43,5 +43,25 @@ test "a rating colors only its own grid" with scenarios, test_tabs {
     expect tab.count(css(".square.is-untried")) == 30
     tab.visit("/grids/nothing")
     expect tab.is_visible("There's no such grid. It may have been deleted.")
+  })
+}
+
+test "the recommendation follows the ratings while the page is open" with scenarios, test_tabs {
+  in_shop(shop => {
+    tab = shop.open_grid(shop.dale)
+    expect tab.is_visible("No recommendation yet")
+    shop.paint(shop.ann, [".....", "...c.", ".cccc", "cccc.", ".c...", "....."])
+    wait(2s)
+    expect tab.texts(css(".figures")) == ["15 in/min at 4,000 RPM"]
+    expect tab.name_of(css(".square.is-recommended"))
+      == "15 in/min at 4,000 RPM: clean, recommended"
+    expect tab.count(css(".square.has-room")) == 2
+
+    chatter = shop.rate(shop.bo, 4000, 20, :rough)
+    wait(2s)
+    expect tab.texts(css(".figures")) == ["10 in/min at 2,000 RPM"]
+    shop.bo.send(Server.ratings.withdraw(chatter))
+    wait(2s)
+    expect tab.texts(css(".figures")) == ["15 in/min at 4,000 RPM"]
   })
 }

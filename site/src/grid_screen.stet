@@ -2,6 +2,7 @@
 import ../../src/grids
 import ./layout { Shell }
 import ./matrix { Matrix }
+import ./recommendation { Recommendation }
 import ./words { grid_title }
 
 view GridScreen(id: Text) at "/grids/{id}" in Shell {
@@ -15,6 +16,9 @@ view GridScreen(id: Text) at "/grids/{id}" in Shell {
         if not @board.notes.is_blank() { <p class="notes">{@board.notes}</p> }
       </hgroup>
     </header>
-    <Matrix board={@board}/>
+    <div class="workbench">
+      <Recommendation board={@board}/>
+      <div class="plot"><Matrix board={@board}/></div>
+    </div>
   </main>
 }

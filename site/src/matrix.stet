@@ -1,4 +1,5 @@
 // The colored grid, with feeds up the side and speeds along the bottom.
+import icons { Icon }
 import ../../share/axes { rate_text }
 import ../../share/verdicts { Verdict }
 import ../../src/board { Board, Square }
@@ -18,7 +19,7 @@ pub view Matrix(board: Board) {
             <tr>
               <th scope="row">{rate_text(row.feed)}</th>
               for square in row.squares key square.setting.speed {
-                <td><SquareButton square={square}/></td>
+                <td><SquareButton board={board} square={square}/></td>
               }
             </tr>
           }
@@ -36,24 +37,46 @@ pub view Matrix(board: Board) {
   </figure>
 }
 
-view SquareButton(square: Square, ...button) {
+view SquareButton(board: Board, square: Square, ...button) {
+  live is_recommended = board.recommended == square.setting
+
   <button
     type="button"
     class="plain square {paint(square.verdict)}"
-    aria-label={describe(square)}
+    class.has-room={square.has_room}
+    class.is-recommended={@is_recommended}
+    aria-label={describe(board, square)}
     ...
   >
-    if square.verdict is some(verdict) { <VerdictIcon verdict={verdict}/> }
+    if @is_recommended {
+      <Icon name={icons.star}/>
+    } else if square.has_room {
+      <Icon name={icons.check_check}/>
+    } else if square.verdict is some(verdict) {
+      <VerdictIcon verdict={verdict}/>
+    }
     if square.standing_ratings > 1 { <span class="count">"{square.standing_ratings}"</span> }
   </button>
 }
 
-fn describe(square: Square) -> Text {
-  "{setting_text(square.setting)}: {square.verdict?.name else "untried"}"
+fn describe(board: Board, square: Square) -> Text {
+  remark = if board.recommended == square.setting {
+    ", recommended"
+  } else if square.has_room {
+    ", with room for error"
+  } else {
+    ""
+  }
+
+  "{setting_text(square.setting)}: {square.verdict?.name else "untried"}{remark}"
 }
 
 view Legend() {
   <figcaption>
+    <span><span class="swatch is-recommended"><Icon name={icons.star}/></span>"Recommended"</span>
+    <span>
+      <span class="swatch has-room"><Icon name={icons.check_check}/></span>"Room for error"
+    </span>
     for verdict in Verdict.all key verdict {
       <span>
         <span class="swatch {paint(verdict)}"><VerdictIcon verdict={verdict}/></span>{verdict.label}

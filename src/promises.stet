@@ -1,0 +1,25 @@
+// The brief's rules, in terms of the saved ratings alone. board.stet claims that what it sends to
+// the page follows them. They share no code with what they check, and are never run.
+import ../share/axes { Axes, Feed, Setting, Speed }
+import ./state { Rating }
+
+pub spec fn stands_at(rating: Rating, speed: Speed, feed: Feed) -> Bool {
+  rating.withdrawn_at is none and rating.setting.speed == speed and rating.setting.feed == feed
+}
+
+// Someone has tried this setting, and nobody says that it's worse than clean.
+pub spec fn runs_clean(ratings: [Rating], speed: Speed, feed: Feed) -> Bool {
+  (any rating in ratings { stands_at(rating, speed, feed) }) and every rating in ratings {
+    if stands_at(rating, speed, feed) { rating.verdict is :clean }
+  }
+}
+
+pub spec fn qualifies(axes: Axes, ratings: [Rating], column: Int, row: Int) -> Bool {
+  0 < column < axes.speeds.size - 1
+    and 0 < row < axes.feeds.size - 1
+    and runs_clean(ratings, axes.speeds[column], axes.feeds[row])
+    and runs_clean(ratings, axes.speeds[column - 1], axes.feeds[row])
+    and runs_clean(ratings, axes.speeds[column + 1], axes.feeds[row])
+    and runs_clean(ratings, axes.speeds[column], axes.feeds[row - 1])
+    and runs_clean(ratings, axes.speeds[column], axes.feeds[row + 1])
+}
