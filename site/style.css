@@ -12,6 +12,7 @@
 .has-room { --fill: light-dark(#7cc998, #2c7049); --ink: light-dark(#0b3b1e, #e3fbec) }
 .is-recommended { --fill: light-dark(#14603a, #6fdc9b); --ink: light-dark(#fff, #062b14) }
 .is-recommended svg { fill: currentColor }
+.verdict { background: var(--fill); color: var(--ink) }
 
 main { print-color-adjust: exact }
 h1, .notes { overflow-wrap: anywhere }

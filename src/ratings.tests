@@ -1,6 +1,7 @@
+import test_tabs { BrowserTab, css }
 import server/scenarios { anonymous }
 import ./account { signed_in }
-import ./shop { in_shop }
+import ./shop { in_shop, picture_on }
 
 test "a square lists its own ratings, with the worst standing one first" with scenarios {
   in_shop(shop => {
@@ -49,5 +50,81 @@ test "a visitor can't rate, and nobody can rate off the grid" with scenarios {
       and e.message.contains("aren't on this grid")
     expect shop.rate(shop.ann, 2000, 11, :clean) fails e
       and e.message.contains("aren't on this grid")
+  })
+}
+
+// ## Through the page
+
+test "a machinist rates a square, and then withdraws the rating" with scenarios, test_tabs {
+  in_shop(shop => {
+    _ = shop.rate(shop.bo, 2000, 7.5, :clean)
+    tab = shop.open_grid(shop.ann)
+    tab.click("7.5 in/min at 2,000 RPM: clean")
+    tab.click("Save rating")
+    expect tab.count(css(".field-error")) == 1
+
+    tab.click("Damaging")
+    tab.type("Note (optional)", "Chipped a flute")
+    tab.click("Save rating")
+    expect picture_on(tab)[4] == ".d..." and tab.value("Note (optional)") == ""
+    expect tab.texts(css(".history .verdict")) == ["Damaging", "Clean"]
+    expect tab.texts(css(".history .author")) == ["ann", "bo"]
+    expect tab.texts(css(".history .note")) == ["Chipped a flute"]
+    expect tab.count(css(".history button")) == 1
+
+    tab.click("Withdraw your damaging rating of 7.5 in/min at 2,000 RPM")
+    tab.click("Cancel")
+    expect picture_on(tab)[4] == ".d..."
+    tab.click("Withdraw your damaging rating of 7.5 in/min at 2,000 RPM")
+    tab.click("Withdraw rating")
+    expect picture_on(tab)[4] == ".c..."
+    expect tab.texts(css(".history .verdict")) == ["Clean", "Damaging, withdrawn"]
+  })
+}
+
+test "a half-written rating doesn't follow someone to another square" with scenarios, test_tabs {
+  in_shop(shop => {
+    tab = shop.open_grid(shop.ann)
+    tab.click("10 in/min at 2,000 RPM: untried")
+    tab.click("Damaging")
+    tab.type("Note (optional)", "Snapped")
+    tab.click("15 in/min at 2,000 RPM: untried")
+    expect not tab.is_checked("Damaging") and tab.value("Note (optional)") == ""
+  })
+}
+
+fn explanation(tab: BrowserTab, square: Str) -> List<Text> {
+  tab.click(square)
+  tab.texts(css(".standing p, .standing li"))
+}
+
+test "a square explains why it's recommended, or isn't" with scenarios, test_tabs {
+  in_shop(shop => {
+    shop.paint(shop.ann, [".....", ".c...", "cccr.", "ccc..", ".c...", "....."])
+    tab = shop.open_grid(shop.bo)
+    expect explanation(tab, "15 in/min at 2,000 RPM: clean, recommended")
+      == ["This is the recommended setting."]
+    expect explanation(tab, "10 in/min at 2,000 RPM: clean, with room for error")
+      == ["It has room for error, since all four neighbors are clean."]
+    expect explanation(tab, "10 in/min at 1,000 RPM: clean")
+      == ["It's clean, but an edge square is never recommended."]
+    expect explanation(tab, "15 in/min at 3,000 RPM: clean") == [
+      "It's clean, but has no room for error:",
+      "20 in/min at 3,000 RPM is untried",
+      "15 in/min at 4,000 RPM is rough",
+    ]
+  })
+}
+
+test "the keys move among the squares, and a reload keeps the picked one"
+    with scenarios, test_tabs {
+  in_shop(shop => {
+    tab = shop.open_grid(shop.ann)
+    tab.focus("5 in/min at 1,000 RPM: untried")
+    for key in ["left", "up", "right", "right", "enter"] { tab.press(key) }
+    tab.reload()
+    expect tab.texts(css(".panel h2")) == ["7.5 in/min at 3,000 RPM"]
+    tab.press_in(css(".panel"), "escape")
+    expect tab.count(css(".panel")) == 0 and tab.is_focused("7.5 in/min at 3,000 RPM: untried")
   })
 }

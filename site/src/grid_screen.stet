@@ -1,12 +1,29 @@
 // One tool in one metal.
+import ../../share/axes { Feed, Setting, Speed }
+import ../../src/board { Board, Square }
 import ../../src/grids
 import ./layout { Shell }
 import ./matrix { Matrix }
 import ./recommendation { Recommendation }
+import ./square_panel { SquarePanel }
+import ./squares { square_at, square_id }
 import ./words { grid_title }
 
-view GridScreen(id: Text) at "/grids/{id}" in Shell {
+// The square that has been picked is in the address, so that a link can lead to it.
+view GridScreen(
+  id: Text,
+  edit speed: Speed? = none,
+  edit feed: Feed? = none,
+) at "/grids/{id}" in Shell {
   live board = await Server.grids.one(id)
+  live picked = find_square(@board, @speed, @feed)
+
+  fn pick(setting: Setting) { (@speed, @feed) = (setting.speed, setting.feed) }
+
+  fn close_panel(setting: Setting) {
+    (@speed, @feed) = (none, none)
+    Window.focus(square_id(setting))
+  }
 
   <title>{grid_title(@board.name)}</title>
   <main class="flow">
@@ -18,7 +35,25 @@ view GridScreen(id: Text) at "/grids/{id}" in Shell {
     </header>
     <div class="workbench">
       <Recommendation board={@board}/>
-      <div class="plot"><Matrix board={@board}/></div>
+      <div class="plot">
+        <Matrix board={@board} selected={@picked?.setting} on.select={pick(value)}/>
+      </div>
+      <div class="details">
+        if @picked is some(square) {
+          <SquarePanel
+            key={square.setting}
+            board={@board}
+            square={square}
+            on.close={close_panel(square.setting)}
+          />
+        } else {
+          <p class="muted">"Pick a square to rate it, or to see who has."</p>
+        }
+      </div>
     </div>
   </main>
+}
+
+fn find_square(board: Board, speed: Speed?, feed: Feed?) -> Square? {
+  square_at(board, Setting { speed: try speed, feed: try feed })
 }

@@ -14,6 +14,7 @@ tfoot th { padding-top: 0.25rem }
 .square { position: relative; width: 100%; height: 3.25rem; padding: 0; cursor: pointer }
 .square :global(svg) { width: 1.3rem; height: 1.3rem; stroke-width: 2.5 }
 .square:hover { filter: brightness(0.94) }
+.square[aria-pressed=true] { z-index: 1; box-shadow: 0 0 0 2px var(--background), 0 0 0 5px var(--foreground) }
 .count { position: absolute; right: 0.3rem; bottom: 0.15rem; font-size: 0.7rem; font-weight: 600 }
 
 figcaption { display: flex; flex-wrap: wrap; gap: 0.5rem 1rem; margin-top: 1rem; color: var(--muted-foreground); font-size: 0.85rem }

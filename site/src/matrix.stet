@@ -1,16 +1,25 @@
 // The colored grid, with feeds up the side and speeds along the bottom.
 import icons { Icon }
-import ../../share/axes { rate_text }
+import ../../share/axes { Setting, rate_text }
 import ../../share/verdicts { Verdict }
 import ../../src/board { Board, Square }
+import ./squares { Direction, beside, square_id }
 import ./verdict_views { VerdictIcon, paint }
 import ./words { setting_text }
 
-pub view Matrix(board: Board) {
+pub view Matrix(board: Board, selected: Setting?, on.select: Setting) {
+  // Tab stops at just one square, and the arrow keys move among them.
+  live tab_stop = selected else board.recommended else board.rows[0].squares[0].setting
+
+  fn move_from(setting: Setting, direction: Direction) {
+    if beside(board, setting, direction) is some(next) { Window.focus(square_id(next.setting)) }
+  }
+
   <figure class="matrix">
     <p class="axis-title">"↑ Feed rate (in/min)"</p>
     <div class="scroller">
       <table
+        role="grid"
         aria-label="Ratings by feed rate and spindle speed"
         style.min-width="{board.speeds.size * 3 + 3}rem"
       >
@@ -19,7 +28,20 @@ pub view Matrix(board: Board) {
             <tr>
               <th scope="row">{rate_text(row.feed)}</th>
               for square in row.squares key square.setting.speed {
-                <td><SquareButton board={board} square={square}/></td>
+                <td>
+                  <SquareButton
+                    board={board}
+                    square={square}
+                    id={square_id(square.setting)}
+                    aria-pressed={selected == square.setting}
+                    tabindex={if @tab_stop == square.setting { 0 } else { -1 }}
+                    on.click={on.select(square.setting)}
+                    on.keydown.up.prevent={move_from(square.setting, :up)}
+                    on.keydown.down.prevent={move_from(square.setting, :down)}
+                    on.keydown.left.prevent={move_from(square.setting, :left)}
+                    on.keydown.right.prevent={move_from(square.setting, :right)}
+                  />
+                </td>
               }
             </tr>
           }

@@ -17,3 +17,13 @@ pub table paint(verdict: Verdict?) -> Literal {
   some(:damaging) => "is-damaging"
   none            => "is-untried"
 }
+
+pub view VerdictBadge(verdict: Verdict, is_standing: Bool) {
+  if is_standing {
+    <span class="badge verdict {paint(verdict)}">
+      <VerdictIcon verdict={verdict}/>{verdict.label}
+    </span>
+  } else {
+    <span class="badge verdict is-untried">"{verdict.label}, withdrawn"</span>
+  }
+}

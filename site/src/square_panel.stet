@@ -1,0 +1,118 @@
+// The square that has been picked: where it stands, a form to rate it, and its ratings so far.
+import calls
+import icons { Icon }
+import widgets/relative_time { RelativeTime }
+import widgets/toasts
+import ../../share/axes { Setting }
+import ../../share/verdicts { Verdict }
+import ../../src/board { Board, GridName, Square }
+import ../../src/ratings { ShownRating }
+import ./layout { Field }
+import ./squares { neighbors }
+import ./verdict_views { VerdictBadge, VerdictIcon, paint }
+import ./withdrawing { WithdrawButton }
+import ./words { setting_text }
+
+pub view SquarePanel(board: Board, square: Square, on.close) {
+  live history = Server.ratings.at_square(board.name.id, square.setting)
+
+  <section
+    class="card panel"
+    aria-label="Selected square"
+    tabindex="-1"
+    autofocus
+    on.keydown.escape={on.close()}
+  >
+    <header>
+      <h2>{setting_text(square.setting)}</h2>
+      <button class="ghost icon" aria-label="Close" on.click={on.close()}>
+        <Icon name={icons.x}/>
+      </button>
+    </header>
+    <Standing board={board} square={square}/>
+    <RatingForm grid={board.name} setting={square.setting}/>
+    if @history is some(history) and not history.is_empty() {
+      <ul class="history" aria-label="Ratings" tabindex="-1">
+        for rating in history { <RatingRow rating={rating}/> }
+      </ul>
+    }
+  </section>
+}
+
+// Says why the square is recommended, or isn't.
+view Standing(board: Board, square: Square) {
+  live around = neighbors(board, square.setting)
+
+  <div class="standing">
+    match square.verdict {
+      none => <p>"Untried. It has no standing rating."</p>
+      some(:rough) | some(:damaging) => <p>
+        "It shows its worst rating for as long as that stands, however many clean runs follow."
+      </p>
+      some(:clean) if board.recommended == square.setting => <p>
+        "This is the recommended setting."
+      </p>
+      some(:clean) if square.has_room => <p>
+        "It has room for error, since all four neighbors are clean."
+      </p>
+      some(:clean) if @around.size < 4 => <p>
+        "It's clean, but an edge square is never recommended."
+      </p>
+      some(:clean) => {
+        <p>"It's clean, but has no room for error:"</p>
+        <ul>
+          for i, neighbor in @around.filter(it => it.verdict != :clean) key i {
+            <li>"{setting_text(neighbor.setting)} is {neighbor.verdict?.name else "untried"}"</li>
+          }
+        </ul>
+      }
+    }
+  </div>
+}
+
+view RatingForm(grid: GridName, setting: Setting) {
+  live decision = calls.deciding_on(grid)
+
+  <form
+    on.submit={
+      _ = await Server.ratings.add(@decision.seen, setting, form)
+      form.reset()
+      toasts.show("Rated {setting_text(setting)}.", kind: :success)
+    }
+  >
+    <fieldset name="verdict">
+      <legend>"How did it cut?"</legend>
+      <div class="choices">
+        for verdict in Verdict.all key verdict {
+          <label class="choice {paint(verdict)}">
+            <input
+              type="radio"
+              name="verdict"
+              value={verdict.name}
+              aria-label={verdict.label}
+              required
+            />
+            <VerdictIcon verdict={verdict}/>
+            <b>{verdict.label}</b>
+            <small>{verdict.meaning}</small>
+          </label>
+        }
+      </div>
+    </fieldset>
+    <Field label="Note (optional)" name="note" autocomplete="off"/>
+    <button class="primary">"Save rating"</button>
+  </form>
+}
+
+view RatingRow(rating: ShownRating) {
+  <li class.withdrawn={not rating.is_standing}>
+    <VerdictBadge verdict={rating.verdict} is_standing={rating.is_standing}/>
+    if rating.may_withdraw { <WithdrawButton rating={rating}/> }
+    if not rating.note.is_blank() { <p class="note">{rating.note}</p> }
+    <small>
+      <span class="author">{rating.author}</span>
+      " · "
+      <RelativeTime at={rating.rated_at} is_past={true}/>
+    </small>
+  </li>
+}

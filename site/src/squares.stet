@@ -1,0 +1,29 @@
+// Finding squares on a board.
+import ../../share/axes { Setting }
+import ../../src/board { Board, Square }
+
+pub table Direction | columns: Int | rows: Int {
+  up                | 0            | -1
+  left              | -1           | 0
+  right             | 1            | 0
+  down              | 0            | 1
+}
+
+pub fn square_at(board: Board, setting: Setting) -> Square? {
+  row = try board.rows.first_where(it => it.feed == setting.feed)
+  row.squares.first_where(it => it.setting == setting)
+}
+
+// Returns none at the edge.
+pub fn beside(board: Board, setting: Setting, direction: Direction) -> Square? {
+  row = try board.rows.find_where(it => it.feed == setting.feed)
+  column = try board.speeds.find(setting.speed)
+  (try board.rows.get(row + direction.rows)).squares.get(column + direction.columns)
+}
+
+pub fn neighbors(board: Board, setting: Setting) -> List<Square> {
+  Direction.all.filter_map(direction => beside(board, setting, direction))
+}
+
+// The id of the square's button.
+pub fn square_id(setting: Setting) -> HtmlName { "square-{setting.speed}-{setting.feed.units}" }
