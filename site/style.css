@@ -12,6 +12,8 @@
 .has-room { --fill: light-dark(#7cc998, #2c7049); --ink: light-dark(#0b3b1e, #e3fbec) }
 .is-recommended { --fill: light-dark(#14603a, #6fdc9b); --ink: light-dark(#fff, #062b14) }
 .is-recommended svg { fill: currentColor }
+.is-lead { --fill: var(--secondary); --ink: color-mix(in srgb, var(--primary-text) 75%, transparent); border: 1px dashed var(--ink) }
+.is-next { --fill: light-dark(#d5e3ff, #233a66); --ink: var(--primary-text); border: 2px dashed var(--ink) }
 .verdict { background: var(--fill); color: var(--ink) }
 
 main { print-color-adjust: exact }

@@ -2,6 +2,7 @@
 import ../share/axes { Feed, Setting, Speed }
 import ../share/verdicts { Verdict }
 import ./chart { Chart }
+import ./leads { Lead }
 import ./promises { qualifies, stands_at }
 import ./room
 import ./state { Grid, Rating }
@@ -20,6 +21,7 @@ pub data Board {
   speeds: List<Speed>,
   rows: List<Row>,
   recommended: Setting?,
+  leads: List<Lead>,
 }
 
 pub fn name_of(id: Str, grid: Grid) -> GridName {
@@ -66,6 +68,7 @@ pub fn board_of(id: Str, grid: Grid, ratings: [Rating]) -> Board {
     }
   }
 
+  recommended = room.fastest(roomy)
   counts = standing_counts(ratings)
   rows = grid.axes.feeds.reversed().map(feed => {
     squares = grid.axes.speeds.map(speed => {
@@ -86,7 +89,8 @@ pub fn board_of(id: Str, grid: Grid, ratings: [Rating]) -> Board {
     notes: grid.notes,
     speeds: grid.axes.speeds,
     rows,
-    recommended: room.fastest(roomy),
+    recommended,
+    leads: leads.find(chart, recommended),
   }
 }
 

@@ -65,3 +65,52 @@ test "the recommendation follows the ratings while the page is open" with scenar
     expect tab.texts(css(".figures")) == ["15 in/min at 4,000 RPM"]
   })
 }
+
+test "the page points out what to try, and a clean run there pays off" with scenarios, test_tabs {
+  in_shop(shop => {
+    shop.paint(shop.ann, [".....", "d....", "ccc..", "ccc..", ".c...", "....."])
+    tab = shop.open_grid(shop.bo)
+    expect tab.texts(css(".leads .badge")) == ["50% faster", "50% faster", "100% faster"]
+    expect tab.texts(css(".tries button")) == [
+      "20 in/min at 2,000 RPM",
+      "15 in/min at 4,000 RPM",
+      "20 in/min at 3,000 RPM",
+      "20 in/min at 3,000 RPM",
+      "20 in/min at 2,000 RPM",
+      "20 in/min at 4,000 RPM",
+      "25 in/min at 3,000 RPM",
+    ]
+    expect tab.count(css(".square.is-lead")) == 7 and tab.count(css(".tries .danger")) == 2
+    expect tab.name_of(css(".square.is-next")) == "20 in/min at 2,000 RPM: untried, worth trying"
+
+    tab.click(css(".leads li:first-child button"))
+    expect tab.is_visible("Untried. A clean run here would qualify 15 in/min at 2,000 RPM.")
+    expect tab.is_visible("Take care: a setting next to this one has done damage.")
+    tab.click("Clean")
+    tab.click("Save rating")
+    expect tab.texts(css(".figures")) == ["15 in/min at 2,000 RPM"]
+  })
+}
+
+test "a long list of leads is folded" with scenarios, test_tabs {
+  in_shop(shop => {
+    _ = shop.rate(shop.ann, 3000, 10, :clean)
+    tab = shop.open_grid(shop.bo)
+    expect tab.count(css(".leads li")) == 3
+    tab.click("Show all 5 leads")
+    expect tab.count(css(".leads li")) == 5
+  })
+}
+
+test "a grid with no leads says why" with scenarios, test_tabs {
+  in_shop(shop => {
+    tab = shop.open_grid(shop.bo)
+    expect tab.has_text(css(".leads"), "Start near the tool maker's setting.")
+    _ = shop.rate(shop.ann, 1000, 5, :clean)
+    wait(2s)
+    expect tab.has_text(css(".leads"), "Nothing untried near the clean squares")
+    shop.paint(shop.ann, [".c...", "ccc..", ".c...", ".....", ".....", "....."])
+    wait(2s)
+    expect tab.has_text(css(".leads"), "This grid can't recommend more than 20 in/min.")
+  })
+}

@@ -3,6 +3,7 @@ import ../../share/axes { Feed, Setting, Speed }
 import ../../src/board { Board, Square }
 import ../../src/grids
 import ./layout { Shell }
+import ./lead_list { LeadList }
 import ./matrix { Matrix }
 import ./recommendation { Recommendation }
 import ./square_panel { SquarePanel }
@@ -49,6 +50,7 @@ view GridScreen(
         } else {
           <p class="muted">"Pick a square to rate it, or to see who has."</p>
         }
+        <LeadList board={@board} on.select={pick(value)}/>
       </div>
     </div>
   </main>

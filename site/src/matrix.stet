@@ -3,7 +3,7 @@ import icons { Icon }
 import ../../share/axes { Setting, rate_text }
 import ../../share/verdicts { Verdict }
 import ../../src/board { Board, Square }
-import ./squares { Direction, beside, square_id }
+import ./squares { Direction, beside, lead_through, square_id }
 import ./verdict_views { VerdictIcon, paint }
 import ./words { setting_text }
 
@@ -61,12 +61,15 @@ pub view Matrix(board: Board, selected: Setting?, on.select: Setting) {
 
 view SquareButton(board: Board, square: Square, ...button) {
   live is_recommended = board.recommended == square.setting
+  live lead = lead_through(board, square.setting)
 
   <button
     type="button"
     class="plain square {paint(square.verdict)}"
     class.has-room={square.has_room}
     class.is-recommended={@is_recommended}
+    class.is-lead={@lead is not none}
+    class.is-next={@lead is some(lead) and lead == board.leads[0]}
     aria-label={describe(board, square)}
     ...
   >
@@ -76,6 +79,8 @@ view SquareButton(board: Board, square: Square, ...button) {
       <Icon name={icons.check_check}/>
     } else if square.verdict is some(verdict) {
       <VerdictIcon verdict={verdict}/>
+    } else if @lead is not none {
+      <Icon name={icons.flask_conical}/>
     }
     if square.standing_ratings > 1 { <span class="count">"{square.standing_ratings}"</span> }
   </button>
@@ -86,6 +91,8 @@ fn describe(board: Board, square: Square) -> Text {
     ", recommended"
   } else if square.has_room {
     ", with room for error"
+  } else if lead_through(board, square.setting) is not none {
+    ", worth trying"
   } else {
     ""
   }
@@ -104,6 +111,10 @@ view Legend() {
         <span class="swatch {paint(verdict)}"><VerdictIcon verdict={verdict}/></span>{verdict.label}
       </span>
     }
+    <span><span class="swatch is-next"><Icon name={icons.flask_conical}/></span>"Try first"</span>
+    <span>
+      <span class="swatch is-lead"><Icon name={icons.flask_conical}/></span>"Worth trying"
+    </span>
     <span><span class="swatch is-untried"></span>"Untried"</span>
     <p>"Each square shows its worst standing rating. A number says how many it has."</p>
   </figcaption>

@@ -8,7 +8,7 @@ import ../../share/verdicts { Verdict }
 import ../../src/board { Board, GridName, Square }
 import ../../src/ratings { ShownRating }
 import ./layout { Field }
-import ./squares { neighbors }
+import ./squares { is_beside_damage, lead_through, neighbors }
 import ./verdict_views { VerdictBadge, VerdictIcon, paint }
 import ./withdrawing { WithdrawButton }
 import ./words { setting_text }
@@ -45,7 +45,7 @@ view Standing(board: Board, square: Square) {
 
   <div class="standing">
     match square.verdict {
-      none => <p>"Untried. It has no standing rating."</p>
+      none => <Untried board={board} setting={square.setting}/>
       some(:rough) | some(:damaging) => <p>
         "It shows its worst rating for as long as that stands, however many clean runs follow."
       </p>
@@ -68,6 +68,19 @@ view Standing(board: Board, square: Square) {
       }
     }
   </div>
+}
+
+view Untried(board: Board, setting: Setting) {
+  if lead_through(board, setting) is some(lead) {
+    others = lead.to_try.size - 1
+    runs = if others == 0 { "A clean run here" } else { "Clean runs here and on {others} more" }
+    <p>"Untried. {runs} would qualify {setting_text(lead.target)}."</p>
+  } else {
+    <p>"Untried. It has no standing rating."</p>
+  }
+  if is_beside_damage(board, setting) {
+    <p class="danger">"Take care: a setting next to this one has done damage."</p>
+  }
 }
 
 view RatingForm(grid: GridName, setting: Setting) {

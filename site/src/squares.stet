@@ -1,6 +1,7 @@
 // Finding squares on a board.
 import ../../share/axes { Setting }
 import ../../src/board { Board, Square }
+import ../../src/leads { Lead }
 
 pub table Direction | columns: Int | rows: Int {
   up                | 0            | -1
@@ -27,3 +28,12 @@ pub fn neighbors(board: Board, setting: Setting) -> List<Square> {
 
 // The id of the square's button.
 pub fn square_id(setting: Setting) -> HtmlName { "square-{setting.speed}-{setting.feed.units}" }
+
+pub fn is_beside_damage(board: Board, setting: Setting) -> Bool {
+  neighbors(board, setting).any(square => square.verdict == :damaging)
+}
+
+// Returns the first lead that needs this square tried, which is the shortest.
+pub fn lead_through(board: Board, setting: Setting) -> Lead? {
+  board.leads.first_where(lead => lead.to_try.has(setting))
+}

@@ -9,3 +9,9 @@ pub fn feed_text(feed: Feed) -> Text { "{rate_text(feed)} in/min" }
 pub fn setting_text(setting: Setting) -> Text {
   "{feed_text(setting.feed)} at {speed_text(setting.speed)}"
 }
+
+// Rounds down, so that a lead never promises more than it gives.
+pub fn gain_text(current: Feed, faster: Feed) -> Text {
+  percent = (faster.units - current.units) * 100 / current.units
+  if percent == 0 { "Under 1% faster" } else { "{percent.with_commas()}% faster" }
+}
