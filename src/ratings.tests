@@ -124,7 +124,7 @@ test "the keys move among the squares, and a reload keeps the picked one"
     for key in ["left", "up", "right", "right", "enter"] { tab.press(key) }
     tab.reload()
     expect tab.texts(css(".panel h2")) == ["7.5 in/min at 3,000 RPM"]
-    tab.press_in(css(".panel"), "escape")
+    tab.press_in(css(".panel h2"), "escape")
     expect tab.count(css(".panel")) == 0 and tab.is_focused("7.5 in/min at 3,000 RPM: untried")
   })
 }

@@ -8,3 +8,4 @@
 }
 
 .plot { min-width: 0 }
+h1 .muted { font-size: inherit; font-weight: 400 }

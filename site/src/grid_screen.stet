@@ -30,7 +30,7 @@ view GridScreen(
   <main class="flow">
     <header>
       <hgroup>
-        <h1>{grid_title(@board.name)}</h1>
+        <h1>{@board.name.tool} <span class="muted">" in "</span> {@board.name.metal}</h1>
         if not @board.notes.is_blank() { <p class="notes">{@board.notes}</p> }
       </hgroup>
     </header>

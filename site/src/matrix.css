@@ -1,6 +1,6 @@
 .matrix { margin: 0; min-width: 0 }
 .scroller { overflow-x: auto; padding: 3px }
-.axis-title { margin: 0; color: var(--muted-foreground); font-size: 0.85rem; font-weight: 500 }
+.axis-title { max-width: none; margin: 0; color: var(--muted-foreground); font-size: 0.85rem; font-weight: 500 }
 .axis-title.speeds { text-align: end }
 
 table { width: 100%; table-layout: fixed; border-collapse: separate; border-spacing: 3px }
@@ -14,11 +14,19 @@ tfoot th { padding-top: 0.25rem }
 .square { position: relative; width: 100%; height: 3.25rem; padding: 0; cursor: pointer }
 .square :global(svg) { width: 1.3rem; height: 1.3rem; stroke-width: 2.5 }
 .square:hover { filter: brightness(0.94) }
-.square[aria-pressed=true] { z-index: 1; box-shadow: 0 0 0 2px var(--background), 0 0 0 5px var(--foreground) }
+.square[aria-pressed=true] { border: 3px solid var(--foreground); box-shadow: inset 0 0 0 2px var(--background) }
 .count { position: absolute; right: 0.3rem; bottom: 0.15rem; font-size: 0.7rem; font-weight: 600 }
 
-figcaption { display: flex; flex-wrap: wrap; gap: 0.5rem 1rem; margin-top: 1rem; color: var(--muted-foreground); font-size: 0.85rem }
+figcaption { display: flex; max-width: none; flex-wrap: wrap; gap: 0.5rem 1rem; margin-top: 1rem; color: var(--muted-foreground); font-size: 0.85rem }
 figcaption > span { display: flex; align-items: center; gap: 0.4rem }
 figcaption p { flex-basis: 100%; margin: 0 }
 .swatch { width: 1.4rem; height: 1.4rem }
 .swatch :global(svg) { width: 0.9rem; height: 0.9rem; stroke-width: 2.5 }
+
+@media screen and (max-width: 600px) {
+  table { border-spacing: 2px }
+  th { font-size: 0.68rem }
+  tr > :first-child { width: 2.1rem }
+  .square { height: 2.6rem }
+  .count { right: 0.15rem; bottom: 0 }
+}

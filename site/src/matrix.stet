@@ -21,7 +21,7 @@ pub view Matrix(board: Board, selected: Setting?, on.select: Setting) {
       <table
         role="grid"
         aria-label="Ratings by feed rate and spindle speed"
-        style.min-width="{board.speeds.size * 3 + 3}rem"
+        style.min-width="{board.speeds.size * 40 + 32}px"
       >
         <tbody>
           for row in board.rows key row.feed.units {

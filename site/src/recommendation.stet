@@ -13,7 +13,7 @@ pub view Recommendation(board: Board) {
         <strong>{best.speed.with_commas()}</strong>
         " RPM"
       </p>
-      <p>"The fastest feed that ran clean, with a clean square on all four sides."</p>
+      <p>"The fastest feed that has a clean square with four clean neighbors."</p>
     } else {
       <h2>"No recommendation yet"</h2>
       <p>"A square has to be clean, and so do the four beside it."</p>

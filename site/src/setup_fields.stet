@@ -11,7 +11,7 @@ pub view SetupFields(edit draft: Draft<Setup>, known: KnownNames) {
       label="Tool"
       value={edit @draft.tool}
       list="tools"
-      placeholder="1/2 in carbide end mill"
+      placeholder="1/2\u{2033} carbide end mill"
       required
     />
     <Field

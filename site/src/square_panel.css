@@ -1,16 +1,18 @@
-.panel { display: grid; gap: 0.9rem; margin: 0; padding: 1rem 1.25rem 1.25rem; outline: 0; scroll-margin: 5rem }
+.panel { display: grid; gap: 0.9rem; margin: 0; padding: 1rem 1.25rem 1.25rem }
+.panel > * { margin: 0 }
 header { display: flex; align-items: center; justify-content: space-between; margin: 0 }
-h2 { margin: 0; font-size: 1.15rem }
+h2 { margin: 0; outline: 0; font-size: 1.15rem }
 
-.standing { display: grid; gap: 0.4rem; margin-top: -0.6rem; color: var(--muted-foreground); font-size: 0.9rem }
+.standing { display: grid; gap: 0.4rem; color: var(--muted-foreground); font-size: 0.9rem }
 .standing :is(p, ul) { margin: 0 }
 
-.choices { display: grid; grid-template-columns: repeat(3, 1fr); gap: 0.4rem }
-.choice { position: relative; display: grid; grid-template-columns: 1fr; place-items: center; align-content: start; gap: 0.2rem; padding: 0.6rem 0.3rem; border: 2px solid var(--fill); border-radius: 8px; text-align: center; cursor: pointer }
+.choices { display: grid; grid-template-columns: repeat(3, minmax(0, 1fr)); gap: 0.4rem }
+.choice { position: relative; display: flex; flex-direction: column; align-items: center; gap: 0.2rem; padding: 0.6rem 0.3rem; border: 2px solid var(--fill); border-radius: 8px; text-align: center; cursor: pointer }
 .choice input { position: absolute; inset: 0; width: 100%; height: 100%; margin: 0; opacity: 0; cursor: pointer }
 .choice small { color: inherit; font-size: 0.72rem; line-height: 1.25; font-weight: 400 }
 .choice:has(:checked) { border-color: var(--foreground); background: var(--fill); color: var(--ink) }
 .choice:has(:focus-visible) { outline: 2px solid var(--ring); outline-offset: 2px }
+form { gap: 0.75rem }
 form > button { width: 100%; min-height: 2.75rem }
 
 .history { margin: 0; padding: 0; list-style: none; outline: 0 }

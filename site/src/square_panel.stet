@@ -16,15 +16,9 @@ import ./words { setting_text }
 pub view SquarePanel(board: Board, square: Square, on.close) {
   live history = Server.ratings.at_square(board.name.id, square.setting)
 
-  <section
-    class="card panel"
-    aria-label="Selected square"
-    tabindex="-1"
-    autofocus
-    on.keydown.escape={on.close()}
-  >
+  <section class="card panel" aria-label="Selected square" on.keydown.escape={on.close()}>
     <header>
-      <h2>{setting_text(square.setting)}</h2>
+      <h2 tabindex="-1" autofocus>{setting_text(square.setting)}</h2>
       <button class="ghost icon" aria-label="Close" on.click={on.close()}>
         <Icon name={icons.x}/>
       </button>
