@@ -1,11 +1,12 @@
 // How a foreman sets up grids. Each export takes `Staff`, so a machinist is refused.
-import calls
+import calls { Edit }
 import text_search
 import unicode
 import server/backend { Staff, Tx }
-import ../share/axes { Axes }
+import ../share/axes { Axes, rate_text }
 import ../share/typed_steps
-import ./state { Grid, Metal, SetupNotes, State, Tool }
+import ./access
+import ./state { Grid, Metal, Rating, SetupNotes, State, Tool }
 
 // A grid as the foreman's form has it, with the speeds and feeds as they were typed.
 pub data Setup { tool: Tool, metal: Metal, notes: SetupNotes, speeds: Text, feeds: Text }
@@ -31,6 +32,56 @@ export mutation add(_: Staff, edit db: State, edit tx: Tx, setup: Setup) -> Text
   check_no_twin(db, id, grid)
   db.grids.insert(id, grid)
   id
+}
+
+// What the form starts from. Once a grid has been rated, its tool and metal are fixed.
+pub data SavedSetup { setup: Setup, has_been_rated: Bool }
+
+export query saved(_: Staff, db: State, id: Text) -> SavedSetup {
+  SavedSetup {
+    setup: setup_of(access.grid(db, id)),
+    has_been_rated: not db.ratings_of(id).is_empty(),
+  }
+}
+
+export mutation update(_: Staff, edit db: State, id: Text, change: Edit<Setup>) -> Setup {
+  previous = access.grid(db, id)
+  grid = grid_from(change.over(setup_of(previous)))
+  check_ratings_fit(db.ratings_of(id), previous, grid)
+  check_no_twin(db, id, grid)
+  db.grids.put(id, grid)
+  setup_of(grid)
+}
+
+fn check_ratings_fit(ratings: [Rating], previous: Grid, grid: Grid) {
+  if not ratings.is_empty() and (grid.tool != previous.tool or grid.metal != previous.metal) {
+    fail calls.invalid("This grid has been rated, so its tool and metal can't change.")
+  }
+
+  stranded =
+    ratings.first_where(it => it.is_standing() and not grid.axes.has(it.setting)) else return
+  (speed, feed) = (stranded.setting.speed, stranded.setting.feed)
+  if not grid.axes.speeds.has(speed) {
+    fail calls.invalid(
+      "Keep {speed.with_commas()} RPM, since it has a standing rating.",
+      field: "speeds",
+    )
+  }
+
+  fail calls.invalid(
+    "Keep {rate_text(feed)} in/min, since it has a standing rating.",
+    field: "feeds",
+  )
+}
+
+fn setup_of(grid: Grid) -> Setup {
+  Setup {
+    tool: grid.tool,
+    metal: grid.metal,
+    notes: grid.notes,
+    speeds: typed_steps.write_speeds(grid.axes.speeds),
+    feeds: typed_steps.write_feeds(grid.axes.feeds),
+  }
 }
 
 fn grid_from(setup: Setup) -> Grid {

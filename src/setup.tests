@@ -1,7 +1,8 @@
 import test_tabs { css }
 import server/scenarios
-import ./shop { end_mill, in_shop }
+import ./shop { Shop, end_mill, in_shop, picture_on }
 import ./grids
+import ./ratings
 
 test "a foreman previews a grid and creates it" with scenarios, test_tabs {
   in_shop(shop => {
@@ -43,5 +44,76 @@ test "a machinist can't set up a grid" with scenarios, test_tabs {
     expect not tab.is_visible("Create grid")
     expect shop.ann.send(Server.setup.add(Setup { ..end_mill, metal: "Bronze" })) fails e
       and e.kind is :forbidden
+  })
+}
+
+// ## Changing a grid
+
+fn change_to(shop: Shop, setup: Setup) {
+  _ = shop.dale.send(Server.setup.update(shop.grid_id, Edit.of(end_mill, setup)))
+}
+
+test "ratings keep their speed and feed when the grid changes around them"
+    with scenarios, test_tabs {
+  in_shop(shop => {
+    shop.paint(shop.ann, [".....", ".....", ".c...", "cccd.", ".c...", "....."])
+    tab = shop.open_grid(shop.dale)
+    expect tab.texts(css(".figures")) == ["10 in/min at 2,000 RPM"]
+    tab.click("Edit grid")
+    expect tab.attribute("Metal", "readonly") is not none
+    tab.type("Spindle speeds (RPM)", "500, 1000, 2000, 3000, 4000")
+    tab.type("Feed rates (in/min)", "7.5, 10, 12, 15")
+    tab.click("Save grid")
+    expect picture_on(tab) == ["..c..", ".....", ".cccd", "..c.."]
+    expect tab.is_visible("No recommendation yet")
+  })
+}
+
+test "a speed or a feed can only go once its ratings are withdrawn" with scenarios {
+  in_shop(shop => {
+    id = shop.rate(shop.ann, 2000, 7.5, :damaging)
+    expect change_to(shop, Setup { ..end_mill, speeds: "1000, 3000, 4000" }) fails e
+      and e.message == "Keep 2,000 RPM, since it has a standing rating."
+    expect change_to(shop, Setup { ..end_mill, feeds: "5, 10, 15" }) fails e
+      and e.message == "Keep 7.5 in/min, since it has a standing rating."
+    shop.ann.send(Server.ratings.withdraw(id))
+    change_to(shop, Setup { ..end_mill, feeds: "5, 10, 15" })
+    expect shop.rate(shop.bo, 2000, 7.5, :clean) fails e
+      and e.message.contains("aren't on this grid")
+  })
+}
+
+test "a rated grid keeps its tool and metal" with scenarios {
+  in_shop(shop => {
+    _ = shop.rate(shop.ann, 2000, 10, :clean)
+    for renamed in [Setup { ..end_mill, metal: "Titanium" }, Setup { ..end_mill, tool: "Drill" }] {
+      expect change_to(shop, renamed) fails e
+        and e.message == "This grid has been rated, so its tool and metal can't change."
+    }
+  })
+}
+
+test "a rating meant for brass isn't saved once the grid is for titanium" with scenarios {
+  in_shop(shop => {
+    change_to(shop, Setup { ..end_mill, metal: "Titanium" })
+    expect shop.rate(shop.ann, 2000, 10, :clean) fails e and e.message.contains("changed since")
+    expect shop.ratings_at(2000, 10).is_empty()
+  })
+}
+
+test "an edit can't make a twin, undo another edit, or come from a machinist"
+    with scenarios, test_tabs {
+  in_shop(shop => {
+    _ = shop.dale.send(Server.setup.add(Setup { ..end_mill, metal: "Bronze" }))
+    expect change_to(shop, Setup { ..end_mill, metal: "bronze" }) fails e
+      and e.message.contains("already a grid")
+
+    dry = Edit.of(end_mill, Setup { ..end_mill, notes: "Dry" })
+    expect not shop.open_grid(shop.ann).is_visible("Edit grid")
+    expect shop.ann.send(Server.setup.update(shop.grid_id, dry)) fails e and e.kind is :forbidden
+
+    change_to(shop, Setup { ..end_mill, notes: "Mist" })
+    expect shop.dale.send(Server.setup.update(shop.grid_id, dry)) fails _
+    expect shop.ann.send(Server.grids.one(shop.grid_id)).notes == "Mist"
   })
 }

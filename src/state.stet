@@ -137,5 +137,22 @@ pub State is saved_state.Stored {
     )
     kept_is_on_a_square = tx.keeps_rule("a new rating is for a square of a grid", is_on_a_square)
     proved require kept_is_on_a_square
+
+    // Without this, a foreman could be rid of a rating by changing the grid under it.
+    keeps_its_ratings = grids.all_changes(before.grids, (id, old_grid, new_grid) => {
+      previous = old_grid else return true
+      after.ratings_of(id).all(rating => {
+        new_grid is some(grid)
+          and grid.tool == previous.tool
+          and grid.metal == previous.metal
+          and (rating.withdrawn_at is not none
+            or not previous.axes.has(rating.setting)
+            or grid.axes.has(rating.setting))
+      })
+    })
+
+    kept_keeps_its_ratings =
+      tx.keeps_rule("no change to a grid gets rid of a rating", keeps_its_ratings)
+    proved require kept_keeps_its_ratings
   }
 }

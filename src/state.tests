@@ -71,3 +71,18 @@ test "a new rating is for a square of a grid" {
   )
   expect not is_allowed("ann", current => current.ratings.put("2", astray))
 }
+
+test "no change to a grid gets rid of a rating" {
+  foreman = Role.foreman.rank()
+  wider = Grid { ..end_mill(), axes: Axes { speeds: [500, 2000, 3000, 4000], feeds: [5, 10, 15] } }
+  expect is_allowed("dale", foreman, current => current.grids.put("mill", wider))
+
+  changed = each(
+    Grid { ..end_mill(), tool: "Drill" },
+    Grid { ..end_mill(), metal: "Titanium" },
+    Grid { ..end_mill(), axes: Axes { speeds: [1000, 2500, 3000], feeds: [5, 10, 15] } },
+    Grid { ..end_mill(), axes: Axes { speeds: [1000, 2000, 3000], feeds: [5, 12, 15] } },
+  )
+  expect not is_allowed("dale", foreman, current => current.grids.put("mill", changed))
+  expect not is_allowed("dale", foreman, current => current.grids.remove("mill"))
+}

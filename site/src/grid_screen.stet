@@ -1,5 +1,7 @@
 // One tool in one metal.
+import icons { Icon }
 import ../../share/axes { Feed, Setting, Speed }
+import ../../src/account
 import ../../src/board { Board, Square }
 import ../../src/grids
 import ./layout { Shell }
@@ -17,6 +19,7 @@ view GridScreen(
   edit feed: Feed? = none,
 ) at "/grids/{id}" in Shell {
   live board = await Server.grids.one(id)
+  live is_foreman = await Server.account.is_foreman()
   live picked = find_square(@board, @speed, @feed)
 
   fn pick(setting: Setting) { (@speed, @feed) = (setting.speed, setting.feed) }
@@ -33,6 +36,9 @@ view GridScreen(
         <h1>{@board.name.tool} <span class="muted">" in "</span> {@board.name.metal}</h1>
         if not @board.notes.is_blank() { <p class="notes">{@board.notes}</p> }
       </hgroup>
+      if @is_foreman {
+        <a class="button" href="/grids/{id}/edit"><Icon name={icons.pencil}/>"Edit grid"</a>
+      }
     </header>
     <div class="workbench">
       <Recommendation board={@board}/>

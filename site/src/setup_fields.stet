@@ -5,12 +5,13 @@ import ../../share/typed_steps
 import ../../src/setup { KnownNames, Setup }
 import ./layout { Field }
 
-pub view SetupFields(edit draft: Draft<Setup>, known: KnownNames) {
+pub view SetupFields(edit draft: Draft<Setup>, known: KnownNames, is_name_fixed: Bool = false) {
   <div class="columns">
     <Field
       label="Tool"
       value={edit @draft.tool}
       list="tools"
+      readonly={is_name_fixed}
       placeholder="1/2\u{2033} carbide end mill"
       required
     />
@@ -18,10 +19,14 @@ pub view SetupFields(edit draft: Draft<Setup>, known: KnownNames) {
       label="Metal"
       value={edit @draft.metal}
       list="metals"
+      readonly={is_name_fixed}
       placeholder="6061 aluminum"
       required
     />
   </div>
+  if is_name_fixed {
+    <p class="muted">"This grid has been rated, so its tool and metal are fixed."</p>
+  }
   <datalist id="tools">
     for tool in known.tools { <option value={tool}></option> }
   </datalist>
