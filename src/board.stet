@@ -18,6 +18,7 @@ pub data Row { feed: Feed, squares: List<Square> }
 pub data Board {
   name: GridName,
   notes: Text,
+  is_retired: Bool,
   speeds: List<Speed>,
   rows: List<Row>,
   recommended: Setting?,
@@ -43,10 +44,10 @@ pub fn board_of(id: Str, grid: Grid, ratings: [Rating]) -> Board {
     }
   }
 
-  // If any square qualifies, one is recommended, and its feed is at least as fast.
+  // If any square of a grid in use qualifies, one is recommended, and its feed is at least as fast.
   claim every column in 0..speeds.size {
     every row in 0..feeds.size {
-      if qualifies(grid.axes, ratings, column, row) {
+      if not grid.is_retired and qualifies(grid.axes, ratings, column, row) {
         result.recommended is some(best) and best.feed >= feeds[row]
       }
     }
@@ -59,8 +60,11 @@ pub fn board_of(id: Str, grid: Grid, ratings: [Rating]) -> Board {
     }
   }
 
+  // Nobody could report new damage on a retired grid, so it gives no advice.
+  claim if grid.is_retired { result.recommended is none and result.leads.is_empty() }
+
   chart = Chart.of(grid.axes, ratings)
-  roomy = room.with_room(chart)
+  roomy: List<Setting> = if grid.is_retired { [] } else { room.with_room(chart) }
   prove every column in 1..speeds.size - 1 {
     every row in 1..feeds.size - 1 {
       qualifies(grid.axes, ratings, column, row)
@@ -87,10 +91,11 @@ pub fn board_of(id: Str, grid: Grid, ratings: [Rating]) -> Board {
   Board {
     name: name_of(id, grid),
     notes: grid.notes,
+    is_retired: grid.is_retired,
     speeds: grid.axes.speeds,
     rows,
     recommended,
-    leads: leads.find(chart, recommended),
+    leads: if grid.is_retired { [] } else { leads.find(chart, recommended) },
   }
 }
 

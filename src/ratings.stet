@@ -60,6 +60,10 @@ export mutation add(
   grid_id = seen.value.id
   grid = access.grid(db, grid_id)
   seen.check_unchanged(board.name_of(grid_id, grid))
+  if grid.is_retired {
+    fail calls.invalid("This grid has been retired, so it takes no new ratings.")
+  }
+
   if not grid.axes.has(setting) {
     fail calls.invalid("That speed and feed aren't on this grid. The foreman may have changed it.")
   }

@@ -1,11 +1,12 @@
 // How a foreman sets up grids. Each export takes `Staff`, so a machinist is refused.
-import calls { Edit }
+import calls { Edit, Seen }
 import text_search
 import unicode
 import server/backend { Staff, Tx }
 import ../share/axes { Axes, rate_text }
 import ../share/typed_steps
 import ./access
+import ./board { GridName }
 import ./state { Grid, Metal, Rating, SetupNotes, State, Tool }
 
 // A grid as the foreman's form has it, with the speeds and feeds as they were typed.
@@ -35,22 +36,42 @@ export mutation add(_: Staff, edit db: State, edit tx: Tx, setup: Setup) -> Text
 }
 
 // What the form starts from. Once a grid has been rated, its tool and metal are fixed.
-pub data SavedSetup { setup: Setup, has_been_rated: Bool }
+pub data SavedSetup { setup: Setup, has_been_rated: Bool, is_retired: Bool }
 
 export query saved(_: Staff, db: State, id: Text) -> SavedSetup {
+  grid = access.grid(db, id)
   SavedSetup {
-    setup: setup_of(access.grid(db, id)),
+    setup: setup_of(grid),
+    is_retired: grid.is_retired,
     has_been_rated: not db.ratings_of(id).is_empty(),
   }
 }
 
 export mutation update(_: Staff, edit db: State, id: Text, change: Edit<Setup>) -> Setup {
   previous = access.grid(db, id)
-  grid = grid_from(change.over(setup_of(previous)))
+  grid = Grid { ..grid_from(change.over(setup_of(previous))), is_retired: previous.is_retired }
   check_ratings_fit(db.ratings_of(id), previous, grid)
   check_no_twin(db, id, grid)
   db.grids.put(id, grid)
   setup_of(grid)
+}
+
+export mutation set_retired(_: Staff, edit db: State, id: Text, is_retired: Bool) {
+  grid = Grid { ..access.grid(db, id), is_retired }
+  check_no_twin(db, id, grid)
+  db.grids.put(id, grid)
+}
+
+// This is for a grid that was set up by mistake.
+export mutation delete(_: Staff, edit db: State, seen: Seen<GridName>) {
+  id = seen.value.id
+  grid = db.grids.get(id) else return
+  seen.check_unchanged(board.name_of(id, grid))
+  if not db.ratings_of(id).is_empty() {
+    fail calls.invalid("This grid has been rated, so it can't be deleted. Retire it instead.")
+  }
+
+  db.grids.remove(id)
 }
 
 fn check_ratings_fit(ratings: [Rating], previous: Grid, grid: Grid) {
@@ -101,6 +122,7 @@ fn grid_from(setup: Setup) -> Grid {
 
 // With two grids for one job, damage could be reported on one while the other recommends it.
 fn check_no_twin(db: State, id: Str, grid: Grid) {
+  if grid.is_retired { return }
   if db.grids.find(it => it.pairing, grid.pairing()) is some((other_id, other)) and other_id != id {
     fail calls.invalid("There's already a grid for {other.tool} in {other.metal}.")
   }

@@ -117,3 +117,64 @@ test "an edit can't make a twin, undo another edit, or come from a machinist"
     expect shop.ann.send(Server.grids.one(shop.grid_id)).notes == "Mist"
   })
 }
+
+// ## Retiring and deleting
+
+test "a retired grid keeps its colors, and gives no advice until it's back"
+    with scenarios, test_tabs {
+  in_shop(shop => {
+    picture: List<Text> = [".....", ".....", ".c...", "cccd.", ".c...", "....."]
+    shop.paint(shop.ann, picture)
+    tab = shop.open_grid(shop.dale)
+    tab.click("Edit grid")
+    expect not tab.is_visible("Delete grid")
+    tab.click("Retire grid")
+    expect tab.is_visible("Retired") and picture_on(tab) == picture
+    expect tab.count(css(".is-recommended.square, .is-lead.square, .figures")) == 0
+    tab.click("10 in/min at 2,000 RPM: clean")
+    expect not tab.is_visible("Save rating")
+    expect shop.rate(shop.bo, 2000, 10, :rough) fails e and e.message.contains("has been retired")
+
+    change_to(shop, Setup { ..end_mill, notes: "Editing leaves it retired." })
+    tab.click("Put back in use")
+    expect tab.texts(css(".figures")) == ["10 in/min at 2,000 RPM"]
+  })
+}
+
+test "a retired grid can be replaced, and its ratings withdrawn" with scenarios {
+  in_shop(shop => {
+    id = shop.rate(shop.ann, 2000, 10, :rough)
+    shop.dale.send(Server.setup.set_retired(shop.grid_id, true))
+    _ = shop.dale.send(Server.setup.add(end_mill))
+    expect shop.dale.send(Server.setup.set_retired(shop.grid_id, false)) fails e
+      and e.message == "There's already a grid for End mill in Brass."
+    shop.ann.send(Server.ratings.withdraw(id))
+  })
+}
+
+test "a foreman deletes a grid that nobody has rated" with scenarios, test_tabs {
+  in_shop(shop => {
+    tab = shop.dale.open_tab("/grids/{shop.grid_id}/edit")
+    tab.click("Delete grid")
+    tab.click("Delete")
+    expect tab.is_visible("No grids yet")
+    expect shop.rate(shop.ann, 2000, 10, :clean) fails e and e.kind is :not_found
+  })
+}
+
+test "a grid that has ever been rated isn't deleted" with scenarios {
+  in_shop(shop => {
+    shop.ann.send(Server.ratings.withdraw(shop.rate(shop.ann, 2000, 10, :clean)))
+    expect shop.dale.send(Server.setup.delete(Seen.of(shop.grid_name()))) fails e
+      and e.message.contains("Retire it instead.")
+  })
+}
+
+test "a machinist can't retire or delete a grid" with scenarios {
+  in_shop(shop => {
+    expect shop.ann.send(Server.setup.set_retired(shop.grid_id, true)) fails e
+      and e.kind is :forbidden
+    expect shop.ann.send(Server.setup.delete(Seen.of(shop.grid_name()))) fails e
+      and e.kind is :forbidden
+  })
+}

@@ -20,7 +20,7 @@ pub type Metal = Text
 
 pub type SetupNotes = Text where it.char_count() <= 1_000, "Keep the notes to 1,000 characters."
 
-pub data Grid { tool: Tool, metal: Metal, notes: SetupNotes, axes: Axes }
+pub data Grid { tool: Tool, metal: Metal, notes: SetupNotes, axes: Axes, is_retired: Bool = false }
 
 // Two grids with the same key are for the same tool and metal.
 pub fn Grid.pairing(self) -> (Text, Text) { (name_key(@tool), name_key(@metal)) }
@@ -30,7 +30,9 @@ fn name_key(name: Str) -> Text { unicode.name_key(name).words().list().join(" ")
 pub data GridIndexes { pairing: store.Index<(Text, Text)> }
 
 pub GridIndexes is store.Indexes<Text, Grid> {
-  fn add_keys(edit self, _id: Text, grid: Grid) { @pairing.add_unique(grid.pairing()) }
+  fn add_keys(edit self, _id: Text, grid: Grid) {
+    if not grid.is_retired { @pairing.add_unique(grid.pairing()) }
+  }
 }
 
 pub type RatingNote = Text where it.char_count() <= 300, "Keep the note to 300 characters."
@@ -133,9 +135,12 @@ pub State is saved_state.Stored {
     is_on_a_square = ratings.all_new_values(
       before.ratings,
       rating => (rating.grid_id, rating.setting),
-      ((grid_id, setting)) => grids.get(grid_id) is some(grid) and grid.axes.has(setting),
+      ((grid_id, setting)) => grids.get(grid_id) is some(grid)
+        and not grid.is_retired
+        and grid.axes.has(setting),
     )
-    kept_is_on_a_square = tx.keeps_rule("a new rating is for a square of a grid", is_on_a_square)
+    kept_is_on_a_square =
+      tx.keeps_rule("a new rating is for a square of a grid that's in use", is_on_a_square)
     proved require kept_is_on_a_square
 
     // Without this, a foreman could be rid of a rating by changing the grid under it.

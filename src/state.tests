@@ -63,7 +63,12 @@ test "a rating is never edited or erased, even by its author" {
   expect not is_allowed("ann", current => current.ratings.remove("1"))
 }
 
-test "a new rating is for a square of a grid" {
+test "a new rating is for a square of a grid that's in use" {
+  expect not is_allowed("ann", Role.foreman.rank(), current => {
+    current.grids.put("mill", Grid { ..end_mill(), is_retired: true })
+    current.ratings.put("2", anns_rating())
+  })
+
   astray = each(
     Rating { ..anns_rating(), grid_id: "another" },
     Rating { ..anns_rating(), setting: Setting { speed: 2500, feed: 10 } },

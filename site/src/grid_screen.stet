@@ -11,6 +11,7 @@ import ./recommendation { Recommendation }
 import ./square_panel { SquarePanel }
 import ./squares { square_at, square_id }
 import ./words { grid_title }
+import ../../src/setup
 
 // The square that has been picked is in the address, so that a link can lead to it.
 view GridScreen(
@@ -36,6 +37,9 @@ view GridScreen(
         <h1>{@board.name.tool} <span class="muted">" in "</span> {@board.name.metal}</h1>
         if not @board.notes.is_blank() { <p class="notes">{@board.notes}</p> }
       </hgroup>
+      if @is_foreman and @board.is_retired {
+        <button on.click={await Server.setup.set_retired(id, false)}>"Put back in use"</button>
+      }
       if @is_foreman {
         <a class="button" href="/grids/{id}/edit"><Icon name={icons.pencil}/>"Edit grid"</a>
       }
@@ -53,10 +57,12 @@ view GridScreen(
             square={square}
             on.close={close_panel(square.setting)}
           />
+        } else if @board.is_retired {
+          <p class="muted">"Pick a square to see who rated it."</p>
         } else {
           <p class="muted">"Pick a square to rate it, or to see who has."</p>
         }
-        <LeadList board={@board} on.select={pick(value)}/>
+        if not @board.is_retired { <LeadList board={@board} on.select={pick(value)}/> }
       </div>
     </div>
   </main>

@@ -14,6 +14,9 @@ pub view Recommendation(board: Board) {
         " RPM"
       </p>
       <p>"The fastest feed that has a clean square with four clean neighbors."</p>
+    } else if board.is_retired {
+      <h2><Icon name={icons.archive}/>"Retired"</h2>
+      <p>"This grid is kept for the record. It takes no new ratings, and recommends nothing."</p>
     } else {
       <h2>"No recommendation yet"</h2>
       <p>"A square has to be clean, and so do the four beside it."</p>

@@ -1,9 +1,13 @@
 // A foreman's screens. For anyone else their queries are refused, and they get the error page.
+import calls
 import editing { Draft }
 import router
+import widgets/dialog
+import ../../src/board { GridName }
 import ../../src/setup { Setup }
 import ./layout { Shell }
 import ./setup_fields { SetupFields }
+import ./words { grid_title }
 
 view NewGridScreen() at "/new-grid" in Shell {
   live known = await Server.setup.known_names()
@@ -53,5 +57,55 @@ view EditGridScreen(id: Text) at "/grids/{id}/edit" in Shell {
         <button class="primary">"Save grid"</button>
       </footer>
     </form>
+    if not @saved.has_been_rated {
+      <DeleteGrid name={GridName { id, tool: @saved.setup.tool, metal: @saved.setup.metal }}/>
+    } else if not @saved.is_retired {
+      <RetireGrid id={id}/>
+    }
   </main>
+}
+
+view RetireGrid(id: Text) {
+  <section>
+    <h2>"Retire this grid"</h2>
+    <p class="muted">
+      "If the tool is gone, or the setup has changed too much for the old ratings to apply, retire the grid and start another. Its ratings stay on record, and you can bring it back."
+    </p>
+    <div>
+      <button
+        on.click={
+          await Server.setup.set_retired(id, true)
+          router.push("/grids/{id}")
+        }
+      >
+        "Retire grid"
+      </button>
+    </div>
+  </section>
+}
+
+view DeleteGrid(name: GridName) {
+  live decision = calls.deciding_on(name)
+
+  <section>
+    <h2>"Delete this grid"</h2>
+    <p class="muted">"Nobody has rated it, so it can still be deleted."</p>
+    <div>
+      <button
+        class="danger"
+        on.click={
+          if await dialog.confirm(
+            "Delete {grid_title(name)}?",
+            accept: "Delete",
+            is_destructive: true,
+          ) {
+            await Server.setup.delete(@decision.seen)
+            router.push("/")
+          }
+        }
+      >
+        "Delete grid"
+      </button>
+    </div>
+  </section>
 }

@@ -23,8 +23,12 @@ pub view SquarePanel(board: Board, square: Square, on.close) {
         <Icon name={icons.x}/>
       </button>
     </header>
-    <Standing board={board} square={square}/>
-    <RatingForm grid={board.name} setting={square.setting}/>
+    if not board.is_retired {
+      <Standing board={board} square={square}/>
+      <RatingForm grid={board.name} setting={square.setting}/>
+    } else if square.verdict is none {
+      <p class="muted">"It has no standing rating."</p>
+    }
     if @history is some(history) and not history.is_empty() {
       <ul class="history" aria-label="Ratings" tabindex="-1">
         for rating in history { <RatingRow rating={rating}/> }
