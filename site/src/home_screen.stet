@@ -1,29 +1,70 @@
 // The first screen, which has every grid in the shop.
 import icons { Icon }
+import text_search
 import ../../src/account
 import ../../src/grids
-import ./layout { Shell }
-import ./words { grid_title }
+import ../../src/summary { Summary }
+import ./grid_card { GridCard }
+import ./layout { Logo, Shell }
 
-view HomeScreen() at "/" in Shell {
+view HomeScreen(edit search: Text = "") at "/" in Shell {
   live all_grids = await Server.grids.list()
   live is_foreman = await Server.account.is_foreman()
+  live found = @all_grids.filter(grid => matches(grid, @search))
+  live retired = @found.filter(grid => grid.is_retired)
 
   <title>"Grids"</title>
   <main class="flow">
     <header>
-      <h1>"Grids"</h1>
+      <hgroup>
+        <h1>"Grids"</h1>
+        <p>"Pick a tool and a metal to see what works, or to rate a run."</p>
+      </hgroup>
       if @is_foreman {
         <a class="button primary" href="/new-grid"><Icon name={icons.plus}/>"New grid"</a>
       }
     </header>
     if @all_grids.is_empty() {
-      <div class="empty"><h2>"No grids yet"</h2></div>
+      <NoGrids is_foreman={@is_foreman}/>
+    } else {
+      <input
+        type="search"
+        aria-label="Find a tool or a metal"
+        placeholder="Find a tool or a metal"
+        value={edit @search}
+      />
+      if @found.size == @retired.size { <p class="muted">"No grid in use matches."</p> }
+      <Cards listed={@found.filter(grid => not grid.is_retired)}/>
     }
-    <ul class="list">
-      for board in @all_grids key board.name.id {
-        <li><a href="/grids/{board.name.id}">{grid_title(board.name)}</a></li>
-      }
-    </ul>
+    if not @retired.is_empty() {
+      <details>
+        <summary>{@retired.size.with_noun("retired grid", "retired grids")}</summary>
+        <Cards listed={@retired}/>
+      </details>
+    }
   </main>
+}
+
+// Each word may be in the tool or in the metal, so "drill 304" finds a drill in 304 stainless.
+fn matches(grid: Summary, search: Str) -> Bool {
+  names = "{grid.name.tool} {grid.name.metal}"
+  search.words().list().all(word => text_search.contains(names, word))
+}
+
+view Cards(listed: List<Summary>) {
+  <ul class="cards">
+    for grid in listed key grid.name.id { <GridCard grid={grid}/> }
+  </ul>
+}
+
+view NoGrids(is_foreman: Bool) {
+  <div class="empty">
+    <Logo/>
+    <h2>"No grids yet"</h2>
+    if is_foreman {
+      <p>"Set one up for a tool and a metal, and then invite your machinists to rate it."</p>
+    } else {
+      <p>"Ask your foreman to set one up for the tool and the metal that you're running."</p>
+    }
+  </div>
 }

@@ -1,0 +1,45 @@
+// A grid on the first screen: a small picture of it, and what it recommends.
+import icons { Icon }
+import ../../src/summary { Summary, Tile }
+import ./words { feed_text, grid_title, setting_text }
+
+pub view GridCard(grid: Summary) {
+  live tiles = grid.tiles.flat_map(row => row)
+  live tried = @tiles.count(tile => tile is not :untried)
+
+  <li class="card grid-card">
+    <Thumbnail tiles={grid.tiles}/>
+    <div class="names">
+      <h2>
+        <a href="/grids/{grid.name.id}" aria-label={grid_title(grid.name)}>{grid.name.tool}</a>
+      </h2>
+      <p>{grid.name.metal}</p>
+      <small>"{@tried} of {@tiles.size} squares tried"</small>
+    </div>
+    <div class="advice">
+      if grid.recommended is some(best) {
+        <p class="best"><Icon name={icons.star}/>{setting_text(best)}</p>
+      } else {
+        <p class="muted">
+          if grid.is_retired { "Retired" } else { "No recommendation yet" }
+        </p>
+      }
+      if grid.first_lead is some(lead) {
+        <p class="lead">
+          <Icon name={icons.flask_conical}/>
+          "{lead.to_try.size.with_noun("clean run", "clean runs")} from {feed_text(lead.target.feed)}"
+        </p>
+      }
+    </div>
+  </li>
+}
+
+view Thumbnail(tiles: List<List<Tile>>) {
+  <svg class="thumbnail" viewBox="0 0 {tiles[0].size * 10} {tiles.size * 10}" aria-hidden="true">
+    for y, row in tiles key y {
+      for x, tile in row key x {
+        <rect class="is-{tile.name}" x={x * 10} y={y * 10} width="9" height="9" rx="1.5"/>
+      }
+    }
+  </svg>
+}
