@@ -4,6 +4,7 @@ import server/http
 import ./account
 import ./account_mail
 import ./grids
+import ./logbook
 import ./people
 import ./ratings
 import ./reset
@@ -21,6 +22,7 @@ pub fn config() -> http.Config {
 pub fn add(edit router: backend.Router) {
   account.add_routes(edit router)
   grids.add_routes(edit router)
+  logbook.add_routes(edit router)
   people.add_routes(edit router)
   ratings.add_routes(edit router)
   reset.add_routes(edit router)

@@ -5,6 +5,7 @@ import ./layout { Layout }
 import ./account_screen
 import ./grid_screen
 import ./home_screen
+import ./logbook_screen
 import ./people_screen
 import ./reset_screens
 import ./setup_screens

@@ -38,6 +38,10 @@ pub view Shell(children: view()) in Layout {
           <Icon name={icons.grid_3x3}/>
           "Grids"
         </a>
+        <a href="/logbook" aria-current={if @section == "logbook" { "page" }}>
+          <Icon name={icons.notebook_text}/>
+          "Logbook"
+        </a>
         if @is_foreman {
           <a href="/people" aria-current={if @section == "people" { "page" }}>
             <Icon name={icons.users}/>
