@@ -1,4 +1,4 @@
-import test_tabs { css }
+import test_tabs { css, wait }
 import server/scenarios
 import ./setup { Setup }
 import ./shop { end_mill, in_shop }
@@ -36,5 +36,26 @@ test "a search looks at tools and metals, and retired grids are set apart"
     expect tab.texts(in_use) == ["Steel"] and not tab.is_visible("1 retired grid")
     tab.type("Find a tool or a metal", "mill")
     expect tab.is_visible("No grid in use matches.") and tab.is_visible("1 retired grid")
+  })
+}
+
+test "the wall chart has each recommendation, and drops one that's lost" with scenarios, test_tabs {
+  in_shop(shop => {
+    _ = shop.dale.send(Server.setup.add(Setup { ..end_mill, tool: "Drill" }))
+    retired = shop.dale.send(Server.setup.add(Setup { ..end_mill, tool: "Tap" }))
+    shop.dale.send(Server.setup.set_retired(retired, true))
+    shop.paint(shop.ann, [".....", ".....", ".....", "..c..", ".ccc.", "..c.."])
+
+    tab = shop.bo.open_tab("/wall-chart")
+    expect tab.texts(css("tbody a, tbody strong, .setup-notes"))
+      == ["End mill", "7.5 in/min", "3,000 RPM", "Flood coolant"]
+    expect tab.is_visible("Not listed: 1 grid with no recommendation yet.")
+
+    wait(2h)
+    before = tab.texts(css("hgroup p"))
+    _ = shop.rate(shop.ann, 4000, 7.5, :rough)
+    wait(2s)
+    expect tab.is_visible("No grid has a recommendation yet.")
+    expect tab.texts(css("hgroup p")) != before
   })
 }

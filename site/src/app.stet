@@ -10,6 +10,7 @@ import ./people_screen
 import ./reset_screens
 import ./setup_screens
 import ./sign_in { SignInForm }
+import ./wall_chart_screen
 
 const config = site.Config {}
 

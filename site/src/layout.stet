@@ -42,6 +42,10 @@ pub view Shell(children: view()) in Layout {
           <Icon name={icons.notebook_text}/>
           "Logbook"
         </a>
+        <a href="/wall-chart" aria-current={if @section == "wall-chart" { "page" }}>
+          <Icon name={icons.printer}/>
+          "Wall chart"
+        </a>
         if @is_foreman {
           <a href="/people" aria-current={if @section == "people" { "page" }}>
             <Icon name={icons.users}/>

@@ -1,0 +1,85 @@
+// Every recommendation on one sheet, to print and hang by the machines.
+import fields
+import icons { Icon }
+import locale
+import extra/data_table { Column }
+import ../../share/axes { Feed, Speed }
+import ../../src/grids
+import ../../src/summary { Summary }
+import ./layout { Shell }
+import ./words { feed_text, speed_text }
+
+data Line { id: Text, metal: Text, tool: Text, feed: Feed, speed: Speed, notes: Text }
+
+Line is fields.Fields
+
+fn line_for(grid: Summary) -> Line? {
+  best = try grid.recommended
+  Line {
+    id: grid.name.id,
+    metal: grid.name.metal,
+    tool: grid.name.tool,
+    feed: best.feed,
+    speed: best.speed,
+    notes: grid.notes,
+  }
+}
+
+fn columns() -> List<Column> {
+  [
+    data_table.column("metal", "Metal"),
+    data_table.column("tool", "Tool"),
+    data_table.column("feed", "Feed rate", numeric: true),
+    data_table.column("speed", "Spindle speed", numeric: true),
+    data_table.column("notes", "Setup", sortable: false),
+  ]
+}
+
+view WallChartScreen() at "/wall-chart" in Shell {
+  live all_grids = await Server.grids.list()
+  live lines = @all_grids.filter_map(grid => line_for(grid))
+  live waiting = @all_grids.count(grid => not grid.is_retired) - @lines.size
+  live table = data_table.table(@lines, line => line.id, columns(), is_paged: false)
+  var shown_at = Clock.now()
+
+  // Paper doesn't follow new ratings, so the sheet says how old it is.
+  task stamp {
+    restart on @all_grids
+    @shown_at = Clock.now()
+  }
+
+  <title>"Wall chart"</title>
+  <main class="flow">
+    <header>
+      <hgroup>
+        <h1>"Wall chart"</h1>
+        <p>
+          "Recommended settings as of {locale.date_time(@shown_at)}. A new rating can change them."
+        </p>
+      </hgroup>
+      <button class="primary print" on.click={Window.print()}>
+        <Icon name={icons.printer}/>"Print"
+      </button>
+    </header>
+    <data_table.Table
+      table={@table}
+      label="Recommended settings"
+      empty="No grid has a recommendation yet."
+    >
+      view cell(line, field) {
+        match field {
+          "metal" => "{line.metal}"
+          "tool" => <a href="/grids/{line.id}">{line.tool}</a>
+          "feed" => <strong>{feed_text(line.feed)}</strong>
+          "speed" => <strong>{speed_text(line.speed)}</strong>
+          else => <span class="setup-notes muted">{line.notes}</span>
+        }
+      }
+    </data_table.Table>
+    if @waiting > 0 {
+      <p class="muted">
+        "Not listed: {@waiting.with_noun("grid", "grids")} with no recommendation yet."
+      </p>
+    }
+  </main>
+}
