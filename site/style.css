@@ -32,4 +32,7 @@ fieldset[name=code] { display: contents }
 .sign-in { margin-top: 8vh }
 .sign-in .logo { width: 3rem; height: 3rem; margin-bottom: 0.75rem }
 
-main.setup { max-width: 56rem; margin-inline: auto }
+main.narrow > form.card, main.narrow > form.card input { max-width: none }
+main.narrow > form.card > p { max-width: none; margin: 0 }
+
+@media print { .shell > header > .row { display: none } }

@@ -13,8 +13,11 @@ test "each card has its grid's picture, recommendation and first lead" with scen
     tab = shop.bo.open_tab("/")
     expect tab.texts(css(".names h2")) == ["Tap", "End mill"]
     expect tab.texts(css(".names small")) == ["0 of 30 squares tried", "8 of 30 squares tried"]
-    expect tab.texts(css(".advice p"))
-      == ["No recommendation yet", "10 in/min at 2,000 RPM", "2 clean runs from 15 in/min"]
+    expect tab.texts(css(".advice p")) == [
+      "No recommendation yet",
+      "10 in/min at 2,000 RPM",
+      "2 more clean runs would allow 15 in/min",
+    ]
     for (tile, x, y) in [("recommended", 10, 30), ("damaging", 0, 10), ("rough", 40, 0)] {
       expect tab.attribute(css("rect.is-{tile}"), "x") == "{x}"
       expect tab.attribute(css("rect.is-{tile}"), "y") == "{y}"

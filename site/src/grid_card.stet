@@ -27,7 +27,7 @@ pub view GridCard(grid: Summary) {
       if grid.first_lead is some(lead) {
         <p class="lead">
           <Icon name={icons.flask_conical}/>
-          "{lead.to_try.size.with_noun("clean run", "clean runs")} from {feed_text(lead.target.feed)}"
+          "{lead.to_try.size.with_noun("more clean run", "more clean runs")} would allow {feed_text(lead.target.feed)}"
         </p>
       }
     </div>

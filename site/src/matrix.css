@@ -13,6 +13,8 @@ tfoot th { padding-top: 0.25rem }
 .square, .swatch { display: grid; place-items: center; border-radius: 5px; background: var(--fill); color: var(--ink) }
 .square { position: relative; width: 100%; height: 3.25rem; padding: 0; cursor: pointer }
 .square :global(svg) { width: 1.3rem; height: 1.3rem; stroke-width: 2.5 }
+.tall .square { height: 2.35rem }
+.broad th { font-size: 0.7rem }
 .square:hover { filter: brightness(0.94) }
 .square[aria-pressed=true] { border: 3px solid var(--foreground); box-shadow: inset 0 0 0 2px var(--background) }
 .count { position: absolute; right: 0.3rem; bottom: 0.15rem; font-size: 0.7rem; font-weight: 600 }

@@ -11,17 +11,19 @@ pub view Matrix(board: Board, selected: Setting?, on.select: Setting) {
   // Tab stops at just one square, and the arrow keys move among them.
   live tab_stop = selected else board.recommended else board.rows[0].squares[0].setting
 
+  live column_width = if board.speeds.any(speed => speed >= 100_000) { 52 } else { 40 }
+
   fn move_from(setting: Setting, direction: Direction) {
     if beside(board, setting, direction) is some(next) { Window.focus(square_id(next.setting)) }
   }
 
-  <figure class="matrix">
+  <figure class="matrix" class.tall={board.rows.size > 10} class.broad={board.speeds.size > 10}>
     <p class="axis-title">"↑ Feed rate (in/min)"</p>
     <div class="scroller">
       <table
         role="grid"
         aria-label="Ratings by feed rate and spindle speed"
-        style.min-width="{board.speeds.size * 40 + 32}px"
+        style.min-width="{board.speeds.size * @column_width + 32}px"
       >
         <tbody>
           for row in board.rows key row.feed.units {

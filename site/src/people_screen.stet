@@ -1,4 +1,6 @@
-// The staff's list of accounts. For anyone else the query is refused, and they get the error page.
+// A foreman's list of accounts. For anyone else the query is refused, and they get the error page.
+import avatar { Avatar }
+import widgets/toasts
 import ../../src/account
 import ../../src/people { Person }
 import ../../src/roles { Role }
@@ -10,7 +12,14 @@ view PeopleScreen() at "/people" in Shell {
 
   <title>"People"</title>
   <main class="flow narrow">
-    <h1>"People"</h1>
+    <header>
+      <hgroup>
+        <h1>"People"</h1>
+        <p>
+          "Machinists rate settings, and foremen also set up grids. If you disable someone, their ratings still stand."
+        </p>
+      </hgroup>
+    </header>
     <ul class="list">
       for person in @everyone { <PersonRow person={person} is_admin={@is_admin}/> }
     </ul>
@@ -20,6 +29,7 @@ view PeopleScreen() at "/people" in Shell {
       on.submit={
         await Server.people.invite(form)
         form.reset()
+        toasts.show("Their invitation is on its way.", kind: :success)
       }
     >
       <Field label="Their name" name="name" required autocomplete="off"/>
@@ -42,37 +52,38 @@ view PeopleScreen() at "/people" in Shell {
 
 view PersonRow(person: Person, is_admin: Bool) {
   <li tabindex="-1">
+    <Avatar name={person.name}/>
     <div>
-      "{person.name} ({person.email})"
-      <small>
-        {person.role.name}
-        if person.is_invited { ", invited" }
-      </small>
+      {person.name}
+      <small>"{person.role.name} · {person.email}"</small>
     </div>
-    if person.may_change {
-      for role in Role.all.filter(it => is_admin and it != person.role) key role {
-        <button
-          aria-label="Make {person.email} {role.name}"
-          on.click={await Server.people.set_role(person.id, role)}
-        >
-          "Make {role.name}"
-        </button>
-      }
-      verb = if person.is_disabled { "Enable" } else { "Disable" }
-      <button
-        aria-label="{verb} {person.email}"
-        on.click={await Server.people.set_disabled(person.id, not person.is_disabled)}
-      >
-        {verb}
-      </button>
-      if person.is_invited {
-        <button
-          aria-label="Delete {person.email}"
-          on.click={await Server.people.withdraw(person.id)}
-        >
-          "Delete"
-        </button>
-      }
-    }
+    if person.is_invited { <span class="badge primary">"Invited"</span> }
+    if person.is_disabled { <span class="badge warning">"Disabled"</span> }
+    if person.may_change { <PersonButtons person={person} is_admin={is_admin}/> }
   </li>
+}
+
+view PersonButtons(person: Person, is_admin: Bool) {
+  <span class="row">
+    for role in Role.all.filter(it => is_admin and it != person.role) key role {
+      <button
+        aria-label="Make {person.email} {role.name}"
+        on.click={await Server.people.set_role(person.id, role)}
+      >
+        "Make {role.name}"
+      </button>
+    }
+    verb = if person.is_disabled { "Enable" } else { "Disable" }
+    <button
+      aria-label="{verb} {person.email}"
+      on.click={await Server.people.set_disabled(person.id, not person.is_disabled)}
+    >
+      {verb}
+    </button>
+    if person.is_invited {
+      <button aria-label="Delete {person.email}" on.click={await Server.people.withdraw(person.id)}>
+        "Delete"
+      </button>
+    }
+  </span>
 }

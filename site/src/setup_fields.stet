@@ -12,7 +12,7 @@ pub view SetupFields(edit draft: Draft<Setup>, known: KnownNames, is_name_fixed:
       value={edit @draft.tool}
       list="tools"
       readonly={is_name_fixed}
-      placeholder="1/2\u{2033} carbide end mill"
+      placeholder="Half-inch carbide end mill"
       required
     />
     <Field
@@ -33,20 +33,18 @@ pub view SetupFields(edit draft: Draft<Setup>, known: KnownNames, is_name_fixed:
   <datalist id="metals">
     for metal in known.metals { <option value={metal}></option> }
   </datalist>
-  <div class="columns">
-    <Field
-      label="Spindle speeds (RPM)"
-      value={edit @draft.speeds}
-      placeholder="2000 to 5000 by 500"
-      required
-    />
-    <Field
-      label="Feed rates (in/min)"
-      value={edit @draft.feeds}
-      placeholder="8, 10, 12.5, 15, 20"
-      required
-    />
-  </div>
+  <Field
+    label="Spindle speeds (RPM)"
+    value={edit @draft.speeds}
+    placeholder="2000 to 5000 by 500"
+    required
+  />
+  <Field
+    label="Feed rates (in/min)"
+    value={edit @draft.feeds}
+    placeholder="8, 10, 12.5, 15, 20"
+    required
+  />
   <p class="muted">
     "List them with commas, or write a run such as “10 to 40 by 5”. Go a step past what you'd use on each side, since an edge square is never recommended."
   </p>

@@ -14,7 +14,7 @@ view NewGridScreen() at "/new-grid" in Shell {
   var draft = Draft<Setup>.blank()
 
   <title>"New grid"</title>
-  <main class="flow setup">
+  <main class="flow narrow">
     <h1>"New grid"</h1>
     <form
       class="card"
@@ -40,7 +40,7 @@ view EditGridScreen(id: Text) at "/grids/{id}/edit" in Shell {
   var draft = Draft.of(@saved.setup)
 
   <title>"Edit grid"</title>
-  <main class="flow setup">
+  <main class="flow narrow">
     <h1>"Edit grid"</h1>
     <form
       class="card"

@@ -20,3 +20,6 @@ form > button { width: 100%; min-height: 2.75rem }
 .history li:last-child { padding-bottom: 0 }
 .history :is(p, small) { flex-basis: 100%; margin: 0; overflow-wrap: anywhere }
 .history small, .withdrawn { color: var(--muted-foreground) }
+
+/* The heading gets the focus, and on a phone that should scroll the whole form into view. */
+@media (max-width: 899px) { h2 { scroll-margin-bottom: 24rem } }

@@ -29,8 +29,8 @@ fn columns() -> List<Column> {
   [
     data_table.column("metal", "Metal"),
     data_table.column("tool", "Tool"),
-    data_table.column("feed", "Feed rate", numeric: true),
-    data_table.column("speed", "Spindle speed", numeric: true),
+    data_table.column("feed", "Feed rate", width: 150, numeric: true),
+    data_table.column("speed", "Spindle speed", width: 150, numeric: true),
     data_table.column("notes", "Setup", sortable: false),
   ]
 }
@@ -72,7 +72,9 @@ view WallChartScreen() at "/wall-chart" in Shell {
           "tool" => <a href="/grids/{line.id}">{line.tool}</a>
           "feed" => <strong>{feed_text(line.feed)}</strong>
           "speed" => <strong>{speed_text(line.speed)}</strong>
-          else => <span class="setup-notes muted">{line.notes}</span>
+          else => if not line.notes.is_blank() {
+            <span class="setup-notes muted">{line.notes}</span>
+          }
         }
       }
     </data_table.Table>
