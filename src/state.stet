@@ -6,6 +6,7 @@ import server/saved_state
 import server/store
 import ../share/axes { Axes, Setting }
 import ../share/verdicts { Verdict }
+import ./conditions
 import ./roles { Role }
 
 // A form shows the message that follows each `where`.
@@ -93,71 +94,49 @@ pub State is saved_state.Stored {
   // This runs after every change, whichever mutation, job or sign-up made it. If a rule is broken,
   // nothing is saved. state.tests breaks each one on purpose.
   fn rules(before: State, after: State, edit tx: saved_state.Tx) {
-    State { names, grids, ratings } = after
+    // A new table won't compile until it's listed here, as a reminder to give it rules.
+    State { names: _, grids: _, ratings: _ } = after
 
-    only_own_name = names.all_changes(before.names, (member_id, _, _) => member_id == tx.user_id)
     tx.guard_rule(
       "only a foreman can set someone else's name",
-      only_own_name or tx.role >= Role.foreman.rank(),
+      conditions.only_foremen_rename_others(before, after, tx),
     )
 
-    is_foreman_or_no_change =
-      tx.role >= Role.foreman.rank() or grids.all_changes(before.grids, (_, _, _) => false)
-    kept_is_foreman_or_no_change =
-      tx.keeps_rule("only a foreman sets up or changes a grid", is_foreman_or_no_change)
-    proved require kept_is_foreman_or_no_change
+    // No mutation breaks these. `stet prove` shows it.
+    kept_by_foreman = tx.keeps_rule(
+      "only a foreman sets up or changes a grid",
+      conditions.only_foremen_change_grids(before, after, tx),
+    )
+    proved require kept_by_foreman
 
-    is_signed_honestly = ratings.all_changes(before.ratings, (_, old_rating, new_rating) => {
-      added = new_rating else return true
-      old_rating is not none or (added.author_id == tx.user_id and added.rated_at == tx.now)
-    })
-
-    kept_is_signed_honestly = tx.keeps_rule(
+    kept_honest = tx.keeps_rule(
       "nobody rates in someone else's name, or backdates a rating",
-      is_signed_honestly,
+      conditions.new_ratings_are_honest(before, after, tx),
     )
-    proved require kept_is_signed_honestly
+    proved require kept_honest
 
-    only_own_ratings =
-      ratings.all_old_rows(before.ratings, rating => rating.author_id == tx.user_id)
-    kept_only_own_ratings =
-      tx.keeps_rule("only the person who gave a rating can withdraw it", only_own_ratings)
-    proved require kept_only_own_ratings
-
-    only_withdrawals = ratings.all_changes(before.ratings, (_, old_rating, new_rating) => {
-      previous = old_rating else return true
-      previous.withdrawn_at is none and new_rating == Rating { ..previous, withdrawn_at: tx.now }
-    })
-
-    kept_only_withdrawals = tx.keeps_rule("a rating is never edited or erased", only_withdrawals)
-    proved require kept_only_withdrawals
-
-    is_on_a_square = ratings.all_new_values(
-      before.ratings,
-      rating => (rating.grid_id, rating.setting),
-      ((grid_id, setting)) => grids.get(grid_id) is some(grid)
-        and not grid.is_retired
-        and grid.axes.has(setting),
+    kept_by_author = tx.keeps_rule(
+      "only the person who gave a rating can withdraw it",
+      conditions.only_authors_change_ratings(before, after, tx),
     )
-    kept_is_on_a_square =
-      tx.keeps_rule("a new rating is for a square of a grid that's in use", is_on_a_square)
-    proved require kept_is_on_a_square
+    proved require kept_by_author
 
-    // Without this, a foreman could be rid of a rating by changing the grid under it.
-    keeps_its_ratings = grids.all_changes(before.grids, (id, old_grid, new_grid) => {
-      previous = old_grid else return true
-      after.ratings_of(id).all(rating => {
-        new_grid is some(grid)
-          and grid.tool == previous.tool
-          and grid.metal == previous.metal
-          and (rating.withdrawn_at is not none
-            or not previous.axes.has(rating.setting)
-            or grid.axes.has(rating.setting))
-      })
-    })
+    kept_on_record = tx.keeps_rule(
+      "a rating is never edited or erased",
+      conditions.ratings_are_only_withdrawn(before, after, tx),
+    )
+    proved require kept_on_record
 
-    kept_keeps_its_ratings =
-      tx.keeps_rule("no change to a grid gets rid of a rating", keeps_its_ratings)
-    proved require kept_keeps_its_ratings
+    kept_on_square = tx.keeps_rule(
+      "a new rating is for a square of a grid that's in use",
+      conditions.new_ratings_are_on_squares(before, after),
+    )
+    proved require kept_on_square
+
+    kept_in_place = tx.keeps_rule(
+      "no change to a grid gets rid of a rating",
+      conditions.grids_keep_their_ratings(before, after),
+    )
+    proved require kept_in_place
   }
 }

@@ -1,0 +1,56 @@
+// The conditions behind `State.rules`. Each compares the State before a change with the one after.
+import server/saved_state { Tx }
+import ./roles { Role }
+import ./state { Grid, Rating, State }
+
+pub fn only_foremen_rename_others(before: State, after: State, tx: Tx) -> Bool {
+  tx.role >= Role.foreman.rank()
+    or after.names.all_changes(before.names, (id, _, _) => id == tx.user_id)
+}
+
+pub fn only_foremen_change_grids(before: State, after: State, tx: Tx) -> Bool {
+  tx.role >= Role.foreman.rank() or after.grids.all_changes(before.grids, (_, _, _) => false)
+}
+
+pub fn new_ratings_are_honest(before: State, after: State, tx: Tx) -> Bool {
+  after.ratings.all_changes(before.ratings, (_, old_rating, new_rating) => {
+    added = new_rating else return true
+    old_rating is not none or (added.author_id == tx.user_id and added.rated_at == tx.now)
+  })
+}
+
+pub fn only_authors_change_ratings(before: State, after: State, tx: Tx) -> Bool {
+  after.ratings.all_old_rows(before.ratings, rating => rating.author_id == tx.user_id)
+}
+
+pub fn ratings_are_only_withdrawn(before: State, after: State, tx: Tx) -> Bool {
+  after.ratings.all_changes(before.ratings, (_, old_rating, new_rating) => {
+    previous = old_rating else return true
+    previous.withdrawn_at is none and new_rating == Rating { ..previous, withdrawn_at: tx.now }
+  })
+}
+
+pub fn new_ratings_are_on_squares(before: State, after: State) -> Bool {
+  after.ratings.all_new_values(
+    before.ratings,
+    rating => (rating.grid_id, rating.setting),
+    ((id, setting)) => after.grids.get(id) is some(grid)
+      and not grid.is_retired
+      and grid.axes.has(setting),
+  )
+}
+
+// Without this, a foreman could be rid of a rating by changing the grid under it.
+pub fn grids_keep_their_ratings(before: State, after: State) -> Bool {
+  after.grids.all_changes(before.grids, (id, old_grid, new_grid) => {
+    previous = old_grid else return true
+    after.ratings_of(id).all(rating => new_grid is some(grid) and survives(rating, previous, grid))
+  })
+}
+
+fn survives(rating: Rating, previous: Grid, grid: Grid) -> Bool {
+  loses_its_square = previous.axes.has(rating.setting) and not grid.axes.has(rating.setting)
+  grid.tool == previous.tool
+    and grid.metal == previous.metal
+    and not (rating.withdrawn_at is none and loses_its_square)
+}
