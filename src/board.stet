@@ -3,7 +3,7 @@ import ../share/axes { Feed, Setting, Speed }
 import ../share/verdicts { Verdict }
 import ./chart { Chart }
 import ./leads { Lead }
-import ./promises { qualifies, stands_at }
+import ./promises { is_worst, qualifies, stands_at }
 import ./room
 import ./state { Grid, Rating }
 
@@ -33,6 +33,13 @@ pub fn board_of(id: Str, grid: Grid, ratings: [Rating]) -> Board {
   spec speeds = grid.axes.speeds
   spec feeds = grid.axes.feeds
 
+  // Each square shows its worst standing rating.
+  claim every row in result.rows {
+    every square in row.squares {
+      is_worst(square.verdict, ratings, square.setting.speed, square.setting.feed)
+    }
+  }
+
   // The recommended square is clean, and so are all four of its neighbors.
   claim if result.recommended is some(best) {
     any column in 0..speeds.size {
@@ -60,6 +67,12 @@ pub fn board_of(id: Str, grid: Grid, ratings: [Rating]) -> Board {
     }
   }
 
+  // Nobody is asked to try a setting that has a standing rating, or for a feed that's no faster.
+  claim every lead in result.leads {
+    (every setting in lead.to_try { is_worst(none, ratings, setting.speed, setting.feed) })
+      and (if result.recommended is some(best) { lead.target.feed > best.feed })
+  }
+
   // Nobody could report new damage on a retired grid, so it gives no advice.
   claim if grid.is_retired { result.recommended is none and result.leads.is_empty() }
 
@@ -73,9 +86,24 @@ pub fn board_of(id: Str, grid: Grid, ratings: [Rating]) -> Board {
   }
 
   recommended = room.fastest(roomy)
-  counts = standing_counts(ratings)
-  rows = grid.axes.feeds.reversed().map(feed => {
-    squares = grid.axes.speeds.map(speed => {
+  Board {
+    name: name_of(id, grid),
+    notes: grid.notes,
+    is_retired: grid.is_retired,
+    speeds: grid.axes.speeds,
+    rows: rows_of(chart, standing_counts(ratings), roomy),
+    recommended,
+    leads: if grid.is_retired { [] } else { leads.find(chart, recommended) },
+  }
+}
+
+fn rows_of(chart: Chart, counts: Map<Setting, Int>, roomy: [Setting]) -> List<Row> {
+  claim every row in result {
+    every square in row.squares { square.verdict == chart.verdicts.get(square.setting) }
+  }
+
+  chart.axes.feeds.reversed().map(feed => {
+    squares = chart.axes.speeds.map(speed => {
       setting = Setting { speed, feed }
       Square {
         setting,
@@ -87,16 +115,6 @@ pub fn board_of(id: Str, grid: Grid, ratings: [Rating]) -> Board {
 
     Row { feed, squares }
   })
-
-  Board {
-    name: name_of(id, grid),
-    notes: grid.notes,
-    is_retired: grid.is_retired,
-    speeds: grid.axes.speeds,
-    rows,
-    recommended,
-    leads: if grid.is_retired { [] } else { leads.find(chart, recommended) },
-  }
 }
 
 fn standing_counts(ratings: [Rating]) -> Map<Setting, Int> {

@@ -1,10 +1,28 @@
 // The brief's rules, in terms of the saved ratings alone. board.stet claims that what it sends to
-// the page follows them. They share no code with what they check, and are never run.
+// the page follows them. They share no code with what they check.
 import ../share/axes { Axes, Feed, Setting, Speed }
+import ../share/verdicts { Verdict }
 import ./state { Rating }
 
 pub spec fn stands_at(rating: Rating, speed: Speed, feed: Feed) -> Bool {
   rating.withdrawn_at is none and rating.setting.speed == speed and rating.setting.feed == feed
+}
+
+pub spec fn is_worst(shown: Verdict?, ratings: [Rating], speed: Speed, feed: Feed) -> Bool {
+  shown
+    == if stands_as(:damaging, ratings, speed, feed) {
+      some(Verdict.damaging)
+    } else if stands_as(:rough, ratings, speed, feed) {
+      some(Verdict.rough)
+    } else if stands_as(:clean, ratings, speed, feed) {
+      some(Verdict.clean)
+    } else {
+      none
+    }
+}
+
+spec fn stands_as(verdict: Verdict, ratings: [Rating], speed: Speed, feed: Feed) -> Bool {
+  any rating in ratings { stands_at(rating, speed, feed) and rating.verdict == verdict }
 }
 
 // Someone has tried this setting, and nobody says that it's worse than clean.
