@@ -1,0 +1,108 @@
+// What happens between people: calls that cross, screens that are out of date, and restarts.
+import calls { Edit, Seen }
+import test_tabs { BrowserTab, css, wait }
+import server/scenarios { TestClient, kill, power_loss, start }
+import ../share/axes { Setting }
+import ./account { signed_in }
+import ./grids
+import ./people { invited }
+import ./ratings
+import ./setup { Setup }
+import ./shop { Shop, end_mill, in_shop, picture_on }
+
+// Opens the square at 10 in/min and 2,000 RPM, and picks a rating without saving it.
+fn about_to_rate(shop: Shop, who: TestClient, verdict: Str) -> BrowserTab {
+  tab = who.open_tab("/grids/{shop.grid_id}?speed=2000&feed=10")
+  tab.click(verdict)
+  tab
+}
+
+test "two ratings that cross both count, and the worse one shows" with scenarios, test_tabs {
+  (anns_delay, bos_delay) = each((3s, 5s), (5s, 3s), (4s, 4s))
+  in_shop(shop => {
+    (ann, bo) = (about_to_rate(shop, shop.ann, "Clean"), about_to_rate(shop, shop.bo, "Damaging"))
+    ann.set_network(:late_request(anns_delay), only: "/_calls/ratings/add")
+    bo.set_network(:late_request(bos_delay), only: "/_calls/ratings/add")
+    ann.click("Save rating")
+    bo.click("Save rating")
+    wait(1m)
+    for tab in [ann, bo] {
+      expect picture_on(tab)[3] == ".d..."
+      expect tab.texts(css(".history .author")) == ["bo", "ann"]
+    }
+  })
+}
+
+test "a rating whose reply is lost is saved once" with scenarios, test_tabs {
+  in_shop(shop => {
+    tab = about_to_rate(shop, shop.ann, "Rough")
+    tab.set_network(:lost_reply(1), only: "/_calls/ratings/add")
+    tab.click("Save rating")
+    wait(1m)
+    expect tab.texts(css(".history .verdict")) == ["Rough"]
+  })
+}
+
+test "a rating that's overtaken by the foreman is refused, with the reason"
+    with scenarios, test_tabs {
+  in_shop(shop => {
+    tab = about_to_rate(shop, shop.ann, "Damaging")
+    tab.set_network(:late_request(5s), only: "/_calls/ratings/add")
+    tab.click("Save rating")
+    shop.dale.send(Server.setup.set_retired(shop.grid_id, true))
+    wait(6s)
+    expect shop.ratings_at(2000, 10).is_empty()
+    expect tab.has_text(css("body"), "This grid has been retired, so it takes no new ratings.")
+  })
+}
+
+test "an edit that's overtaken by a rating can't take its square away" with scenarios, test_tabs {
+  in_shop(shop => {
+    tab = shop.dale.open_tab("/grids/{shop.grid_id}/edit")
+    tab.type("Feed rates (in/min)", "5, 15, 20")
+    tab.set_network(:late_request(5s), only: "/_calls/setup/update")
+    tab.click("Save grid")
+    _ = shop.rate(shop.ann, 2000, 10, :damaging)
+    wait(6s)
+    expect tab.is_visible("Keep 10 in/min, since it has a standing rating.")
+  })
+}
+
+test "someone else's rating doesn't disturb one that's being written" with scenarios, test_tabs {
+  in_shop(shop => {
+    tab = about_to_rate(shop, shop.ann, "Rough")
+    tab.type("Note (optional)", "Squeal")
+    _ = shop.rate(shop.bo, 2000, 10, :clean)
+    wait(2s)
+    tab.click("Save rating")
+    expect shop.ratings_at(2000, 10).map(it => (it.verdict, it.note))
+      == [(:rough, "Squeal"), (:clean, "")]
+  })
+}
+
+test "ratings and withdrawals outlast a power cut, and a resent one isn't doubled" with scenarios {
+  in_shop(shop => {
+    shop.paint(shop.ann, [".....", ".....", ".c...", "ccc..", ".c...", "....."])
+    shop.bo.send(Server.ratings.withdraw(shop.rate(shop.bo, 2000, 10, :damaging)))
+    same_call = shop.bo.with_header("idempotency-key", "k1")
+    _ = shop.rate(same_call, 5000, 25, :rough)
+    before = shop.ann.send(Server.grids.one(shop.grid_id))
+    power_loss()
+    start([])
+    _ = shop.rate(same_call, 5000, 25, :rough)
+    expect shop.ann.send(Server.grids.one(shop.grid_id)) == before
+    expect before.recommended == Setting { speed: 2000, feed: 10 }
+  })
+}
+
+test "a rating still stands a year after its author has left" with scenarios {
+  in_shop(shop => {
+    (cy, cy_id) = invited("cy")
+    id = shop.rate(cy, 2000, 10, :damaging)
+    shop.dale.send(Server.people.set_disabled(cy_id, true))
+    expect cy.send(Server.ratings.withdraw(id)) fails e and e.kind is :signed_out
+    scenarios.wait(365 * scenarios.day)
+    board = signed_in("ann").send(Server.grids.one(shop.grid_id))
+    expect board.rows[3].squares[1].verdict == :damaging
+  })
+}
