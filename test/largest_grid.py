@@ -1,0 +1,71 @@
+#!/usr/bin/env python3
+"""Starts the built server, rates every square of the largest grid from eight threads at once, and
+checks what it recommends."""
+import concurrent.futures
+import http.cookiejar
+import json
+import os
+import subprocess
+import time
+import urllib.error
+import urllib.request
+import uuid
+
+URL = os.environ["URL"]
+ADMIN = {"email": "admin@example.com", "password": "a-long-password"}
+browser = urllib.request.build_opener(urllib.request.HTTPCookieProcessor(http.cookiejar.CookieJar()))
+
+
+def call(name, **arguments):
+    headers = {"Content-Type": "application/json", "Origin": URL, "Idempotency-Key": str(uuid.uuid4())}
+    request = urllib.request.Request(f"{URL}/_calls/{name}", json.dumps(arguments).encode(), headers)
+    try:
+        return json.loads(browser.open(request, timeout=30).read() or "null")
+    except urllib.error.HTTPError as refusal:
+        raise SystemExit(f"{name}: {refusal.code} {refusal.read()}")
+
+
+def wait_for_server():
+    for _ in range(300):
+        try:
+            return urllib.request.urlopen(f"{URL}/healthz")
+        except OSError:
+            time.sleep(0.1)
+    raise SystemExit("The server didn't start.")
+
+
+def rate(grid, square):
+    # The two fastest feeds are rough, so the third fastest is the last clean one.
+    verdict = "rough" if square["setting"]["feed"] >= 9_999 else "clean"
+    call("ratings/add", seen=grid, setting=square["setting"], verdict=verdict, note="語" * 300)
+
+
+def check_largest_grid():
+    call("account/sign_in", **ADMIN)
+    setup = {
+        "tool": "語" * 80,
+        "metal": "語" * 60,
+        "notes": "語" * 1_000,
+        "speeds": "186,000 to 200,000 by 1,000",
+        "feeds": "9,986 to 10,000 by 1",
+    }
+    grid_id = call("setup/add", setup=setup)
+    board = call("grids/one", id=grid_id)
+    squares = [square for row in board["rows"] for square in row["squares"]]
+    with concurrent.futures.ThreadPoolExecutor(8) as pool:
+        list(pool.map(lambda square: rate(board["name"], square), squares))
+
+    board = call("grids/one", id=grid_id)
+    assert [square["standing_ratings"] for row in board["rows"] for square in row["squares"]] == [1] * 225
+    assert board["recommended"] == {"speed": 187_000, "feed": 9_997}, board["recommended"]
+
+
+if __name__ == "__main__":
+    settings = {"ADMIN_EMAIL": ADMIN["email"], "ADMIN_PASSWORD": ADMIN["password"]}
+    server = subprocess.Popen([os.environ["PROGRAM"]], env=os.environ | settings)
+    try:
+        wait_for_server()
+        check_largest_grid()
+    finally:
+        server.terminate()
+        server.wait()
