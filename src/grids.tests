@@ -35,12 +35,15 @@ test "each square shows its worst standing rating, whichever came first" with sc
   })
 }
 
-test "a rating colors only its own grid" with scenarios, test_tabs {
+test "a rating shows only on its own grid" with scenarios, test_tabs {
   in_shop(shop => {
     other = shop.dale.send(Server.setup.add(Setup { ..end_mill, metal: "Bronze" }))
     _ = shop.rate(shop.ann, 2000, 10, :damaging)
     tab = shop.ann.open_tab("/grids/{other}")
     expect tab.count(css(".square.is-untried")) == 30
+    tab.click("10 in/min at 2,000 RPM: untried")
+    expect tab.is_visible("Untried. It has no standing rating.")
+      and tab.count(css(".history li")) == 0
     tab.visit("/grids/nothing")
     expect tab.is_visible("There's no such grid. It may have been deleted.")
   })
@@ -83,6 +86,9 @@ test "the page points out what to try, and a clean run there pays off" with scen
     expect tab.count(css(".square.is-lead")) == 7 and tab.count(css(".tries .danger")) == 2
     expect tab.name_of(css(".square.is-next")) == "20 in/min at 2,000 RPM: untried, worth trying"
 
+    tab.click("15 in/min at 4,000 RPM: untried, worth trying")
+    expect tab.texts(css(".standing p"))
+      == ["Untried. Clean runs here and on 1 more would qualify 15 in/min at 3,000 RPM."]
     tab.click(css(".leads li:first-child button"))
     expect tab.is_visible("Untried. A clean run here would qualify 15 in/min at 2,000 RPM.")
     expect tab.is_visible("Take care: a setting next to this one has done damage.")
