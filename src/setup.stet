@@ -1,4 +1,5 @@
-// How a foreman sets up grids. Each export takes `Staff`, so a machinist is refused.
+// How a foreman sets up, changes and retires grids. Each export takes `Staff`, so a machinist is
+// refused.
 import calls { Edit, Seen }
 import text_search
 import unicode
