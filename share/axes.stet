@@ -23,6 +23,17 @@ pub fn Axes.has(self, setting: Setting) -> Bool {
   @speeds.has(setting.speed) and @feeds.has(setting.feed)
 }
 
+// No speed or feed is on a grid twice, so a setting names just one square.
+pub proof fn steps_are_in_order(axes: Axes) {
+  claim every high in 0..axes.speeds.size {
+    every low in 0..high { axes.speeds[low] < axes.speeds[high] }
+  }
+
+  claim every high in 0..axes.feeds.size {
+    every low in 0..high { axes.feeds[low] < axes.feeds[high] }
+  }
+}
+
 pub fn is_rising<T: Ordered>(steps: [T]) -> Bool {
   for i in 1..steps.size {
     if steps[i - 1] >= steps[i] { return false }

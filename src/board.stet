@@ -3,7 +3,7 @@ import ../share/axes { Feed, Setting, Speed }
 import ../share/verdicts { Verdict }
 import ./chart { Chart }
 import ./leads { Lead }
-import ./promises { is_worst, qualifies, stands_at }
+import ./promises { count_standing, is_worst, qualifies, stands_at }
 import ./room
 import ./state { Grid, Rating }
 
@@ -33,10 +33,34 @@ pub fn board_of(id: Str, grid: Grid, ratings: [Rating]) -> Board {
   spec speeds = grid.axes.speeds
   spec feeds = grid.axes.feeds
 
-  // Each square shows its worst standing rating.
+  // The advice is given for this tool and this metal.
+  claim result.name == GridName { id, tool: grid.tool, metal: grid.metal }
+  claim result.notes == grid.notes and result.is_retired == grid.is_retired
+
+  // Every square of the grid is there, once and in its place.
+  claim result.speeds == speeds and result.rows.size == feeds.size
+  claim every from_top, row in result.rows {
+    row.feed == feeds[feeds.size - 1 - from_top]
+      and row.squares.size == speeds.size
+      and every column, square in row.squares {
+        square.setting == Setting { speed: speeds[column], feed: row.feed }
+      }
+  }
+
+  // Each square shows its worst standing rating, and how many it has.
   claim every row in result.rows {
     every square in row.squares {
       is_worst(square.verdict, ratings, square.setting.speed, square.setting.feed)
+        and square.standing_ratings == count_standing(ratings, square.setting)
+    }
+  }
+
+  // A square is marked as having room for error just if it qualifies, on a grid that's in use.
+  claim every from_top, row in result.rows {
+    every column, square in row.squares {
+      square.has_room
+        == (not grid.is_retired
+          and qualifies(grid.axes, ratings, column, feeds.size - 1 - from_top))
     }
   }
 
@@ -52,10 +76,13 @@ pub fn board_of(id: Str, grid: Grid, ratings: [Rating]) -> Board {
   }
 
   // If any square of a grid in use qualifies, one is recommended, and its feed is at least as fast.
+  // A tie goes to the lowest spindle speed.
   claim every column in 0..speeds.size {
     every row in 0..feeds.size {
       if not grid.is_retired and qualifies(grid.axes, ratings, column, row) {
-        result.recommended is some(best) and best.feed >= feeds[row]
+        result.recommended is some(best)
+          and best.feed >= feeds[row]
+          and (if best.feed == feeds[row] { best.speed <= speeds[column] })
       }
     }
   }
@@ -76,6 +103,7 @@ pub fn board_of(id: Str, grid: Grid, ratings: [Rating]) -> Board {
   // Nobody could report new damage on a retired grid, so it gives no advice.
   claim if grid.is_retired { result.recommended is none and result.leads.is_empty() }
 
+  proof axes.steps_are_in_order(grid.axes)
   chart = Chart.of(grid.axes, ratings)
   roomy: List<Setting> = if grid.is_retired { [] } else { room.with_room(chart) }
   prove every column in 1..speeds.size - 1 {
@@ -118,6 +146,10 @@ fn rows_of(chart: Chart, counts: Map<Setting, Int>, roomy: [Setting]) -> List<Ro
 }
 
 fn standing_counts(ratings: [Rating]) -> Map<Setting, Int> {
+  claim every setting: Setting {
+    (result.get(setting) else 0) == count_standing(ratings, setting)
+  }
+
   var counts = Map<Setting, Int>()
   for rating in ratings {
     if rating.is_standing() { counts.get_or_insert(rating.setting, 0) += 1 }

@@ -8,6 +8,10 @@ pub spec fn stands_at(rating: Rating, speed: Speed, feed: Feed) -> Bool {
   rating.withdrawn_at is none and rating.setting.speed == speed and rating.setting.feed == feed
 }
 
+pub spec fn count_standing(ratings: [Rating], setting: Setting) -> Int {
+  ratings.count(rating => stands_at(rating, setting.speed, setting.feed))
+}
+
 pub spec fn is_worst(shown: Verdict?, ratings: [Rating], speed: Speed, feed: Feed) -> Bool {
   shown
     == if stands_as(:damaging, ratings, speed, feed) {
