@@ -1,9 +1,13 @@
 // A grid as the page draws it.
+part proofs/board
+
 import ../share/axes { Feed, Setting, Speed }
 import ../share/verdicts { Verdict }
 import ./chart { Chart }
 import ./leads { Lead }
-import ./promises { count_standing, is_worst, qualifies, stands_at }
+import ./promises {
+  count_standing, is_lead_to, is_promising, is_worst, may_precede, qualifies, stands_at,
+}
 import ./room
 import ./state { Grid, Rating }
 
@@ -100,6 +104,28 @@ pub fn board_of(id: Str, grid: Grid, ratings: [Rating]) -> Board {
       and (if result.recommended is some(best) { lead.target.feed > best.feed })
   }
 
+  // Each lead aims at a promising square, and asks for just the tries that it lacks.
+  claim every lead in result.leads {
+    any column in 0..speeds.size {
+      any row in 0..feeds.size { is_lead_to(lead, grid.axes, ratings, column, row) }
+    }
+  }
+
+  claim every lead in result.leads { not lead.to_try.is_empty() }
+
+  // No promising square that would beat the recommendation is left out.
+  claim every column in 0..speeds.size {
+    every row in 0..feeds.size {
+      if not grid.is_retired
+          and is_promising(grid.axes, ratings, column, row)
+          and (if result.recommended is some(best) { feeds[row] > best.feed }) {
+        any lead in result.leads { is_lead_to(lead, grid.axes, ratings, column, row) }
+      }
+    }
+  }
+
+  claim every i in 1..result.leads.size { may_precede(result.leads[i - 1], result.leads[i]) }
+
   // Nobody could report new damage on a retired grid, so it gives no advice.
   claim if grid.is_retired { result.recommended is none and result.leads.is_empty() }
 
@@ -114,6 +140,30 @@ pub fn board_of(id: Str, grid: Grid, ratings: [Rating]) -> Board {
   }
 
   recommended = room.fastest(roomy)
+  found: List<Lead> = if grid.is_retired { [] } else { leads.find(chart, recommended) }
+  prove every column in 1..speeds.size - 1 {
+    every row in 1..feeds.size - 1 {
+      is_promising(grid.axes, ratings, column, row)
+        == leads.is_open(chart, room.cross_at(grid.axes, column, row))
+    }
+  } by {
+    open_means_promising(chart, ratings, column, row)
+  }
+
+  prove every lead in found {
+    every column in 1..speeds.size - 1 {
+      every row in 1..feeds.size - 1 {
+        if leads.completes(lead, chart, room.cross_at(grid.axes, column, row)) {
+          is_lead_to(lead, grid.axes, ratings, column, row)
+            and lead.target.feed == feeds[row]
+            and (if lead.to_try.is_empty() { qualifies(grid.axes, ratings, column, row) })
+        }
+      }
+    }
+  } by {
+    completing_means_leading(lead, chart, ratings, column, row)
+  }
+
   Board {
     name: name_of(id, grid),
     notes: grid.notes,
@@ -121,7 +171,7 @@ pub fn board_of(id: Str, grid: Grid, ratings: [Rating]) -> Board {
     speeds: grid.axes.speeds,
     rows: rows_of(chart, standing_counts(ratings), roomy),
     recommended,
-    leads: if grid.is_retired { [] } else { leads.find(chart, recommended) },
+    leads: found,
   }
 }
 

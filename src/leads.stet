@@ -15,8 +15,35 @@ pub fn find(chart: Chart, best: Setting?) -> List<Lead> {
       and (if best is some(current) { lead.target.feed > current.feed })
   }
 
+  claim every lead in result {
+    any column in 1..chart.axes.speeds.size - 1 {
+      any row in 1..chart.axes.feeds.size - 1 {
+        completes(lead, chart, room.cross_at(chart.axes, column, row))
+      }
+    }
+  }
+
+  claim every column in 1..chart.axes.speeds.size - 1 {
+    every row in 1..chart.axes.feeds.size - 1 {
+      if is_open(chart, room.cross_at(chart.axes, column, row))
+          and (if best is some(current) { chart.axes.feeds[row] > current.feed }) {
+        any lead in result {
+          completes(lead, chart, room.cross_at(chart.axes, column, row))
+        }
+      }
+    }
+  }
+
+  crosses = room.crosses(chart.axes)
   var found = List<Lead>()
-  for cross in room.crosses(chart.axes) {
+  for done, cross in crosses {
+    invariant every earlier in crosses[..done] {
+      if is_open(chart, earlier)
+          and (if best is some(current) { earlier.center.feed > current.feed }) {
+        any lead in found { completes(lead, chart, earlier) }
+      }
+    }
+
     if best is some(current) and cross.center.feed <= current.feed { continue }
     if lead_at(chart, cross) is some(lead) { found.push(lead) }
   }
@@ -34,8 +61,25 @@ fn lead_at(chart: Chart, cross: Cross) -> Lead? {
     }
   }
 
+  claim (result is not none) == is_open(chart, cross)
+  claim if result is some(lead) { completes(lead, chart, cross) }
+
   squares = cross.squares()
   verdicts = squares.filter_map(setting => chart.verdicts.get(setting))
   if verdicts.is_empty() or verdicts.any(verdict => verdict is not :clean) { return none }
   Lead { target: cross.center, to_try: squares.filter(setting => not chart.verdicts.has(setting)) }
+}
+
+// The cross has a clean square, and nothing worse.
+pub spec fn is_open(chart: Chart, cross: Cross) -> Bool {
+  opaque
+  (any setting in cross.squares() { chart.verdicts.has(setting) })
+    and every setting in cross.squares() { chart.verdicts.get(setting) is none | some(:clean) }
+}
+
+pub spec fn completes(lead: Lead, chart: Chart, cross: Cross) -> Bool {
+  opaque
+  is_open(chart, cross) and lead.target == cross.center and every setting: Setting {
+    lead.to_try.has(setting) == (cross.squares().has(setting) and not chart.verdicts.has(setting))
+  }
 }

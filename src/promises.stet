@@ -2,6 +2,7 @@
 // the page follows them. They share no code with what they check.
 import ../share/axes { Axes, Feed, Setting, Speed }
 import ../share/verdicts { Verdict }
+import ./leads { Lead }
 import ./state { Rating }
 
 pub spec fn stands_at(rating: Rating, speed: Speed, feed: Feed) -> Bool {
@@ -37,6 +38,7 @@ pub spec fn runs_clean(ratings: [Rating], speed: Speed, feed: Feed) -> Bool {
 }
 
 pub spec fn qualifies(axes: Axes, ratings: [Rating], column: Int, row: Int) -> Bool {
+  opaque
   0 < column < axes.speeds.size - 1
     and 0 < row < axes.feeds.size - 1
     and runs_clean(ratings, axes.speeds[column], axes.feeds[row])
@@ -44,4 +46,62 @@ pub spec fn qualifies(axes: Axes, ratings: [Rating], column: Int, row: Int) -> B
     and runs_clean(ratings, axes.speeds[column + 1], axes.feeds[row])
     and runs_clean(ratings, axes.speeds[column], axes.feeds[row - 1])
     and runs_clean(ratings, axes.speeds[column], axes.feeds[row + 1])
+}
+
+// ## Leads
+
+pub spec fn is_untried(ratings: [Rating], speed: Speed, feed: Feed) -> Bool {
+  every rating in ratings { not stands_at(rating, speed, feed) }
+}
+
+spec fn is_spoiled(ratings: [Rating], speed: Speed, feed: Feed) -> Bool {
+  any rating in ratings {
+    stands_at(rating, speed, feed) and rating.verdict is not :clean
+  }
+}
+
+// This square and its four neighbors include a clean one, and nothing worse.
+pub spec fn is_promising(axes: Axes, ratings: [Rating], column: Int, row: Int) -> Bool {
+  opaque
+  0 < column < axes.speeds.size - 1
+    and 0 < row < axes.feeds.size - 1
+    and (runs_clean(ratings, axes.speeds[column], axes.feeds[row])
+      or runs_clean(ratings, axes.speeds[column - 1], axes.feeds[row])
+      or runs_clean(ratings, axes.speeds[column + 1], axes.feeds[row])
+      or runs_clean(ratings, axes.speeds[column], axes.feeds[row - 1])
+      or runs_clean(ratings, axes.speeds[column], axes.feeds[row + 1]))
+    and not is_spoiled(ratings, axes.speeds[column], axes.feeds[row])
+    and not is_spoiled(ratings, axes.speeds[column - 1], axes.feeds[row])
+    and not is_spoiled(ratings, axes.speeds[column + 1], axes.feeds[row])
+    and not is_spoiled(ratings, axes.speeds[column], axes.feeds[row - 1])
+    and not is_spoiled(ratings, axes.speeds[column], axes.feeds[row + 1])
+}
+
+spec fn is_at_or_beside(setting: Setting, axes: Axes, column: Int, row: Int) -> Bool {
+  (speed, feed) = (setting.speed, setting.feed)
+  (speed == axes.speeds[column] and feed == axes.feeds[row])
+    or (speed == axes.speeds[column - 1] and feed == axes.feeds[row])
+    or (speed == axes.speeds[column + 1] and feed == axes.feeds[row])
+    or (speed == axes.speeds[column] and feed == axes.feeds[row - 1])
+    or (speed == axes.speeds[column] and feed == axes.feeds[row + 1])
+}
+
+// The lead aims at this square, and its tries are the untried ones among it and its neighbors.
+pub spec fn is_lead_to(lead: Lead, axes: Axes, ratings: [Rating], column: Int, row: Int) -> Bool {
+  opaque
+  is_promising(axes, ratings, column, row)
+    and lead.target.speed == axes.speeds[column]
+    and lead.target.feed == axes.feeds[row]
+    and every setting: Setting {
+      lead.to_try.has(setting)
+        == (is_at_or_beside(setting, axes, column, row)
+          and is_untried(ratings, setting.speed, setting.feed))
+    }
+}
+
+// The fewest tries come first, then the fastest feed, and then the lowest spindle speed.
+pub spec fn may_precede(first: Lead, second: Lead) -> Bool {
+  if first.to_try.size != second.to_try.size { return first.to_try.size < second.to_try.size }
+  if first.target.feed != second.target.feed { return first.target.feed > second.target.feed }
+  first.target.speed <= second.target.speed
 }
