@@ -175,6 +175,37 @@ pub fn board_of(id: Str, grid: Grid, ratings: [Rating]) -> Board {
   }
 }
 
+// Once each of a lead's tries has run clean, and nothing worse has been reported, the grid
+// recommends at least the lead's feed. That's faster than what it recommended before.
+pub proof fn running_a_lead_clean_pays_off(
+  id: Str,
+  grid: Grid,
+  before: [Rating],
+  after: [Rating],
+  lead: Lead,
+) {
+  require board_of(id, grid, before).leads.has(lead)
+  require every rating in before { after.has(rating) }
+  require every rating in after { before.has(rating) or rating.verdict is :clean }
+  require every setting in lead.to_try {
+    any rating in after { stands_at(rating, setting.speed, setting.feed) }
+  }
+
+  claim board_of(id, grid, after).recommended is some(best)
+    and best.feed >= lead.target.feed
+    and (if board_of(id, grid, before).recommended is some(earlier) { best.feed > earlier.feed })
+
+  prove every column in 0..grid.axes.speeds.size {
+    every row in 0..grid.axes.feeds.size {
+      if is_lead_to(lead, grid.axes, before, column, row) {
+        qualifies(grid.axes, after, column, row) and lead.target.feed == grid.axes.feeds[row]
+      }
+    }
+  } by {
+    clean_tries_qualify_the_target(lead, grid.axes, before, after, column, row)
+  }
+}
+
 fn rows_of(chart: Chart, counts: Map<Setting, Int>, roomy: [Setting]) -> List<Row> {
   claim every row in result {
     every square in row.squares { square.verdict == chart.verdicts.get(square.setting) }

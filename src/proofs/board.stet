@@ -32,3 +32,21 @@ proof fn completing_means_leading(
 
   open_means_promising(chart, ratings, column, row)
 }
+
+proof fn clean_tries_qualify_the_target(
+  lead: Lead,
+  sides: axes.Axes,
+  before: [Rating],
+  after: [Rating],
+  column: Int,
+  row: Int,
+) {
+  require is_lead_to(lead, sides, before, column, row)
+  require every rating in before { after.has(rating) }
+  require every rating in after { before.has(rating) or rating.verdict is :clean }
+  require every setting in lead.to_try {
+    any rating in after { stands_at(rating, setting.speed, setting.feed) }
+  }
+
+  claim qualifies(sides, after, column, row)
+}
