@@ -3,11 +3,27 @@ import text_search
 import server/backend { User }
 import ./access
 import ./board { Board, board_of }
+import ./promises { nobody_warns_of }
 import ./state { State }
 import ./summary { Summary, summary_of }
 
 // Lists the grids by metal, and then by tool.
 export query list(_: User, db: State) -> List<Summary> {
+  // Every grid is listed once, and is summed up from its own ratings.
+  claim succeeds and result.size == db.grids.size()
+  claim succeeds and every (id, grid) in db.grids.entries() {
+    result.has(summary_of(board_of(id, grid, db.ratings_of(id))))
+  }
+
+  claim succeeds and every summary in result {
+    db.grids.row(summary.name.id) is some(grid)
+      and summary == summary_of(board_of(summary.name.id, grid, db.ratings_of(summary.name.id)))
+  }
+
+  claim succeeds and every summary in result {
+    if summary.recommended is some(best) { nobody_warns_of(db, summary.name.id, best) }
+  }
+
   summaries = db.grids.all()
     .to_list()
     .map(((id, grid)) => { summary_of(board_of(id, grid, db.ratings_of(id))) })
@@ -16,5 +32,12 @@ export query list(_: User, db: State) -> List<Summary> {
 }
 
 export query one(_: User, db: State, id: Text) -> Board {
+  claim succeeds == db.grids.has(id)
+  claim if succeeds {
+    db.grids.row(id) is some(grid) and result == board_of(id, grid, db.ratings_of(id))
+  }
+
+  claim if succeeds and result.recommended is some(best) { nobody_warns_of(db, id, best) }
+
   board_of(id, access.grid(db, id), db.ratings_of(id))
 }

@@ -3,7 +3,7 @@
 import ../share/axes { Axes, Feed, Setting, Speed }
 import ../share/verdicts { Verdict }
 import ./leads { Lead }
-import ./state { Rating }
+import ./state { Rating, State }
 
 pub spec fn stands_at(rating: Rating, speed: Speed, feed: Feed) -> Bool {
   rating.withdrawn_at is none and rating.setting.speed == speed and rating.setting.feed == feed
@@ -46,6 +46,17 @@ pub spec fn qualifies(axes: Axes, ratings: [Rating], column: Int, row: Int) -> B
     and runs_clean(ratings, axes.speeds[column + 1], axes.feeds[row])
     and runs_clean(ratings, axes.speeds[column], axes.feeds[row - 1])
     and runs_clean(ratings, axes.speeds[column], axes.feeds[row + 1])
+}
+
+// No saved rating still says that this setting of this grid is rough or damaging.
+pub spec fn nobody_warns_of(db: State, grid_id: Str, setting: Setting) -> Bool {
+  every id: Text {
+    if db.ratings.row(id) is some(rating)
+        and rating.grid_id == grid_id
+        and stands_at(rating, setting.speed, setting.feed) {
+      rating.verdict is :clean
+    }
+  }
 }
 
 // ## Leads

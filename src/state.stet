@@ -70,6 +70,14 @@ pub State is store.Tables
 
 // Returns all of a grid's ratings, including those that were withdrawn.
 pub fn State.ratings_of(self, grid_id: Str) -> List<Rating> {
+  claim every id: Text {
+    if @ratings.row(id) is some(rating) and rating.grid_id == grid_id { result.has(rating) }
+  }
+
+  claim every rating in result {
+    rating.grid_id == grid_id and any id: Text { @ratings.row(id) == rating }
+  }
+
   @ratings.all_with_key(it => it.grid, grid_id).values()
 }
 

@@ -15,7 +15,16 @@ pub data Summary {
 }
 
 pub fn summary_of(board: Board) -> Summary {
+  claim result.name == board.name and result.notes == board.notes
+  claim result.is_retired == board.is_retired
   claim result.recommended == board.recommended
+  claim result.first_lead == board.leads.first()
+
+  // Each square has a tile in the same place, which shows its verdict unless it's recommended.
+  claim result.tiles.size == board.rows.size and every y, row in board.rows {
+    result.tiles[y].size == row.squares.size
+      and every x, square in row.squares { pictures(result.tiles[y][x], square, board.recommended) }
+  }
 
   Summary {
     name: board.name,
@@ -24,6 +33,16 @@ pub fn summary_of(board: Board) -> Summary {
     recommended: board.recommended,
     first_lead: board.leads.first(),
     tiles: board.rows.map(row => row.squares.map(square => tile_for(board, square))),
+  }
+}
+
+pub spec fn pictures(tile: Tile, square: Square, recommended: Setting?) -> Bool {
+  (tile is :recommended) == (recommended == square.setting) and match tile {
+    :untried => square.verdict is none
+    :clean => square.verdict == :clean
+    :rough => square.verdict == :rough
+    :damaging => square.verdict == :damaging
+    :recommended => true
   }
 }
 
