@@ -54,3 +54,11 @@ fn survives(rating: Rating, previous: Grid, grid: Grid) -> Bool {
     and grid.metal == previous.metal
     and not (rating.withdrawn_at is none and loses_its_square)
 }
+
+// The grid has to find itself, so this can't be met by an index that leaves grids out.
+pub fn grids_have_no_twins(before: State, after: State) -> Bool {
+  after.grids.all_changes(before.grids, (_, _, new_grid) => {
+    grid = new_grid else return true
+    grid.is_retired or after.grids.count_by(it => it.pairing, grid.pairing()) == 1
+  })
+}

@@ -146,5 +146,11 @@ pub State is saved_state.Stored {
       conditions.grids_keep_their_ratings(before, after),
     )
     proved require kept_in_place
+
+    kept_single = tx.keeps_rule(
+      "a tool and a metal have only one grid in use",
+      conditions.grids_have_no_twins(before, after),
+    )
+    proved require kept_single
   }
 }

@@ -37,8 +37,10 @@ test "only a foreman can set someone else's name" {
 
 test "only a foreman sets up or changes a grid" {
   foreman = Role.foreman.rank()
-  changed = Grid { ..end_mill(), notes: "Dry" }
-  id = each("mill", "another")
+  (id, changed) = each(
+    ("mill", Grid { ..end_mill(), notes: "Dry" }),
+    ("another", Grid { ..end_mill(), metal: "Bronze" }),
+  )
   expect is_allowed("dale", foreman, current => current.grids.put(id, changed))
   expect not is_allowed("ann", current => current.grids.put(id, changed))
   expect not is_allowed("ann", current => current.grids.remove("mill"))
@@ -90,4 +92,19 @@ test "no change to a grid gets rid of a rating" {
   )
   expect not is_allowed("dale", foreman, current => current.grids.put("mill", changed))
   expect not is_allowed("dale", foreman, current => current.grids.remove("mill"))
+}
+
+test "a tool and a metal have only one grid in use" {
+  foreman = Role.foreman.rank()
+  twin = Grid { ..end_mill(), tool: each("End mill", "END  mill"), metal: each("Brass", "brass") }
+  expect not is_allowed("dale", foreman, current => current.grids.put("twin", twin))
+  expect is_allowed("dale", foreman, current => current.grids.put("twin", Grid {
+    ..twin,
+    is_retired: true,
+  }))
+
+  expect is_allowed("dale", foreman, current => {
+    current.grids.put("mill", Grid { ..end_mill(), is_retired: true })
+    current.grids.put("twin", twin)
+  })
 }
