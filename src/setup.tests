@@ -36,6 +36,19 @@ test "a tool and a metal have one grid, however they're typed" with scenarios {
   })
 }
 
+test "a name that's pasted with another kind of space doesn't make a second grid" with scenarios {
+  in_shop(shop => {
+    for space in ["\u{a0}", "\u{2009}", " \u{3000} ", "\t"] {
+      expect shop.dale.send(Server.setup.add(Setup { ..end_mill, tool: "End{space}mill" })) fails e
+        and e.message == "There's already a grid for End mill in Brass."
+    }
+
+    // A space that's missing altogether can change a size.
+    _ = shop.dale.send(Server.setup.add(Setup { ..end_mill, tool: "1 1/16 drill" }))
+    _ = shop.dale.send(Server.setup.add(Setup { ..end_mill, tool: "11/16 drill" }))
+  })
+}
+
 test "a machinist can't set up a grid" with scenarios, test_tabs {
   in_shop(shop => {
     tab = shop.ann.open_tab("/")

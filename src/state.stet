@@ -26,7 +26,15 @@ pub data Grid { tool: Tool, metal: Metal, notes: SetupNotes, axes: Axes, is_reti
 // Two grids with the same key are for the same tool and metal.
 pub fn Grid.pairing(self) -> (Text, Text) { (name_key(@tool), name_key(@metal)) }
 
-fn name_key(name: Str) -> Text { unicode.name_key(name).words().list().join(" ") }
+// `words` only knows ASCII's spaces, and a name that's pasted from a catalog may have others.
+fn name_key(name: Str) -> Text {
+  var plain = ""
+  for letter in name.chars {
+    plain.push_char(if letter.is_space() { ' ' } else { letter })
+  }
+
+  unicode.name_key(plain).words().list().join(" ")
+}
 
 pub data GridIndexes { pairing: store.Index<(Text, Text)> }
 
