@@ -88,12 +88,10 @@ fn words_of(typed: Str) -> List<Text> {
   var words = List<Text>()
   for word in typed.lower_ascii().words() {
     parts = word.split(',').list().filter(part => not part.is_empty())
-    if parts is [thousands, rest]
-        and thousands.size <= 3
-        and rest.size == 3
-        and is_digits(thousands)
-        and is_digits(rest) {
+    if parts is [thousands, rest] and has_digits(thousands, 1, 3) and starts_as_hundreds(rest) {
       words.push("{thousands}{rest}")
+    } else if hides_thousands(parts) {
+      fail Mistake { message: "Put a space between the numbers, as in 800, 1,200." }
     } else {
       for part in parts { words.push(part) }
     }
@@ -102,4 +100,21 @@ fn words_of(typed: Str) -> List<Text> {
   words
 }
 
-fn is_digits(text: Str) -> Bool { text.bytes.all(byte => byte.is_digit()) }
+// 800,1,200 could be two numbers or three.
+fn hides_thousands(parts: [Str]) -> Bool {
+  for i in 2..parts.size {
+    if starts_as_hundreds(parts[i - 2])
+        and has_digits(parts[i - 1], 1, 2)
+        and starts_as_hundreds(parts[i]) {
+      return true
+    }
+  }
+
+  false
+}
+
+fn starts_as_hundreds(part: Str) -> Bool { has_digits(part.cut('.').0, 3, 3) }
+
+fn has_digits(text: Str, least: Int, most: Int) -> Bool {
+  least <= text.size <= most and text.bytes.all(byte => byte.is_digit())
+}

@@ -6,6 +6,13 @@ test "a list may be in any order, with commas or spaces, and repeats count once"
 
 test "a comma may mark thousands" {
   expect read_speeds("900, 2,500, 12,000") == [900, 2500, 12000]
+  expect read_feeds("900, 1,000, 1,250.5") == [900, 1000, 1250.5]
+}
+
+test "thousands in a list with no spaces are refused, and not read as small numbers" {
+  expect mistake_in(each("1,500,2,500,3,500", "800,1,200,1,600", "9,500,10,500,11,500"))
+    == "Put a space between the numbers, as in 800, 1,200."
+  expect read_speeds("25,50,100,150") == [25, 50, 100, 150]
 }
 
 test "a run stops at its end, or just short of it, and mixes with single numbers" {
