@@ -20,6 +20,11 @@ pub data Axes { speeds: Speeds, feeds: Feeds }
 pub data Setting { speed: Speed, feed: Feed }
 
 pub fn Axes.has(self, setting: Setting) -> Bool {
+  // The store's rules and the mutations both call this, so they'd share a slip in it.
+  claim result == any speed in @speeds {
+    any feed in @feeds { setting == Setting { speed, feed } }
+  }
+
   @speeds.has(setting.speed) and @feeds.has(setting.feed)
 }
 

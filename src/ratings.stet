@@ -20,6 +20,9 @@ pub data ShownRating {
 }
 
 pub fn shown(db: State, user: User, id: Str, rating: Rating) -> ShownRating {
+  // The lists offer to withdraw just the caller's own standing ratings.
+  claim result.may_withdraw == (rating.withdrawn_at is none and rating.author_id == user.id)
+
   ShownRating {
     id,
     setting: rating.setting,
@@ -57,6 +60,27 @@ export mutation add(
   verdict: Verdict,
   note: RatingNote,
 ) -> Text {
+  // Refusing everything would keep the store's rules too, so this says just when it's accepted.
+  claim succeeds
+    == ((old db).grids.row(seen.value.id) is some(rated)
+      and rated.tool == seen.value.tool
+      and rated.metal == seen.value.metal
+      and not rated.is_retired
+      and rated.axes.speeds.has(setting.speed)
+      and rated.axes.feeds.has(setting.feed))
+
+  // It's saved as it was sent, it stands, and no other rating is touched.
+  claim if succeeds {
+    (old db).ratings.row(result) is none
+      and db.ratings.differs_only_at(old db.ratings, result)
+      and db.ratings.row(result) is some(saved)
+      and saved.grid_id == seen.value.id
+      and saved.setting == setting
+      and saved.verdict == verdict
+      and saved.note == note
+      and saved.withdrawn_at is none
+  }
+
   grid_id = seen.value.id
   grid = access.grid(db, grid_id)
   seen.check_unchanged(board.name_of(grid_id, grid))
@@ -76,6 +100,14 @@ export mutation add(
 
 // Withdrawing it again, as from a second tab, changes nothing.
 export mutation withdraw(user: User, edit db: State, edit tx: Tx, id: Text) {
+  // Its author can always withdraw it, even from a retired grid, and nobody else can.
+  claim succeeds == ((old db).ratings.row(id) is some(given) and given.author_id == user.id)
+  claim if succeeds {
+    db.ratings.row(id) is some(saved) and saved.withdrawn_at is not none
+  }
+
+  claim db.ratings.differs_only_at(old db.ratings, id)
+
   rating = access.rating_to_withdraw(db, user, id)
   if rating.is_standing() {
     db.ratings.put(id, Rating { ..rating, withdrawn_at: tx.now })

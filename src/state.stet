@@ -86,6 +86,8 @@ pub fn State.ratings_of(self, grid_id: Str) -> List<Rating> {
     rating.grid_id == grid_id and any id: Text { @ratings.row(id) == rating }
   }
 
+  claim result.size == @ratings.rows_with(it => it.grid, grid_id).size()
+
   @ratings.all_with_key(it => it.grid, grid_id).values()
 }
 
