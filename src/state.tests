@@ -17,11 +17,21 @@ fn anns_rating() -> Rating {
   }
 }
 
+fn anns_mistake() -> Rating {
+  Rating {
+    ..anns_rating(),
+    setting: Setting { speed: 1000, feed: 5 },
+    rated_at: Moment.epoch() - 2h,
+    withdrawn_at: Moment.epoch() - 1h,
+  }
+}
+
 // Returns whether the rules let `user_id` make this edit, starting from a State with one grid,
-// which Ann has rated.
+// which Ann has rated twice. She has withdrawn one of those.
 fn is_allowed(user_id: Str, role: Int = 0, make_edit: fn(edit State)) -> Bool {
   var before = State {}
   before.grids.insert("mill", end_mill())
+  before.ratings.insert("0", anns_mistake())
   before.ratings.insert("1", anns_rating())
   var after = copy before, tx = saved_state.fake_tx(user_id, Moment.epoch(), role)
   make_edit(edit after)
@@ -65,6 +75,20 @@ test "a rating is never edited or erased, even by its author" {
   expect not is_allowed("ann", current => current.ratings.remove("1"))
 }
 
+test "a withdrawal changes nothing else, and can't be backdated, dated again or undone" {
+  withdrawn = Rating { ..anns_rating(), withdrawn_at: Moment.epoch() }
+  (id, changed) = each(
+    ("1", Rating { ..withdrawn, verdict: :clean }),
+    ("1", Rating { ..withdrawn, note: "Never mind" }),
+    ("1", Rating { ..withdrawn, author_id: "bo" }),
+    ("1", Rating { ..withdrawn, withdrawn_at: Moment.epoch() - 1h }),
+    ("0", Rating { ..anns_mistake(), withdrawn_at: Moment.epoch() }),
+    ("0", Rating { ..anns_mistake(), withdrawn_at: none }),
+  )
+  expect not is_allowed("ann", current => current.ratings.put(id, changed))
+  expect not is_allowed("ann", current => current.ratings.remove("0"))
+}
+
 test "a new rating is for a square of a grid that's in use" {
   expect not is_allowed("ann", Role.foreman.rank(), current => {
     current.grids.put("mill", Grid { ..end_mill(), is_retired: true })
@@ -92,6 +116,21 @@ test "no change to a grid gets rid of a rating" {
   )
   expect not is_allowed("dale", foreman, current => current.grids.put("mill", changed))
   expect not is_allowed("dale", foreman, current => current.grids.remove("mill"))
+}
+
+test "a grid whose only rating was withdrawn still isn't deleted or given another metal" {
+  var before = State {}
+  before.grids.insert("mill", end_mill())
+  before.ratings.insert("0", anns_mistake())
+  var after = copy before, tx = saved_state.fake_tx("dale", Moment.epoch(), Role.foreman.rank())
+  if each(true, false) {
+    after.grids.remove("mill")
+  } else {
+    after.grids.put("mill", Grid { ..end_mill(), metal: "Titanium" })
+  }
+
+  saved_state.run_rules(before, after, edit tx)
+  expect tx.broken_rule?.text() == "no change to a grid gets rid of a rating"
 }
 
 test "a tool and a metal have only one grid in use" {
