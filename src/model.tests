@@ -1,0 +1,150 @@
+// Takes generated steps on both the server and two plain lists. They have to agree on which steps
+// are allowed, and on what each grid then holds.
+import calls { Edit, Seen }
+import server/scenarios { TestClient, kill, start }
+import ../share/axes { Setting, Speed }
+import ../share/verdicts { Verdict }
+import ./board { GridName }
+import ./grids
+import ./ratings
+import ./setup { Setup }
+import ./shop { Shop, end_mill, in_shop }
+
+type Alloy = brass | steel
+type Who = ann | dale
+type Pick = Int where 0 <= it <= 2
+
+// A narrow grid lacks 5,000 RPM, which is where an outer rating goes.
+type Step =
+  | add(Alloy)
+  | update(Pick, Alloy, is_narrow: Bool)
+  | set_retired(Pick, Bool)
+  | delete(Pick)
+  | rate(Who, Pick, Verdict, is_outer: Bool)
+  | withdraw(Who, Pick)
+  | restart
+
+data ModelGrid { id: Text, metal: Text, is_narrow: Bool = false, is_retired: Bool = false }
+data ModelRating { id: Text, grid_id: Text, who: Who, speed: Speed, verdict: Verdict, stands: Bool }
+data Model { grids: List<ModelGrid>, ratings: List<ModelRating> = [] }
+
+table metal_of(alloy: Alloy) -> Str {
+  :brass => "Brass"
+  :steel => "Steel"
+}
+
+fn ModelGrid.seen(self) -> Seen<GridName> {
+  Seen.of(GridName { id: @id, tool: "End mill", metal: @metal })
+}
+
+fn ModelGrid.setup(self) -> Setup {
+  speeds: Text = if @is_narrow { "1000, 2000, 3000" } else { end_mill.speeds }
+  Setup { ..end_mill, metal: @metal, speeds }
+}
+
+fn client(shop: Shop, who: Who) -> TestClient {
+  if who is :ann { shop.ann } else { shop.dale }
+}
+
+// A refusal has to be one that's explained, and not a broken rule or a panic.
+fn is_accepted(send: fn() fails calls.CallError) -> Bool {
+  send() catch refusal {
+    expect refusal.kind is :invalid | :forbidden
+    return false
+  }
+
+  true
+}
+
+fn Model.has_twin(self, grid: ModelGrid) -> Bool {
+  not grid.is_retired
+    and @grids.any(it => it.id != grid.id and it.metal == grid.metal and not it.is_retired)
+}
+
+fn Model.take_step(edit self, shop: Shop, step: Step) {
+  match step {
+    :add(alloy) => {
+      var grid = ModelGrid { id: "", metal: metal_of(alloy) }
+      is_allowed = not @has_twin(grid)
+      expect is_accepted(() => { grid.id = shop.dale.send(Server.setup.add(grid.setup())) })
+        == is_allowed
+      if is_allowed { @grids.push(grid) }
+    }
+    :update(at, alloy, is_narrow) if at < @grids.size => {
+      was = copy @grids[at]
+      grid = ModelGrid { ..was, metal: metal_of(alloy), is_narrow }
+      own = @ratings.filter(it => it.grid_id == grid.id)
+      is_allowed = not @has_twin(grid)
+        and (own.is_empty() or grid.metal == was.metal)
+        and not (is_narrow and own.any(it => it.stands and it.speed == 5000))
+      change = Edit.of(was.setup(), grid.setup())
+      expect is_accepted(() => { _ = shop.dale.send(Server.setup.update(grid.id, change)) })
+        == is_allowed
+      if is_allowed { @grids[at] = grid }
+    }
+    :set_retired(at, is_retired) if at < @grids.size => {
+      grid = ModelGrid { ..@grids[at], is_retired }
+      is_allowed = not @has_twin(grid)
+      expect is_accepted(() => shop.dale.send(Server.setup.set_retired(grid.id, is_retired)))
+        == is_allowed
+      if is_allowed { @grids[at] = grid }
+    }
+    :delete(at) if at < @grids.size => {
+      is_allowed = not @ratings.any(it => it.grid_id == @grids[at].id)
+      expect is_accepted(() => shop.dale.send(Server.setup.delete(@grids[at].seen()))) == is_allowed
+      if is_allowed { @grids.remove(at) }
+    }
+    :rate(who, at, verdict, is_outer) if at < @grids.size => {
+      grid = copy @grids[at]
+      speed: Speed = if is_outer { 5000 } else { 2000 }
+      is_allowed = not grid.is_retired and not (is_outer and grid.is_narrow)
+      rating = Server.ratings.add(grid.seen(), Setting { speed, feed: 10 }, verdict, "")
+      var id = ""
+      expect is_accepted(() => { id = client(shop, who).send(rating) }) == is_allowed
+      if is_allowed {
+        @ratings.push(ModelRating { id, grid_id: grid.id, who, speed, verdict, stands: true })
+      }
+    }
+    :withdraw(who, at) if at < @ratings.size => {
+      is_allowed = @ratings[at].who == who
+      expect is_accepted(() => client(shop, who).send(Server.ratings.withdraw(@ratings[at].id)))
+        == is_allowed
+      if is_allowed { @ratings[at].stands = false }
+    }
+    :restart => {
+      kill()
+      start([])
+    }
+    else => {}
+  }
+}
+
+fn Model.compare(self, shop: Shop) {
+  listed = shop.bo.send(Server.grids.list())
+  expect listed.map(it => it.name.id).sorted() == @grids.map(it => it.id).sorted()
+  for grid in @grids {
+    board = shop.bo.send(Server.grids.one(grid.id))
+    expect board.name.metal == grid.metal and board.is_retired == grid.is_retired
+    expect board.speeds.size == if grid.is_narrow { 3 } else { 5 }
+    for square in board.rows[3].squares {
+      here = @ratings.filter(
+        it => it.stands and it.grid_id == grid.id and it.speed == square.setting.speed
+      )
+      expect square.standing_ratings == here.size
+      expect square.verdict == [Verdict.damaging, :rough, :clean].first_where(
+        worst => here.any(it => it.verdict == worst)
+      )
+    }
+  }
+}
+
+test "the server agrees with two plain lists" (steps: [Step; 24]) with scenarios {
+  set_time_limit(5m)
+  in_shop(shop => {
+    var model = Model { grids: [ModelGrid { id: shop.grid_id, metal: "Brass" }] }
+    for step in steps {
+      model.take_step(shop, step)
+      model.compare(shop)
+    }
+  })
+}
