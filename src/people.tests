@@ -14,7 +14,7 @@ pub fn invited(name: Str, role: Role = :machinist) -> (TestClient, Text) {
   (signed_in(name), id_of(admin, name))
 }
 
-fn id_of(staff: TestClient, name: Str) -> Text {
+pub fn id_of(staff: TestClient, name: Str) -> Text {
   everyone = staff.send(Server.people.list())
   copy (everyone.first_where(it => it.email == "{name}@example.com") else panic("not listed")).id
 }
@@ -47,6 +47,44 @@ test "a foreman can't give a role, or change their equals or an admin" with scen
     for person in ann.send(Server.people.list()) {
       expect ann.send(Server.people.set_disabled(person.id, true)) fails e and e.kind is :forbidden
     }
+  })
+}
+
+test "a foreman invites a machinist, disables them and lets them back in" with scenarios {
+  play(() => {
+    ((dale, _), since) = (invited("dale", :foreman), checkpoint())
+    dale.send(Server.people.invite("ann", "ann@example.com", :machinist))
+    anonymous().send(Server.reset.set_password(mailed_code("ann", since), "a-password"))
+    ann = signed_in("ann")
+    dale.send(Server.people.set_disabled(id_of(dale, "ann"), true))
+    expect ann.send(Server.account.my_name()) fails e and e.kind is :signed_out
+    dale.send(Server.people.set_disabled(id_of(dale, "ann"), false))
+    expect signed_in("ann").send(Server.account.my_name()) == "ann"
+  })
+}
+
+test "a withdrawn invitation lets nobody in" with scenarios {
+  play(() => {
+    ((dale, _), since) = (invited("dale", :foreman), checkpoint())
+    dale.send(Server.people.invite("ann", "ann@example.com", :machinist))
+    code = mailed_code("ann", since)
+    dale.send(Server.people.withdraw(id_of(dale, "ann")))
+    expect anonymous().send(Server.reset.set_password(code, "a-password")) fails e
+      and e.kind is :invalid
+    expect not dale.send(Server.people.list()).any(it => it.email == "ann@example.com")
+  })
+}
+
+test "a foreman can't demote or rename an admin by inviting them again" with scenarios {
+  play(() => {
+    ((dale, _), admin) = (invited("dale", :foreman), signed_in("admin"))
+    admin.send(Server.people.invite("cy", "cy@example.com", :admin))
+    before = admin.send(Server.people.list())
+    for email in ["cy@example.com", "admin@example.com"] {
+      expect dale.send(Server.people.invite("Nobody", email, :machinist)) fails _
+    }
+
+    expect admin.send(Server.people.list()) == before
   })
 }
 
