@@ -4,6 +4,7 @@
 - **Who withdraws a wrong rating once its machinist has left?** Nobody, since the brief lets people withdraw only their own. A foreman can retire the grid and start a fresh one, which leaves the old ratings on record.
 - **Which square wins when several share the fastest feed?** The one with the lowest spindle speed, which runs coolest.
 - **How far out should the app send someone to try a square?** Only next to what's known. A faster square counts as a lead when it and its four neighbors include a clean square and nothing worse than clean. The untried ones among those five are pointed out.
+- **Are “End mill” and “Endmill” one tool?** Not today, so each can have a grid in use. Ignoring every space would also make a 1 1/16 drill the same as an 11/16.
 - **Which units?** RPM and inches per minute. There's no feed per revolution, where the highest number needn't be the fastest cut.
 
 ## Rules that always hold
@@ -30,7 +31,7 @@ Grids:
 
 ## Other rules that you'd notice
 - A grid has 3 to 15 speeds and 3 to 15 feeds. A speed is a whole number up to 200,000, and a feed has up to three decimals and goes up to 10,000.
-- Tools and metals that differ only in capitals, or in the number or kind of spaces between their words, are the same. “1 1/16” and “11/16” aren't.
+- Tools and metals that differ only in capitals, or in the number or kind of spaces between their words, are the same.
 - Neighbors are the next speeds and feeds on the grid, however far apart those are. So adding or removing one can move the recommendation.
 - A machinist may rate a square again after each run. Their earlier ratings stand until they withdraw them.
 - A retired grid keeps its colors, but recommends nothing, since nobody could report new damage on it. Its ratings can still be withdrawn.

@@ -18,33 +18,55 @@ The server also starts with no settings, but people get in only by invitation, s
 
 ## What's proved
 For any grid and any ratings, in what the server works out for the page (src/board.stet):
-- Each square has its worst standing rating, or is untried if it has none.
-- A recommended square isn't on an edge, and it and its four neighbors are clean.
-- If any square of a grid in use is like that, one is recommended, and no such square has a faster feed.
-- A square that's pointed out has no standing rating, and is for a faster feed than the recommended one.
-- A retired grid recommends nothing and points nothing out.
+- Every square of the grid is there, once and in its place, under that grid's tool and metal.
+- Each square has its worst standing rating and the number of them, or is untried if it has none.
+- On a grid in use, a square is marked “Room for error” just if it isn't on an edge, and it and its four neighbors are clean.
+- A recommended square has that room. If any square does, one is recommended, and no other has a faster feed, or the same feed at a lower spindle speed.
+- The leads are just the squares off the edge that are faster than any recommended one, and that with their four neighbors include a clean square and nothing worse. Each asks for just the untried ones of those five, and there's always at least one. They're in order of fewest tries, fastest feed and lowest spindle speed.
+- If a lead's tries all run clean, the grid then recommends at least that lead's feed, which is a faster recommendation or a first one. That supposes that meanwhile nobody changes the grid, withdraws a rating or reports anything worse than clean.
+- A retired grid recommends nothing, marks no room and points nothing out.
 
-For every mutation, including any that's added later (src/state.stet):
+For any saved data, in the queries behind a grid's screen, the cards and the wall chart (src/grids.stet, src/summary.stet):
+- They work from all of that grid's saved ratings, and no others. So they never recommend a setting that a standing rating of that grid calls rough or damaging.
+- Every saved grid can be fetched, and is listed once, with the same colors, recommendation and first lead.
+
+For rating and withdrawing (src/ratings.stet):
+- A rating is accepted just if it's for a square of a grid in use, and names that grid's tool and metal. It's saved as it was sent.
+- A withdrawal is accepted just if it comes from the rating's author, and the rating then no longer stands.
+- Neither touches any other rating.
+
+For every mutation, including any that's added later (src/state.stet). These are also checked at each change:
 - Only the person who gave a rating can withdraw it, and a rating is never otherwise edited or erased.
 - Nobody rates in someone else's name or backdates a rating, and a new rating is for a square of a grid in use.
 - Only a foreman or an admin sets up or changes a grid.
 - A rated grid isn't deleted or given another tool or metal, and a square with a standing rating stays on it.
+- No change gives a tool and a metal a second grid in use. Which spellings count as the same name is only tested.
 
-The proofs rely on Stet's store working as it says.
+Where the proofs stop:
+- They end at what the server returns, and say nothing of what the page draws or sends.
+- They cover calls that return, and don't rule out a panic.
+- They rely on Stet's store and its indexes working as they say, and on sign-in naming the right person.
+- The rules for mutations are about changes, and not about rows that another version saved.
+
+## What's checked as it runs, and not proved
+- Only a foreman or an admin sets someone else's name.
+- The limits on a grid's size, its speeds and feeds, and the length of names and notes.
+- At a start, that the saved data has no two grids in use for one tool and metal.
 
 ## What's only tested
-- That an allowed rating, withdrawal or edit is saved as it was sent, and that a query finds the right grid's ratings.
-- That the right untried squares are pointed out, in the right order, and that running them clean gives the promised feed.
-- That a tie goes to the lowest spindle speed, and that a tool and a metal have one grid in use.
-- Reading typed speeds and feeds, the logbook, and everything that the page draws.
-- That visitors see nothing, and that only foremen and admins see email addresses. No table is private, since the whole shop shares the grids and the ratings.
+- That a foreman's valid change to a grid is accepted, and saved as it was sent. src/model.tests compares the server with two plain lists.
+- That no lead or try is listed twice, and the order of the cards.
+- Reading typed speeds and feeds, a square's list of ratings, the logbook, and everything that the page draws.
+- That every query and mutation refuses a visitor, apart from those for joining, signing in and choosing a password.
+- That only foremen and admins see email addresses. No table is private, since the whole shop shares the grids and the ratings.
+- Who may invite and disable people, and give out roles.
 - Calls that cross, lost replies, screens that are out of date, and a power cut.
 
 The list of grids and the logbook read every rating each time. With 200 grids and 50,000 ratings, each took 40 ms or less when measured by hand.
 
 ## Reading the code
 - src/state.stet has the saved data and names its rules, which are spelled out in src/conditions.stet.
-- src/chart.stet, src/room.stet and src/leads.stet turn ratings into colors, a recommendation and squares to try. src/promises.stet words the brief's rules for the proofs.
+- src/chart.stet, src/room.stet and src/leads.stet turn ratings into colors, a recommendation and squares to try. src/promises.stet words the brief's rules for the proofs, and src/proofs/ has their lemmas.
 - src/grids.stet, src/ratings.stet, src/setup.stet and src/logbook.stet are what the page calls.
 - site/ is the page, which starts in site/src/app.stet, and share/ is used by both sides.
 
