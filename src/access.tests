@@ -7,7 +7,7 @@ import ../share/axes { Setting }
 import ./account { joined, mailed_code, signed_in }
 import ./board { GridName }
 import ./main { play }
-import ./people { id_of, invited }
+import ./people { invited }
 import ./setup { Setup }
 import ./shop { end_mill }
 import ./ratings
@@ -103,8 +103,6 @@ fn set_up_users(name: Str) -> Customer {
   expect signed_out.post("/_calls/sign_out", "").status() == 204
   ((clerk, _), (leaver, leaver_id)) =
     (invited("clerk-{name}", :foreman), invited("left-{name}", :foreman))
-  clerk.send(Server.people.invite("gone-{name}", "gone-{name}@example.com", :machinist))
-  clerk.send(Server.people.withdraw(id_of(clerk, "gone-{name}")))
   tool = "{name}'s end mill"
   id = clerk.send(Server.setup.add(Setup { ..end_mill, tool }))
   (grid, setting) = (GridName { id, tool, metal: "Brass" }, Setting { speed: 2000, feed: 10 })
