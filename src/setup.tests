@@ -49,6 +49,20 @@ test "a name that's pasted with another kind of space doesn't make a second grid
   })
 }
 
+test "a curly inch mark or an invisible character doesn't make a second grid" with scenarios {
+  tool: Text = each(
+    "1/2” T-slot cutter",
+    "1/2\" T–slot cutter",
+    "1/2\" T-slot cut\u{ad}ter",
+    "1/2\" T-slot cutter\u{200b}",
+  )
+  in_shop(shop => {
+    _ = shop.dale.send(Server.setup.add(Setup { ..end_mill, tool: "1/2\" T-slot cutter" }))
+    expect shop.dale.send(Server.setup.add(Setup { ..end_mill, tool })) fails e
+      and e.message == "There's already a grid for 1/2\" T-slot cutter in Brass."
+  })
+}
+
 test "a machinist can't set up a grid" with scenarios, test_tabs {
   in_shop(shop => {
     tab = shop.ann.open_tab("/")
