@@ -147,3 +147,57 @@ test "a tool and a metal have only one grid in use" {
     current.grids.put("twin", twin)
   })
 }
+
+// ## Which names are the same
+
+// Each string has the ways that a keyboard or a catalog may write one character.
+const spellings: List<Text> = [
+  "mM",
+  "1",
+  "2",
+  "/",
+  ".",
+  "\"“”\u{2033}",
+  "'‘’\u{2032}",
+  "-\u{2010}\u{2011}\u{2013}\u{2014}\u{2212}",
+  " \t\u{a0}\u{2009}\u{3000}",
+]
+
+const unseen: List<Text> = [
+  "",
+  "\u{ad}",
+  "\u{200b}",
+  "\u{200d}",
+  "\u{200e}",
+  "\u{2060}",
+  "\u{feff}",
+  "\u{fe0f}",
+  "\u{1}",
+]
+
+type Pick = Int where 0 <= it <= 8
+data Stroke { character: Pick, spelling: Pick, followed_by: Pick }
+
+fn typed(strokes: [Stroke]) -> Text {
+  var name = ""
+  for stroke in strokes {
+    ways = spellings[stroke.character].chars.list()
+    name.add("{ways[stroke.spelling % ways.size]}{unseen[stroke.followed_by]}")
+  }
+
+  name
+}
+
+fn as_read(strokes: [Stroke]) -> Text {
+  strokes.map(it => Text(spellings[it.character][..1])).join("").words().list().join(" ")
+}
+
+// Comparing each key with the plain spelling also shows that no two plain names are merged.
+test "two grids are twins just if their names read the same" (
+  tool: [Stroke; 8],
+  metal: [Stroke; 8],
+) {
+  if typed(tool).is_blank() or typed(metal).is_blank() { return }  // The form refuses those.
+  grid = Grid { ..end_mill(), tool: typed(tool), metal: typed(metal) }
+  expect grid.pairing() == (as_read(tool), as_read(metal))
+}
