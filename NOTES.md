@@ -31,7 +31,7 @@ Grids:
 
 ## Other rules that you'd notice
 - A grid has 3 to 15 speeds and 3 to 15 feeds. A speed is a whole number up to 200,000, and a feed has up to three decimals and goes up to 10,000.
-- Tools and metals that differ only in capitals, or in the number or kind of spaces between their words, are the same.
+- Tools and metals are the same if they differ only in capitals, in the number or kind of spaces between their words, in the style of a quote, an inch mark or a dash, or in characters that can't be seen.
 - Neighbors are the next speeds and feeds on the grid, however far apart those are. So adding or removing one can move the recommendation.
 - A machinist may rate a square again after each run. Their earlier ratings stand until they withdraw them.
 - A retired grid keeps its colors, but recommends nothing, since nobody could report new damage on it. Its ratings can still be withdrawn.

@@ -82,4 +82,4 @@ For a hosting service, run `stet release --verify --target x86_64-linux-gnu` and
 - ADMIN_EMAIL and ADMIN_PASSWORD add an admin. Use an address that's yours, since its mail can reset the password. If no admin can sign in, a new address adds another.
 - SMTP is the mail relay's HOST:PORT, and SMTP_LOGIN is user:password@HOST if it needs a login. MAIL_FROM is the sender's address, and SITE_URL is where a mail's links lead.
 
-The server won't start on data that has two grids in use for one tool and metal. The first version allowed that if a name had an unusual space, such as a non-breaking one, so retire one of any such pair before you upgrade.
+The server won't start on data that has two grids in use for one tool and metal. Earlier versions allowed that if the names differed in a space, a quote, a dash or an invisible character, so retire one of any such pair before you upgrade. If you miss one, the new version names the grids' ids and changes nothing, and the old one still starts.

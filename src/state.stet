@@ -26,14 +26,27 @@ pub data Grid { tool: Tool, metal: Metal, notes: SetupNotes, axes: Axes, is_reti
 // Two grids with the same key are for the same tool and metal.
 pub fn Grid.pairing(self) -> (Text, Text) { (name_key(@tool), name_key(@metal)) }
 
-// `words` only knows ASCII's spaces, and a name that's pasted from a catalog may have others.
+// Names that read the same have the same key. A tablet curls the mark in 1/2", and a name that's
+// pasted from a catalog may have other dashes and spaces, or characters that can't be seen.
 fn name_key(name: Str) -> Text {
   var plain = ""
   for letter in name.chars {
-    plain.push_char(if letter.is_space() { ' ' } else { letter })
+    if plain_form(letter) is some(form) { plain.push_char(form) }
   }
 
   unicode.name_key(plain).words().list().join(" ")
+}
+
+// Returns none if the character can't be seen.
+fn plain_form(letter: Char) -> Char? {
+  if letter.is_space() { return ' ' }
+  if unicode.is_default_ignorable(letter) or letter.is_unsafe_to_print() { return none }
+  match letter {
+    '“' | '”' | '\u{2033}' => '"'
+    '‘' | '’' | '\u{2032}' => '\''
+    '\u{2010}'..='\u{2015}' | '\u{2212}' => '-'
+    else => letter
+  }
 }
 
 pub data GridIndexes { pairing: store.Index<(Text, Text)> }
