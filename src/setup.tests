@@ -1,5 +1,6 @@
 import test_tabs { css }
 import server/scenarios
+import ./board { at }
 import ./shop { Shop, end_mill, in_shop, picture_on }
 import ./grids
 import ./ratings
@@ -176,6 +177,27 @@ test "a retired grid can be replaced, and its ratings withdrawn" with scenarios 
     expect shop.dale.send(Server.setup.set_retired(shop.grid_id, false)) fails e
       and e.message == "There's already a grid for End mill in Brass."
     shop.ann.send(Server.ratings.withdraw(id))
+  })
+}
+
+test "an old grid isn't put back to recommend a setting that has since done damage"
+    with scenarios, test_tabs {
+  in_shop(shop => {
+    shop.paint(shop.ann, [".....", ".....", ".c...", "ccc..", ".c...", "....."])
+    shop.dale.send(Server.setup.set_retired(shop.grid_id, true))
+    id = shop.dale.send(Server.setup.add(Setup { ..end_mill, metal: "brass" }))
+    fresh = Seen.of(GridName { id, tool: "End mill", metal: "brass" })
+    damage = shop.bo.send(Server.ratings.add(fresh, at(2000, 10), :damaging, ""))
+    shop.dale.send(Server.setup.set_retired(id, true))
+
+    tab = shop.open_grid(shop.dale)
+    tab.click("Put back in use")
+    expect tab.texts(css(".figures")).is_empty()
+    expect tab.has_text(css("body"), "10 in/min at 2,000 RPM has since been rated damaging")
+
+    shop.bo.send(Server.ratings.withdraw(damage))
+    tab.click("Put back in use")
+    expect tab.texts(css(".figures")) == ["10 in/min at 2,000 RPM"]
   })
 }
 
