@@ -61,6 +61,22 @@ fn Model.has_twin(self, grid: ModelGrid) -> Bool {
     and @grids.any(it => it.id != grid.id and it.metal == grid.metal and not it.is_retired)
 }
 
+// The ratings are in the order that they were given.
+fn Model.is_out_of_date(self, grid: ModelGrid) -> Bool {
+  for at, run in @ratings {
+    if not (run.grid_id == grid.id and run.stands and run.verdict is :clean) { continue }
+    for later in @ratings[at + 1..] {
+      is_same_job =
+        @grids.any(it => it.id == later.grid_id and it.id != grid.id and it.metal == grid.metal)
+      if is_same_job and later.stands and later.speed == run.speed and later.verdict is not :clean {
+        return true
+      }
+    }
+  }
+
+  false
+}
+
 fn Model.take_step(edit self, shop: Shop, step: Step) {
   match step {
     :add(alloy) => {
@@ -84,7 +100,7 @@ fn Model.take_step(edit self, shop: Shop, step: Step) {
     }
     :set_retired(at, is_retired) if at < @grids.size => {
       grid = ModelGrid { ..@grids[at], is_retired }
-      is_allowed = not @has_twin(grid)
+      is_allowed = not @has_twin(grid) and (is_retired or not @is_out_of_date(grid))
       expect is_accepted(() => shop.dale.send(Server.setup.set_retired(grid.id, is_retired)))
         == is_allowed
       if is_allowed { @grids[at] = grid }
@@ -138,8 +154,7 @@ fn Model.compare(self, shop: Shop) {
   }
 }
 
-test "the server agrees with two plain lists" (steps: [Step; 24]) with scenarios {
-  set_time_limit(5m)
+fn expect_agreement(steps: [Step]) {
   in_shop(shop => {
     var model = Model { grids: [ModelGrid { id: shop.grid_id, metal: "Brass" }] }
     for step in steps {
@@ -147,4 +162,23 @@ test "the server agrees with two plain lists" (steps: [Step; 24]) with scenarios
       model.compare(shop)
     }
   })
+}
+
+test "the server agrees with two plain lists" (steps: [Step; 24]) with scenarios {
+  set_time_limit(5m)
+  expect_agreement(steps)
+}
+
+// Generated steps seldom get this far.
+test "they agree on swapping back to an older grid" with scenarios {
+  expect_agreement([
+    :rate(:ann, 0, each(Verdict.clean, :rough), is_outer: false),
+    :set_retired(0, true),
+    :add(:brass),
+    :rate(:dale, 1, each(Verdict.clean, :damaging), is_outer: each(false, true)),
+    :set_retired(1, true),
+    :set_retired(0, false),
+    :set_retired(0, true),
+    :set_retired(1, false),
+  ])
 }
