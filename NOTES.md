@@ -24,6 +24,7 @@ Ratings:
 Grids:
 - Only a foreman sets up or changes a grid.
 - A tool and a metal have only one grid in use.
+- A retired grid isn't put back in use while a setting that ran clean on it has a newer rough or damaging rating that stands, on another grid for that tool and metal.
 - Each square shows its worst standing rating, however many better ones it has. With none, it's untried.
 - A recommended square is clean, and so are all four of its neighbors. So it's never on an edge, or beside an untried square.
 - No square with that much room has a faster feed than the recommended one. If any square has that room, one is recommended.

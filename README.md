@@ -41,6 +41,7 @@ For every mutation, including any that's added later (src/state.stet). These are
 - Only a foreman or an admin sets up or changes a grid.
 - A rated grid isn't deleted or given another tool or metal, and a square with a standing rating stays on it.
 - No change gives a tool and a metal a second grid in use. Which spellings count as the same name is only tested.
+- A retired grid isn't put back in use if one of its standing clean ratings is older than a standing rough or damaging one of that setting, on another grid for that tool and metal. That it can be put back otherwise is only tested.
 
 Where the proofs stop:
 - They end at what the server returns, and say nothing of what the page draws or sends.
@@ -65,7 +66,7 @@ Where the proofs stop:
 The list of grids and the logbook read every rating each time. With 200 grids and 50,000 ratings, each took 40 ms or less when measured by hand.
 
 ## Reading the code
-- src/state.stet has the saved data and names its rules, which are spelled out in src/conditions.stet.
+- src/state.stet has the saved data and names its rules, which are spelled out in src/conditions.stet. src/warnings.stet finds what a retired grid has missed.
 - src/chart.stet, src/room.stet and src/leads.stet turn ratings into colors, a recommendation and squares to try. src/promises.stet words the brief's rules for the proofs, and src/proofs/ has their lemmas.
 - src/grids.stet, src/ratings.stet, src/setup.stet and src/logbook.stet are what the page calls.
 - site/ is the page, which starts in site/src/app.stet, and share/ is used by both sides.

@@ -9,6 +9,7 @@ import ../share/typed_steps
 import ./access
 import ./board { GridName }
 import ./state { Grid, Metal, Rating, SetupNotes, State, Tool }
+import ./warnings
 
 // A grid as the foreman's form has it, with the speeds and feeds as they were typed.
 pub data Setup { tool: Tool, metal: Metal, notes: SetupNotes, speeds: Text, feeds: Text }
@@ -58,9 +59,11 @@ export mutation update(_: Staff, edit db: State, id: Text, change: Edit<Setup>) 
 }
 
 export mutation set_retired(_: Staff, edit db: State, id: Text, is_retired: Bool) {
-  grid = Grid { ..access.grid(db, id), is_retired }
+  previous = access.grid(db, id)
+  grid = Grid { ..previous, is_retired }
   check_no_twin(db, id, grid)
   db.grids.put(id, grid)
+  if previous.is_retired and not is_retired { check_no_newer_warning(db, id, grid) }
 }
 
 // This is for a grid that was set up by mistake.
@@ -127,4 +130,13 @@ fn check_no_twin(db: State, id: Str, grid: Grid) {
   if db.grids.find(it => it.pairing, grid.pairing()) is some((other_id, other)) and other_id != id {
     fail calls.invalid("There's already a grid for {other.tool} in {other.metal}.")
   }
+}
+
+// Its old clean runs could otherwise recommend a setting that has done damage since.
+fn check_no_newer_warning(db: State, id: Str, grid: Grid) {
+  warning = warnings.missed_by(db, id, grid) else return
+  setting = "{rate_text(warning.setting.feed)} in/min at {warning.setting.speed.with_commas()} RPM"
+  fail calls.invalid(
+    "This grid is out of date: {setting} has since been rated {warning.verdict.name} on another grid for this tool and metal."
+  )
 }
