@@ -4,6 +4,7 @@ import server/scenarios {
   Checkpoint, Reply, TestClient, anonymous, as_user, becomes_true, checkpoint, last_as_reply,
 }
 import ./main { play }
+import ./people
 import ./people { invited }
 
 // `Server.FILE.NAME(…)` makes the call that the page would. A client's `send` sends it and returns
@@ -91,5 +92,26 @@ test "someone changes the name that the shop sees, but not to a blank" with scen
     tab.type("Your name", "Ann Kowalski")
     tab.click("Change name")
     expect ann.send(Server.account.my_name()) == "Ann Kowalski"
+  })
+}
+
+test "a machinist can't sign their ratings with someone else's name" with scenarios, test_tabs {
+  play(() => {
+    (ann, _) = (joined("ann"), invited("dale", :foreman))
+    tab = ann.open_tab("/account")
+    tab.type("Your name", each("dale", " DALE\u{200b}"))
+    tab.click("Change name")
+    expect ann.send(Server.account.my_name()) == "ann"
+    expect tab.is_visible("Someone else here has that name. Add a surname or an initial.")
+  })
+}
+
+test "two people who were invited under one name can each keep it or change it" with scenarios {
+  play(() => {
+    (ann, admin) = (joined("ann"), signed_in("admin"))
+    admin.send(Server.people.invite("ann", "another@example.com", :machinist))
+    for (from, to) in [("ann", "Ann"), ("Ann", "Ann K")] {
+      expect ann.send(Server.account.rename(Edit.of(UserName(from), UserName(to)))) == to
+    }
   })
 }
