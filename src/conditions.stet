@@ -9,6 +9,14 @@ pub fn only_foremen_rename_others(before: State, after: State, tx: Tx) -> Bool {
     or after.names.all_changes(before.names, (id, _, _) => id == tx.user_id)
 }
 
+// A name is all that the screens show of a rating's author. A foreman may still invite a namesake.
+pub fn nobody_takes_anothers_name(before: State, after: State, tx: Tx) -> Bool {
+  after.names.all_changes(before.names, (id, _, new_name) => {
+    name = new_name else return true
+    id != tx.user_id or before.is_name_free(id, name)
+  })
+}
+
 pub fn only_foremen_change_grids(before: State, after: State, tx: Tx) -> Bool {
   tx.role >= Role.foreman.rank() or after.grids.all_changes(before.grids, (_, _, _) => false)
 }

@@ -104,6 +104,13 @@ pub fn State.ratings_of(self, grid_id: Str) -> List<Rating> {
   @ratings.all_with_key(it => it.grid, grid_id).values()
 }
 
+// A user may have a name that's theirs already, or nobody's. People who have left keep theirs.
+pub fn State.is_name_free(self, user_id: Str, name: Str) -> Bool {
+  key = name_key(name)
+  holders = @names.all().to_list().filter(((_, held)) => name_key(held) == key)
+  holders.is_empty() or holders.any(((id, _)) => id == user_id)
+}
+
 pub const database = saved_state.Database<State>.new()
 
 // Users sign in with an email address that they've shown is theirs. Their session is in a cookie.
@@ -131,6 +138,11 @@ pub State is saved_state.Stored {
     tx.guard_rule(
       "only a foreman can set someone else's name",
       conditions.only_foremen_rename_others(before, after, tx),
+    )
+
+    tx.guard_rule(
+      "nobody takes someone else's name",
+      conditions.nobody_takes_anothers_name(before, after, tx),
     )
 
     // No mutation breaks these. `stet prove` shows it.

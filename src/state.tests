@@ -30,6 +30,7 @@ fn anns_mistake() -> Rating {
 // which Ann has rated twice. She has withdrawn one of those.
 fn is_allowed(user_id: Str, role: Int = 0, make_edit: fn(edit State)) -> Bool {
   var before = State {}
+  before.names.insert("cy", "Cy Novak")
   before.grids.insert("mill", end_mill())
   before.ratings.insert("0", anns_mistake())
   before.ratings.insert("1", anns_rating())
@@ -43,6 +44,13 @@ test "only a foreman can set someone else's name" {
   expect is_allowed("ann", current => current.names.put("ann", "Ann"))
   expect not is_allowed("bo", current => current.names.put("ann", "Ann"))
   expect is_allowed("bo", Role.foreman.rank(), current => current.names.put("ann", "Ann"))
+}
+
+test "nobody takes someone else's name, whatever their role" {
+  name: UserName = each("Cy Novak", "cy  NOVAK", "Cy\u{a0}No\u{200b}vak")
+  expect not is_allowed("ann", each(0, 1, 5), current => current.names.put("ann", name))
+  expect is_allowed("cy", current => current.names.put("cy", name))
+  expect is_allowed("ann", current => current.names.put("ann", "Cy Novak Jr"))
 }
 
 test "only a foreman sets up or changes a grid" {
