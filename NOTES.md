@@ -15,7 +15,7 @@ Who may do what:
 - An admin is a foreman who also gives out roles.
 
 Ratings:
-- Nobody rates in someone else's name, or backdates a rating.
+- Nobody rates from someone else's account, changes their own name to someone else's, or backdates a rating.
 - Only the person who gave a rating can withdraw it. A foreman or an admin can't.
 - A rating is never edited or erased. A withdrawn one stays on record, and no longer counts.
 - A new rating is for a square of a grid that's in use.
@@ -39,4 +39,4 @@ Grids:
 - In typed speeds and feeds, a word's only comma marks thousands if it has one to three digits before it and exactly three after, so “2,500” and “1,250.5” are each one number. Any other comma separates numbers, as in “100,200,300”. A word like “800,1,200”, with one or two digits between two sets of three, is refused as unclear.
 - Leads are listed by the fewest tries, then the fastest feed, then the lowest spindle speed. The first one's squares are marked “Try first”.
 - An untried square beside a damaging one can still be pointed out, with a warning.
-- People can change their own name, and their earlier ratings then show the new one.
+- People can change their own name, and their earlier ratings then show the new one. Names are compared as tools are, and someone who has left keeps theirs. A foreman can still invite two people under one name.

@@ -37,7 +37,7 @@ For rating and withdrawing (src/ratings.stet):
 
 For every mutation, including any that's added later (src/state.stet). These are also checked at each change:
 - Only the person who gave a rating can withdraw it, and a rating is never otherwise edited or erased.
-- Nobody rates in someone else's name or backdates a rating, and a new rating is for a square of a grid in use.
+- Nobody rates from someone else's account or backdates a rating, and a new rating is for a square of a grid in use.
 - Only a foreman or an admin sets up or changes a grid.
 - A rated grid isn't deleted or given another tool or metal, and a square with a standing rating stays on it.
 - No change gives a tool and a metal a second grid in use. Which spellings count as the same name is only tested.
@@ -51,6 +51,7 @@ Where the proofs stop:
 
 ## What's checked as it runs, and not proved
 - Only a foreman or an admin sets someone else's name.
+- Nobody changes their own name to one that someone else has. A look-alike from another alphabet isn't caught.
 - The limits on a grid's size, its speeds and feeds, and the length of names and notes.
 - At a start, that the saved data has no two grids in use for one tool and metal.
 

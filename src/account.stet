@@ -18,6 +18,10 @@ export query my_name(user: User, db: State) -> UserName { own_name(db, user) }
 
 export mutation rename(user: User, edit db: State, name: Edit<UserName>) -> UserName {
   new_name = name.over(own_name(db, user))
+  if not db.is_name_free(user.id, new_name) {
+    fail calls.invalid("Someone else here has that name. Add a surname or an initial.")
+  }
+
   db.names.put(user.id, new_name)
   new_name
 }
