@@ -15,6 +15,17 @@ test "thousands in a list with no spaces are refused, and not read as small numb
   expect read_speeds("25,50,100,150") == [25, 50, 100, 150]
 }
 
+test "thousands are refused at either end of such a list too, and beside plain ones" {
+  expect mistake_in(each("1,500,2000,2500", "900,1200,1,500", "50,75,1,250", "500, 1,500,2000"))
+    == "Put a space between the numbers, as in 800, 1,200."
+  expect read_speeds("50,100,500,1000") == [50, 100, 500, 1000]
+  expect read_feeds("7.5,10,80,100") == [7.5, 10, 80, 100]
+}
+
+test "a decimal comma after a zero doesn't make a feed a thousand times as fast" {
+  expect read_feeds("0,125 0,250 0,500") fails _
+}
+
 test "a run stops at its end, or just short of it, and mixes with single numbers" {
   expect read_speeds("2,000 to 3,000 by 500") == [2000, 2500, 3000]
   expect read_feeds("1, 5 To 11 By 2.5, 40") == [1, 5, 7.5, 10, 40]
