@@ -60,3 +60,34 @@ test "saved steps read back as they were" (first: Feed, second: Feed, third: Fee
 }
 
 test "any text is read or explained, without a panic" (typed: Text) { _ = mistake_in(typed) }
+
+// ## However a foreman writes a list
+
+type FirstSpeed = Int where 1 <= it <= 30_000
+type Percent = Int where 101 <= it <= 1_000
+data Step { growth: Percent, has_comma: Bool }
+
+// Each speed is at most ten times the last, and under 100,000. Beyond that the text can't say what
+// was meant: "5,10,12,500" is also a fair list of four.
+test "typed speeds are read as they were meant, or else refused" (
+  first: FirstSpeed,
+  steps: [Step; 6],
+) {
+  var speeds = List<Speed>(), words = List<Text>(), speed: Int = first
+  for step in steps[..each(3..=6)] {
+    if speed >= 100_000 { break }
+    speeds.push(Speed(speed))
+    words.push(if step.has_comma { speed.with_commas() } else { "{speed}" })
+    speed = (speed * step.growth).ceil_div(100)
+  }
+
+  if speeds.size < min_steps { return }
+  expect read_speeds(words.join(each(", ", " "))) == speeds
+  read_back = read_speeds(words.join(",")) catch mistake {
+    // A list is only unclear if it has thousands.
+    expect words.any(word => word.has(',')) and mistake.message.starts_with("Put a space")
+    return
+  }
+
+  expect read_back == speeds
+}
