@@ -36,7 +36,7 @@ Grids:
 - Neighbors are the next speeds and feeds on the grid, however far apart those are. So adding or removing one can move the recommendation.
 - A machinist may rate a square again after each run. Their earlier ratings stand until they withdraw them.
 - A retired grid keeps its colors, but recommends nothing, since nobody could report new damage on it. Its ratings can still be withdrawn.
-- In typed speeds and feeds, a word's only comma marks thousands if it has one to three digits before it and exactly three after, so “2,500” and “1,250.5” are each one number. Any other comma separates numbers, as in “100,200,300”. A word like “800,1,200”, with one or two digits between two sets of three, is refused as unclear.
+- In typed speeds and feeds, a word's only comma marks thousands if it has one to three digits before it, not starting with 0, and exactly three after. So “2,500” and “1,250.5” are each one number, and so is the start of “100,150, 200”. Any other comma separates numbers, as in “100,200,300”. If one of a word's several commas could mark thousands, it's refused as unclear when its parts leap two digits, as in “1,500,2000”, or dip out of the hundreds and back, as in “800,12,500”.
 - Leads are listed by the fewest tries, then the fastest feed, then the lowest spindle speed. The first one's squares are marked “Try first”.
 - An untried square beside a damaging one can still be pointed out, with a warning.
 - People can change their own name, and their earlier ratings then show the new one. Names are compared as tools are, and someone who has left keeps theirs. A foreman can still invite two people under one name.

@@ -88,7 +88,7 @@ fn words_of(typed: Str) -> List<Text> {
   var words = List<Text>()
   for word in typed.lower_ascii().words() {
     parts = word.split(',').list().filter(part => not part.is_empty())
-    if parts is [thousands, rest] and has_digits(thousands, 1, 3) and starts_as_hundreds(rest) {
+    if parts is [thousands, rest] and could_be_thousands(thousands, rest) {
       words.push("{thousands}{rest}")
     } else if hides_thousands(parts) {
       fail Mistake { message: "Put a space between the numbers, as in 800, 1,200." }
@@ -100,20 +100,27 @@ fn words_of(typed: Str) -> List<Text> {
   words
 }
 
-// 800,1,200 could be two numbers or three.
+// 800,1,200 could be two numbers or three, and so could 1,500,2000. What gives them away is that a
+// real list, such as 50,100,500,1000, neither leaps two digits nor dips out of the hundreds and
+// back.
 fn hides_thousands(parts: [Str]) -> Bool {
-  for i in 2..parts.size {
-    if starts_as_hundreds(parts[i - 2])
-        and has_digits(parts[i - 1], 1, 2)
-        and starts_as_hundreds(parts[i]) {
-      return true
-    }
+  sizes = parts.map(part => whole_part(part).size)
+  var has_such_comma = false, is_uneven = false
+  for i in 1..parts.size {
+    if could_be_thousands(parts[i - 1], parts[i]) { has_such_comma = true }
+    is_dip = i >= 2 and sizes[i - 2] == 3 and sizes[i - 1] < 3 and sizes[i] == 3
+    if is_dip or (sizes[i] - sizes[i - 1]).abs() >= 2 { is_uneven = true }
   }
 
-  false
+  has_such_comma and is_uneven
 }
 
-fn starts_as_hundreds(part: Str) -> Bool { has_digits(part.cut('.').0, 3, 3) }
+// Whether the comma between these could mark thousands. The one in 0,125 couldn't.
+fn could_be_thousands(before: Str, after: Str) -> Bool {
+  has_digits(before, 1, 3) and not before.starts_with("0") and has_digits(whole_part(after), 3, 3)
+}
+
+fn whole_part(part: Str) -> Str { part.cut('.').0 }
 
 fn has_digits(text: Str, least: Int, most: Int) -> Bool {
   least <= text.size <= most and text.bytes.all(byte => byte.is_digit())
