@@ -1,7 +1,10 @@
+import calls { Seen }
 import test_tabs { css, wait }
 import server/scenarios
 import ./setup { Setup }
 import ./shop { end_mill, in_shop }
+import ./state { Metal, SetupNotes, Tool }
+import ./grids
 import ./ratings
 
 test "each card has its grid's picture, recommendation and first lead" with scenarios, test_tabs {
@@ -60,5 +63,26 @@ test "the wall chart has each recommendation, and drops one that's lost" with sc
     wait(2s)
     expect tab.is_visible("No grid has a recommendation yet.")
     expect tab.texts(css("hgroup p")) != before
+  })
+}
+
+test "no name pushes the feed and the speed off the printed chart" with scenarios, test_tabs {
+  pasted = "1/2 in 4-flute carbide end mill, TiAlN coated, 0.030 in corner radius"
+  (tool, metal, notes) = each(
+    (Tool(pasted.replace(" ", "\u{a0}")), Metal("17-4 PH stainless"), SetupNotes("Flood coolant")),
+    (Tool("W".repeat(80)), Metal("W".repeat(60)), SetupNotes("W".repeat(1_000))),
+  )
+  in_shop(shop => {
+    setup = Setup { tool, metal, notes, speeds: "186000 193000 200000", feeds: "1 9999.999 10000" }
+    board = shop.ann.send(Server.grids.one(shop.dale.send(Server.setup.add(setup))))
+    for square in board.rows.flat_map(row => row.squares) {
+      _ = shop.ann.send(Server.ratings.add(Seen.of(board.name), square.setting, :clean, ""))
+    }
+
+    tab = shop.bo.open_tab("/wall-chart")
+    tab.set_printing(true)
+    tab.resize(720, 960)  // Letter paper, less its margins
+    expect tab.texts(css("tbody strong")) == ["9999.999 in/min", "193,000 RPM"]
+    expect tab.bounding_boxes(css("tbody td")).all(cell => cell.x + cell.width <= 720.0)
   })
 }
