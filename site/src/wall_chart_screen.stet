@@ -68,8 +68,8 @@ view WallChartScreen() at "/wall-chart" in Shell {
     >
       view cell(line, field) {
         match field {
-          "metal" => "{line.metal}"
-          "tool" => <a href="/grids/{line.id}">{line.tool}</a>
+          "metal" => <span class="name">{line.metal}</span>
+          "tool" => <a class="name" href="/grids/{line.id}">{line.tool}</a>
           "feed" => <strong>{feed_text(line.feed)}</strong>
           "speed" => <strong>{speed_text(line.speed)}</strong>
           else => if not line.notes.is_blank() {
