@@ -68,6 +68,26 @@ test "an edit that's overtaken by a rating can't take its square away" with scen
   })
 }
 
+test "a new name that's overtaken by a first rating can be undone, to save the rest"
+    with scenarios, test_tabs {
+  (field, saved) = each(("Tool", "End mill"), ("Metal", "Brass"))
+  in_shop(shop => {
+    tab = shop.dale.open_tab("/grids/{shop.grid_id}/edit")
+    tab.type(field, "Something else")
+    tab.type("Setup notes", "Mist")
+    _ = shop.rate(shop.ann, 2000, 10, :clean)
+    wait(2s)
+    tab.click("Save grid")
+    expect tab.is_visible("This grid has been rated, so its tool and metal can't change.")
+
+    expect tab.attribute(field, "readonly") is none
+    expect tab.is_visible("This grid has been rated, so it has to stay End mill in Brass.")
+    tab.type(field, saved)
+    tab.click("Save grid")
+    expect tab.texts(css("hgroup .notes")) == ["Mist"]
+  })
+}
+
 test "someone else's rating doesn't disturb one that's being written" with scenarios, test_tabs {
   in_shop(shop => {
     tab = about_to_rate(shop, shop.ann, "Rough")
