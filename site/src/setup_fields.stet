@@ -2,16 +2,19 @@
 import editing { Draft }
 import ../../share/axes { Axes, rate_text }
 import ../../share/typed_steps
+import ../../src/board { GridName }
 import ../../src/setup { KnownNames, Setup }
 import ./layout { Field }
+import ./words { grid_title }
 
-pub view SetupFields(edit draft: Draft<Setup>, known: KnownNames, is_name_fixed: Bool = false) {
+// A fixed name's field only locks while it matches, since the first rating may come in mid-edit.
+pub view SetupFields(edit draft: Draft<Setup>, known: KnownNames, fixed_name: GridName? = none) {
   <div class="columns">
     <Field
       label="Tool"
       value={edit @draft.tool}
       list="tools"
-      readonly={is_name_fixed}
+      readonly={fixed_name?.tool == @draft.tool.text()}
       placeholder="Half-inch carbide end mill"
       required
     />
@@ -19,13 +22,13 @@ pub view SetupFields(edit draft: Draft<Setup>, known: KnownNames, is_name_fixed:
       label="Metal"
       value={edit @draft.metal}
       list="metals"
-      readonly={is_name_fixed}
+      readonly={fixed_name?.metal == @draft.metal.text()}
       placeholder="6061 aluminum"
       required
     />
   </div>
-  if is_name_fixed {
-    <p class="muted">"This grid has been rated, so its tool and metal are fixed."</p>
+  if fixed_name is some(name) {
+    <p class="muted">"This grid has been rated, so it has to stay {grid_title(name)}."</p>
   }
   <datalist id="tools">
     for tool in known.tools { <option value={tool}></option> }

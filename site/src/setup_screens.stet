@@ -37,6 +37,7 @@ view NewGridScreen() at "/new-grid" in Shell {
 view EditGridScreen(id: Text) at "/grids/{id}/edit" in Shell {
   live known = await Server.setup.known_names()
   live saved = await Server.setup.saved(id)
+  live name = GridName { id, tool: @saved.setup.tool, metal: @saved.setup.metal }
   var draft = Draft.of(@saved.setup)
 
   <title>"Edit grid"</title>
@@ -51,14 +52,18 @@ view EditGridScreen(id: Text) at "/grids/{id}/edit" in Shell {
         router.push("/grids/{id}")
       }
     >
-      <SetupFields draft={edit @draft} known={@known} is_name_fixed={@saved.has_been_rated}/>
+      <SetupFields
+        draft={edit @draft}
+        known={@known}
+        fixed_name={if @saved.has_been_rated { @name } else { none }}
+      />
       <footer>
         <button type="button" on.click={router.push("/grids/{id}")}>"Cancel"</button>
         <button class="primary">"Save grid"</button>
       </footer>
     </form>
     if not @saved.has_been_rated {
-      <DeleteGrid name={GridName { id, tool: @saved.setup.tool, metal: @saved.setup.metal }}/>
+      <DeleteGrid name={@name}/>
     } else if not @saved.is_retired {
       <RetireGrid id={id}/>
     }
