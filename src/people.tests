@@ -75,6 +75,19 @@ test "a withdrawn invitation lets nobody in" with scenarios {
   })
 }
 
+test "someone who has joined can't be deleted as an invitation, even once they've left"
+    with scenarios {
+  play(() => {
+    ((_, ann_id), admin) = (invited("ann"), signed_in("admin"))
+    for is_disabled in [false, true] {
+      admin.send(Server.people.set_disabled(ann_id, is_disabled))
+      before = admin.send(Server.people.list())
+      expect admin.send(Server.people.withdraw(ann_id)) fails e and e.kind is :invalid
+      expect admin.send(Server.people.list()) == before
+    }
+  })
+}
+
 test "a foreman can't demote or rename an admin by inviting them again" with scenarios {
   play(() => {
     ((dale, _), admin) = (invited("dale", :foreman), signed_in("admin"))
