@@ -4,6 +4,17 @@ import ./state { Grid, Rating, State }
 
 // Finds a rating which says that a setting has been rough or damaging since it ran clean here.
 pub fn missed_by(db: State, id: Str, grid: Grid) -> Rating? {
+  // The store's rule and the mutation both call this, so they'd share a slip in it.
+  claim if result is none {
+    every (other_id, other) in db.grids.entries() {
+      if other_id != id and other.pairing() == grid.pairing() {
+        every warning in db.ratings_of(other_id) {
+          every run in db.ratings_of(id) { not overtakes(warning, run) }
+        }
+      }
+    }
+  }
+
   first_overtaking(ratings_elsewhere(db, id, grid), db.ratings_of(id))
 }
 
