@@ -47,6 +47,7 @@ Where the proofs stop:
 - They end at what the server returns, and say nothing of what the page draws or sends.
 - They cover calls that return, and don't rule out a panic.
 - They rely on Stet's store and its indexes working as they say, and on sign-in naming the right person.
+- A grid's colors and advice come from its own ratings alone. Damage that was reported on a retired grid doesn't count on its replacement, which is NOTES.md's first question.
 - The rules for mutations are about changes, and not about rows that another version saved.
 
 ## What's checked as it runs, and not proved
