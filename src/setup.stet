@@ -63,6 +63,9 @@ export mutation set_retired(_: Staff, edit db: State, id: Text, is_retired: Bool
   grid = Grid { ..previous, is_retired }
   check_no_twin(db, id, grid)
   db.grids.put(id, grid)
+
+  // This is what the store's rule against twins needs. It's easier to prove before the next check.
+  prove is_retired or db.grids.count_by(it => it.pairing, grid.pairing()) == 1
   if previous.is_retired and not is_retired { check_no_newer_warning(db, id, grid) }
 }
 
