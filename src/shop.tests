@@ -11,8 +11,9 @@ import ./people { invited }
 import ./ratings { ShownRating }
 import ./setup { Setup }
 
-// Dale is a foreman, and Ann and Bo are machinists.
-pub data Shop { dale: TestClient, ann: TestClient, bo: TestClient, grid_id: Text }
+// Dale is a foreman, and Ann and Bo are machinists. The methods act on the grid at `grid_id`,
+// which began as `setup`.
+pub data Shop { dale: TestClient, ann: TestClient, bo: TestClient, grid_id: Text, setup: Setup }
 
 // Its sides differ in length, so that a test notices if they're swapped.
 pub const end_mill = Setup {
@@ -23,17 +24,34 @@ pub const end_mill = Setup {
   feeds: "5, 7.5, 10, 15, 20, 25",
 }
 
+// Only its middle square, 20 in/min at 2,000 RPM, can be recommended.
+pub const three_by_three = Setup {
+  tool: "1/2 end mill",
+  metal: "4140",
+  notes: "Flood coolant",
+  speeds: "1000, 2000, 3000",
+  feeds: "10, 20, 30",
+}
+
 // Runs a scene in a shop that has one grid, with no ratings.
-pub fn in_shop(scene: fn(Shop)) {
+pub fn in_shop(scene: fn(Shop)) { in_shop_with(end_mill, scene) }
+
+pub fn in_shop_with(setup: Setup, scene: fn(Shop)) {
   play(() => {
     (dale, _) = invited("dale", :foreman)
-    grid_id = dale.send(Server.setup.add(end_mill))
-    scene(Shop { dale, ann: joined("ann"), bo: joined("bo"), grid_id })
+    grid_id = dale.send(Server.setup.add(setup))
+    scene(Shop { dale, ann: joined("ann"), bo: joined("bo"), grid_id, setup })
   })
 }
 
+// Retires the grid and sets up another. Returns the same shop, acting on the new grid.
+pub fn Shop.replace_grid(self, setup: Setup) -> Shop {
+  @dale.send(Server.setup.set_retired(@grid_id, true))
+  Shop { ..self, grid_id: @dale.send(Server.setup.add(setup)), setup }
+}
+
 pub fn Shop.grid_name(self) -> GridName {
-  GridName { id: @grid_id, tool: "End mill", metal: "Brass" }
+  GridName { id: @grid_id, tool: @setup.tool, metal: @setup.metal }
 }
 
 // Returns the rating's id.
@@ -46,6 +64,12 @@ pub fn Shop.rate(
   note: Str = "",
 ) -> Text {
   who.send(Server.ratings.add(Seen.of(@grid_name()), Setting { speed, feed }, verdict, note))
+}
+
+// Rates the middle square of a three-by-three grid clean, and its four neighbors.
+pub fn Shop.rate_five_clean(self, who: TestClient, middle_feed: Feed = 20) {
+  for speed in [1000, 2000, 3000] { _ = @rate(who, speed, middle_feed, :clean) }
+  for feed in [Feed(10), 30] { _ = @rate(who, 2000, feed, :clean) }
 }
 
 pub fn Shop.ratings_at(self, speed: Speed, feed: Feed) -> List<ShownRating> {

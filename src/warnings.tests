@@ -1,0 +1,59 @@
+import test_tabs { BrowserTab, css }
+import server/scenarios
+import ./grids
+import ./ratings
+import ./setup { Setup }
+import ./shop { in_shop_with, picture_on, three_by_three }
+
+fn gives_no_advice(tab: BrowserTab) -> Bool {
+  tab.is_visible("No recommendation yet") and tab.count(css(".leads li, .square.is-lead")) == 0
+}
+
+test "damage on a retired grid counts on its replacement" with scenarios, test_tabs {
+  in_shop_with(three_by_three, first => {
+    _ = first.rate(first.ann, 2000, 20, :damaging)
+    fresh = first.replace_grid(three_by_three)
+    tab = fresh.open_grid(fresh.bo)
+    expect picture_on(tab) == ["...", ".d.", "..."]
+    expect fresh.bo.send(Server.grids.one(fresh.grid_id)).rows[1].squares[1].standing_ratings == 1
+
+    fresh.rate_five_clean(fresh.bo)
+    tab.reload()
+    expect picture_on(tab) == [".c.", "cdc", ".c."] and tab.texts(css(".matrix .count")) == ["2"]
+    expect gives_no_advice(tab)
+    tab.click("Wall chart")
+    expect tab.is_visible("No grid has a recommendation yet.")
+    tab.click("Grids")
+    expect tab.texts(css("main > .cards .advice p")) == ["No recommendation yet"]
+    expect tab.count(css("main > .cards rect.is-damaging")) == 1
+  })
+}
+
+test "only rough and damaging ratings carry over, and only to that tool and metal"
+    with scenarios, test_tabs {
+  in_shop_with(three_by_three, first => {
+    first.rate_five_clean(first.ann)
+    _ = first.rate(first.ann, 3000, 30, :rough)
+    fresh = first.replace_grid(Setup { ..three_by_three, tool: "1/2 END MILL" })
+    tab = fresh.open_grid(fresh.dale)
+    expect picture_on(tab) == ["..r", "...", "..."] and gives_no_advice(tab)
+
+    for other in [
+      Setup { ..three_by_three, metal: "6061" },
+      Setup { ..three_by_three, tool: "Tap" },
+    ] {
+      id = fresh.dale.send(Server.setup.add(other))
+      expect picture_on(fresh.bo.open_tab("/grids/{id}")) == ["...", "...", "..."]
+    }
+
+    // Nobody has rated the new grid itself, so it can still lose that square, or be deleted.
+    tab.click("Edit grid")
+    tab.type("Feed rates (in/min)", "10, 20, 25")
+    tab.click("Save grid")
+    expect picture_on(tab) == ["...", "...", "..."]
+    tab.click("Edit grid")
+    tab.click("Delete grid")
+    tab.click("Delete")
+    expect fresh.bo.send(Server.grids.one(fresh.grid_id)) fails e and e.kind is :not_found
+  })
+}
