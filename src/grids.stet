@@ -3,7 +3,7 @@ import text_search
 import server/backend { User }
 import ./access
 import ./board { Board, board_of }
-import ./promises { nobody_warns_of }
+import ./promises { is_safe_to_recommend, is_safe_to_try }
 import ./state { State }
 import ./summary { Summary, summary_of }
 
@@ -21,7 +21,8 @@ export query list(_: User, db: State) -> List<Summary> {
   }
 
   claim succeeds and every summary in result {
-    if summary.recommended is some(best) { nobody_warns_of(db, summary.name.id, best) }
+    (if summary.recommended is some(best) { is_safe_to_recommend(db, summary.name.id, best) })
+      and (if summary.first_lead is some(lead) { is_safe_to_try(db, summary.name.id, lead) })
   }
 
   summaries = db.grids.all()
@@ -37,7 +38,8 @@ export query one(_: User, db: State, id: Text) -> Board {
     db.grids.row(id) is some(grid) and result == board_of(id, grid, db.ratings_of(id))
   }
 
-  claim if succeeds and result.recommended is some(best) { nobody_warns_of(db, id, best) }
+  claim if succeeds and result.recommended is some(best) { is_safe_to_recommend(db, id, best) }
+  claim if succeeds { every lead in result.leads { is_safe_to_try(db, id, lead) } }
 
   board_of(id, access.grid(db, id), db.ratings_of(id))
 }

@@ -19,6 +19,7 @@ type Step =
   | add(Alloy)
   | update(Pick, Alloy, is_narrow: Bool)
   | set_retired(Pick, Bool)
+  | replace(Pick)
   | delete(Pick)
   | rate(Who, Pick, Verdict, is_outer: Bool)
   | withdraw(Who, Pick)
@@ -59,6 +60,14 @@ fn is_accepted(send: fn() fails calls.CallError) -> Bool {
 fn Model.has_twin(self, grid: ModelGrid) -> Bool {
   not grid.is_retired
     and @grids.any(it => it.id != grid.id and it.metal == grid.metal and not it.is_retired)
+}
+
+// A clean rating counts where it was given, and a worse one on every grid for that metal.
+fn Model.counting_on(self, grid: ModelGrid) -> List<ModelRating> {
+  @ratings.filter(rating => {
+    is_same_job = @grids.any(it => it.id == rating.grid_id and it.metal == grid.metal)
+    rating.stands and if rating.verdict is :clean { rating.grid_id == grid.id } else { is_same_job }
+  })
 }
 
 // The ratings are in the order that they were given.
@@ -105,6 +114,10 @@ fn Model.take_step(edit self, shop: Shop, step: Step) {
         == is_allowed
       if is_allowed { @grids[at] = grid }
     }
+    :replace(at) if at < @grids.size => {
+      @take_step(shop, :set_retired(at, true))
+      @take_step(shop, :add(if @grids[at].metal == "Brass" { :brass } else { :steel }))
+    }
     :delete(at) if at < @grids.size => {
       is_allowed = not @ratings.any(it => it.grid_id == @grids[at].id)
       expect is_accepted(() => shop.dale.send(Server.setup.delete(@grids[at].seen()))) == is_allowed
@@ -143,9 +156,7 @@ fn Model.compare(self, shop: Shop) {
     expect board.name.metal == grid.metal and board.is_retired == grid.is_retired
     expect board.speeds.size == if grid.is_narrow { 3 } else { 5 }
     for square in board.rows[3].squares {
-      here = @ratings.filter(
-        it => it.stands and it.grid_id == grid.id and it.speed == square.setting.speed
-      )
+      here = @counting_on(grid).filter(it => it.speed == square.setting.speed)
       expect square.standing_ratings == here.size
       expect square.verdict == [Verdict.damaging, :rough, :clean].first_where(
         worst => here.any(it => it.verdict == worst)
@@ -169,7 +180,18 @@ test "the server agrees with two plain lists" (steps: [Step; 24]) with scenarios
   expect_agreement(steps)
 }
 
-// Generated steps seldom get this far.
+// Generated steps seldom get this far by themselves.
+test "they agree after a rated grid is replaced" (inner: Verdict, outer: Verdict, steps: [Step; 12])
+    with scenarios {
+  set_time_limit(5m)
+  opening: List<Step> = [
+    :rate(:ann, 0, inner, is_outer: false),
+    :rate(:dale, 0, outer, is_outer: true),
+    :replace(0),
+  ]
+  expect_agreement(opening + steps)
+}
+
 test "they agree on swapping back to an older grid" with scenarios {
   expect_agreement([
     :rate(:ann, 0, each(Verdict.clean, :rough), is_outer: false),

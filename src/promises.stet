@@ -3,7 +3,7 @@
 import ../share/axes { Axes, Feed, Setting, Speed }
 import ../share/verdicts { Verdict }
 import ./leads { Lead }
-import ./state { Rating, State }
+import ./state { Grid, Rating, State }
 
 pub spec fn stands_at(rating: Rating, speed: Speed, feed: Feed) -> Bool {
   rating.withdrawn_at is none and rating.setting.speed == speed and rating.setting.feed == feed
@@ -46,17 +46,6 @@ pub spec fn qualifies(axes: Axes, ratings: [Rating], column: Int, row: Int) -> B
     and runs_clean(ratings, axes.speeds[column + 1], axes.feeds[row])
     and runs_clean(ratings, axes.speeds[column], axes.feeds[row - 1])
     and runs_clean(ratings, axes.speeds[column], axes.feeds[row + 1])
-}
-
-// No saved rating still says that this setting of this grid is rough or damaging.
-pub spec fn nobody_warns_of(db: State, grid_id: Str, setting: Setting) -> Bool {
-  every id: Text {
-    if db.ratings.row(id) is some(rating)
-        and rating.grid_id == grid_id
-        and stands_at(rating, setting.speed, setting.feed) {
-      rating.verdict is :clean
-    }
-  }
 }
 
 // Both ratings stand, and the setting ran clean before it was rough or damaging.
@@ -124,4 +113,49 @@ pub spec fn may_precede(first: Lead, second: Lead) -> Bool {
   if first.to_try.size != second.to_try.size { return first.to_try.size < second.to_try.size }
   if first.target.feed != second.target.feed { return first.target.feed > second.target.feed }
   first.target.speed <= second.target.speed
+}
+
+// ## Advice that could do harm
+
+// No saved rating, on any grid for this tool and metal, still says that the setting is rough or
+// damaging.
+pub spec fn nobody_warns_of(db: State, grid: Grid, speed: Speed, feed: Feed) -> Bool {
+  every id: Text {
+    if db.ratings.row(id) is some(rating)
+        and db.grids.row(rating.grid_id) is some(rated)
+        and rated.pairing() == grid.pairing()
+        and stands_at(rating, speed, feed) {
+      rating.verdict is :clean
+    }
+  }
+}
+
+// The setting ran clean on this very grid, and nobody warns of it on any.
+pub spec fn is_trusted(db: State, grid_id: Str, grid: Grid, speed: Speed, feed: Feed) -> Bool {
+  nobody_warns_of(db, grid, speed, feed) and any id: Text {
+    db.ratings.row(id) is some(run)
+      and run.grid_id == grid_id
+      and run.verdict is :clean
+      and stands_at(run, speed, feed)
+  }
+}
+
+pub spec fn is_safe_to_recommend(db: State, grid_id: Str, best: Setting) -> Bool {
+  db.grids.row(grid_id) is some(grid) and any column in 1..grid.axes.speeds.size - 1 {
+    any row in 1..grid.axes.feeds.size - 1 {
+      grid.axes.speeds[column] == best.speed
+        and grid.axes.feeds[row] == best.feed
+        and is_trusted(db, grid_id, grid, best.speed, best.feed)
+        and is_trusted(db, grid_id, grid, grid.axes.speeds[column - 1], best.feed)
+        and is_trusted(db, grid_id, grid, grid.axes.speeds[column + 1], best.feed)
+        and is_trusted(db, grid_id, grid, best.speed, grid.axes.feeds[row - 1])
+        and is_trusted(db, grid_id, grid, best.speed, grid.axes.feeds[row + 1])
+    }
+  }
+}
+
+pub spec fn is_safe_to_try(db: State, grid_id: Str, lead: Lead) -> Bool {
+  db.grids.row(grid_id) is some(grid)
+    and nobody_warns_of(db, grid, lead.target.speed, lead.target.feed)
+    and every setting in lead.to_try { nobody_warns_of(db, grid, setting.speed, setting.feed) }
 }
