@@ -6,18 +6,20 @@ import ./board { Board, board_of }
 import ./promises { is_safe_to_recommend, is_safe_to_try }
 import ./state { State }
 import ./summary { Summary, summary_of }
+import ./warnings { ratings_for }
 
 // Lists the grids by metal, and then by tool.
 export query list(_: User, db: State) -> List<Summary> {
-  // Every grid is listed once, and is summed up from its own ratings.
+  // Every grid is listed once, and is summed up from the ratings that count on it.
   claim succeeds and result.size == db.grids.size()
   claim succeeds and every (id, grid) in db.grids.entries() {
-    result.has(summary_of(board_of(id, grid, db.ratings_of(id))))
+    result.has(summary_of(board_of(id, grid, ratings_for(db, id, grid))))
   }
 
   claim succeeds and every summary in result {
     db.grids.row(summary.name.id) is some(grid)
-      and summary == summary_of(board_of(summary.name.id, grid, db.ratings_of(summary.name.id)))
+      and summary
+        == summary_of(board_of(summary.name.id, grid, ratings_for(db, summary.name.id, grid)))
   }
 
   claim succeeds and every summary in result {
@@ -27,7 +29,7 @@ export query list(_: User, db: State) -> List<Summary> {
 
   summaries = db.grids.all()
     .to_list()
-    .map(((id, grid)) => { summary_of(board_of(id, grid, db.ratings_of(id))) })
+    .map(((id, grid)) => { summary_of(board_of(id, grid, ratings_for(db, id, grid))) })
 
   summaries.sorted_by(it => (text_search.fold(it.name.metal), text_search.fold(it.name.tool)))
 }
@@ -35,11 +37,14 @@ export query list(_: User, db: State) -> List<Summary> {
 export query one(_: User, db: State, id: Text) -> Board {
   claim succeeds == db.grids.has(id)
   claim if succeeds {
-    db.grids.row(id) is some(grid) and result == board_of(id, grid, db.ratings_of(id))
+    db.grids.row(id) is some(grid) and result == board_of(id, grid, ratings_for(db, id, grid))
   }
 
   claim if succeeds and result.recommended is some(best) { is_safe_to_recommend(db, id, best) }
-  claim if succeeds { every lead in result.leads { is_safe_to_try(db, id, lead) } }
+  claim if succeeds {
+    every lead in result.leads { is_safe_to_try(db, id, lead) }
+  }
 
-  board_of(id, access.grid(db, id), db.ratings_of(id))
+  grid = access.grid(db, id)
+  board_of(id, grid, ratings_for(db, id, grid))
 }

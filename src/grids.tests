@@ -35,7 +35,7 @@ test "each square shows its worst standing rating, whichever came first" with sc
   })
 }
 
-test "a rating shows only on its own grid" with scenarios, test_tabs {
+test "a rating doesn't show on another metal's grid" with scenarios, test_tabs {
   in_shop(shop => {
     other = shop.dale.send(Server.setup.add(Setup { ..end_mill, metal: "Bronze" }))
     _ = shop.rate(shop.ann, 2000, 10, :damaging)

@@ -115,7 +115,16 @@ pub spec fn may_precede(first: Lead, second: Lead) -> Bool {
   first.target.speed <= second.target.speed
 }
 
-// ## Advice that could do harm
+// ## Other grids for the same tool and metal
+
+// The rating was given on another grid for this tool and metal, stands, and is worse than clean.
+pub spec fn carries_over(db: State, rating: Rating, grid_id: Str, grid: Grid) -> Bool {
+  rating.grid_id != grid_id
+    and db.grids.row(rating.grid_id) is some(rated)
+    and rated.pairing() == grid.pairing()
+    and rating.withdrawn_at is none
+    and rating.verdict is :rough | :damaging
+}
 
 // No saved rating, on any grid for this tool and metal, still says that the setting is rough or
 // damaging.

@@ -49,11 +49,15 @@ fn plain_form(letter: Char) -> Char? {
   }
 }
 
-pub data GridIndexes { pairing: store.Index<(Text, Text)> }
+pub data GridIndexes {
+  pairing: store.Index<(Text, Text)>,  // only the grids in use
+  every_pairing: store.Index<(Text, Text)>,
+}
 
 pub GridIndexes is store.Indexes<Text, Grid> {
   fn add_keys(edit self, _id: Text, grid: Grid) {
     if not grid.is_retired { @pairing.add_unique(grid.pairing()) }
+    @every_pairing.add(grid.pairing())
   }
 }
 
@@ -71,10 +75,16 @@ pub data Rating {
 
 pub fn Rating.is_standing(self) -> Bool { @withdrawn_at is none }
 
-pub data RatingIndexes { grid: store.Index<Text> }
+pub fn Rating.is_warning(self) -> Bool { @is_standing() and @verdict is not :clean }
+
+// Both are by the id of the grid where a rating was given.
+pub data RatingIndexes { grid: store.Index<Text>, warning: store.Index<Text> }
 
 pub RatingIndexes is store.Indexes<Text, Rating> {
-  fn add_keys(edit self, _id: Text, rating: Rating) { @grid.add(rating.grid_id) }
+  fn add_keys(edit self, _id: Text, rating: Rating) {
+    @grid.add(rating.grid_id)
+    if rating.is_warning() { @warning.add(rating.grid_id) }
+  }
 }
 
 // Everyone in the shop may see all of these rows.

@@ -74,7 +74,7 @@ view RetireGrid(id: Text) {
   <section>
     <h2>"Retire this grid"</h2>
     <p class="muted">
-      "If the tool is gone, or the setup has changed too much for the old ratings to apply, retire the grid and start another. Its ratings stay on record, and you can bring it back."
+      "If the tool is gone, or the setup has changed too much for the old clean runs to apply, retire the grid and start another. Its rough and damaging ratings will count on that one too. All of its ratings stay on record, and you can bring it back."
     </p>
     <div>
       <button
