@@ -7,9 +7,11 @@ import ./access
 import ./account
 import ./board { GridName }
 import ./state { Rating, RatingNote, State }
+import ./warnings
 
 pub data ShownRating {
   key id: Text,
+  grid_id: Text,  // where it was given
   setting: Setting,
   verdict: Verdict,
   note: Text,
@@ -25,6 +27,7 @@ pub fn shown(db: State, user: User, id: Str, rating: Rating) -> ShownRating {
 
   ShownRating {
     id,
+    grid_id: rating.grid_id,
     setting: rating.setting,
     verdict: rating.verdict,
     note: rating.note,
@@ -35,18 +38,25 @@ pub fn shown(db: State, user: User, id: Str, rating: Rating) -> ShownRating {
   }
 }
 
-// The standing ratings come first, from the worst, so the top one is what the square shows. Among
-// equals the newest is first.
+// Lists the ratings that were given on this square, and those that count here from other grids.
 export query at_square(
   user: User,
   db: State,
   grid_id: Text,
   setting: Setting,
 ) -> List<ShownRating> {
-  newest_first = db.ratings.all_with_key(it => it.grid, grid_id).reversed().to_list()
-  here = newest_first.filter(((_, rating)) => rating.setting == setting)
-  listed = here.map(((id, rating)) => shown(db, user, id, rating))
-  listed.sorted_by(rating => if rating.is_standing { -Int(rating.verdict) } else { 1 })
+  grid = db.grids.get(grid_id) else return []
+  own = db.ratings.all_with_key(it => it.grid, grid_id).to_list()
+  all = own + warnings.carried_to(db, grid_id, grid)
+  worst_first(db, user, all.filter(((_, rating)) => rating.setting == setting))
+}
+
+// The standing ratings come first, from the worst, so the top one is what a square shows. Among
+// equals the newest is first.
+fn worst_first(db: State, user: User, ratings: [(Text, Rating)]) -> List<ShownRating> {
+  listed = ratings.map(((id, rating)) => shown(db, user, id, rating))
+  newest_first = listed.sorted_by(rating => rating.id[..]).reversed()
+  newest_first.sorted_by(rating => if rating.is_standing { -Int(rating.verdict) } else { 1 })
 }
 
 // This takes the tool and the metal that the machinist saw, so that a rating can't land on a grid

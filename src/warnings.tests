@@ -1,6 +1,8 @@
 import test_tabs { BrowserTab, css }
+import extra/data_table { Query }
 import server/scenarios
 import ./grids
+import ./logbook
 import ./ratings
 import ./setup { Setup }
 import ./shop { in_shop_with, picture_on, three_by_three }
@@ -55,5 +57,55 @@ test "only rough and damaging ratings carry over, and only to that tool and meta
     tab.click("Delete grid")
     tab.click("Delete")
     expect fresh.bo.send(Server.grids.one(fresh.grid_id)) fails e and e.kind is :not_found
+  })
+}
+
+test "a square lists damage from another grid, which only its author can withdraw"
+    with scenarios, test_tabs {
+  in_shop_with(three_by_three, first => {
+    damage = first.rate(first.ann, 2000, 20, :damaging)
+    fresh = first.replace_grid(three_by_three)
+    fresh.rate_five_clean(fresh.bo)
+    withdraw = "Withdraw your damaging rating of 20 in/min at 2,000 RPM"
+    for other in [copy fresh.bo, copy fresh.dale] {
+      theirs = fresh.open_grid(other)
+      theirs.click("20 in/min at 2,000 RPM: damaging")
+      expect theirs.texts(css(".history .verdict")) == ["Damaging", "Clean"]
+      expect theirs.texts(css(".history .author")) == ["ann", "bo"]
+      expect theirs.texts(css(".history li:first-child a")) == ["From another grid"]
+      expect theirs.count(css(".history a")) == 1 and not theirs.is_visible(withdraw)
+      expect other.send(Server.ratings.withdraw(damage)) fails e and e.kind is :forbidden
+    }
+
+    tab = fresh.open_grid(fresh.ann)
+    tab.click("20 in/min at 2,000 RPM: damaging")
+    tab.click(withdraw)
+    tab.click("Withdraw rating")
+    expect tab.texts(css(".figures")) == ["20 in/min at 2,000 RPM"]
+    expect tab.texts(css(".history .verdict")) == ["Clean"]
+      and tab.count(css(".matrix .count")) == 0
+    expect picture_on(first.open_grid(first.ann)) == ["...", "...", "..."]
+
+    logged = fresh.bo.send(Server.logbook.page(Query {}))
+    expect logged.total == 6 and logged.rows.count(entry => not entry.rating.is_standing) == 1
+  })
+}
+
+test "a square keeps ratings from several grids in order, and links to where each was given"
+    with scenarios, test_tabs {
+  in_shop_with(three_by_three, first => {
+    _ = first.rate(first.ann, 2000, 20, :rough, "oldest")
+    _ = first.rate(first.ann, 2000, 20, :clean, "stays behind")
+    second = first.replace_grid(three_by_three)
+    _ = second.rate(second.ann, 2000, 20, :rough, "own")
+    third = second.replace_grid(three_by_three)
+    _ = third.rate(third.ann, 2000, 20, :rough, "newest")
+    _ = third.rate(third.ann, 2000, 30, :damaging, "another feed")
+
+    tab = second.open_grid(second.bo)
+    tab.click("20 in/min at 2,000 RPM: rough")
+    expect tab.texts(css(".history .note")) == ["newest", "own", "oldest"]
+    tab.click(css(".history li:last-child a"))
+    expect tab.texts(css(".history .note")) == ["newest", "own", "oldest", "stays behind"]
   })
 }

@@ -31,7 +31,7 @@ pub view SquarePanel(board: Board, square: Square, on.close) {
     }
     if @history is some(history) and not history.is_empty() {
       <ul class="history" aria-label="Ratings" tabindex="-1">
-        for rating in history { <RatingRow rating={rating}/> }
+        for rating in history { <RatingRow rating={rating} grid_id={board.name.id}/> }
       </ul>
     }
   </section>
@@ -115,7 +115,7 @@ view RatingForm(grid: GridName, setting: Setting) {
   </form>
 }
 
-view RatingRow(rating: ShownRating) {
+view RatingRow(rating: ShownRating, grid_id: Text) {
   <li class.withdrawn={not rating.is_standing}>
     <VerdictBadge verdict={rating.verdict} is_standing={rating.is_standing}/>
     if rating.may_withdraw { <WithdrawButton rating={rating}/> }
@@ -124,6 +124,12 @@ view RatingRow(rating: ShownRating) {
       <span class="author">{rating.author}</span>
       " · "
       <RelativeTime at={rating.rated_at} is_past={true}/>
+      if rating.grid_id != grid_id {
+        " · "
+        <a href="/grids/{rating.grid_id}?speed={rating.setting.speed}&feed={rating.setting.feed}">
+          "From another grid"
+        </a>
+      }
     </small>
   </li>
 }
