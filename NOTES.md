@@ -16,7 +16,8 @@ Ratings:
 - A rating is never edited or erased. A withdrawn one stays on record, and no longer counts.
 - A new rating is for a square of a grid that's in use.
 - A standing rough or damaging rating counts on every grid for its tool and metal that has its exact speed and feed, whether that grid is older or newer, retired or in use. A clean rating counts only on the grid where it was given.
-- No change to a grid takes a rating off that grid. A speed or a feed with a standing rating stays on the grid, and a grid that has been rated is never deleted or given another tool or metal.
+- A grid that has been rated is never deleted or given another tool or metal. Each of its speeds and feeds stays for as long as a standing rating counts on one of its squares, wherever that rating was given.
+- A grid that has never been rated itself can be changed in any way, or deleted.
 
 Grids:
 - Only a foreman sets up or changes a grid.

@@ -49,11 +49,14 @@ pub fn new_ratings_are_on_squares(before: State, after: State) -> Bool {
   )
 }
 
-// Without this, a foreman could be rid of a rating by changing the grid under it.
+// Without this, a foreman could be rid of a rating by changing the grid under it. A grid that was
+// never rated itself recommends nothing, so it's free to change.
 pub fn grids_keep_their_ratings(before: State, after: State) -> Bool {
   after.grids.all_changes(before.grids, (id, old_grid, new_grid) => {
     previous = old_grid else return true
-    after.ratings_of(id).all(rating => new_grid is some(grid) and survives(rating, previous, grid))
+    if after.ratings_of(id).is_empty() { return true }
+    grid = new_grid else return false
+    warnings.ratings_for(after, id, previous).all(rating => survives(rating, previous, grid))
   })
 }
 

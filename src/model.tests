@@ -98,10 +98,11 @@ fn Model.take_step(edit self, shop: Shop, step: Step) {
     :update(at, alloy, is_narrow) if at < @grids.size => {
       was = copy @grids[at]
       grid = ModelGrid { ..was, metal: metal_of(alloy), is_narrow }
-      own = @ratings.filter(it => it.grid_id == grid.id)
-      is_allowed = not @has_twin(grid)
-        and (own.is_empty() or grid.metal == was.metal)
-        and not (is_narrow and own.any(it => it.stands and it.speed == 5000))
+      is_rated = @ratings.any(it => it.grid_id == grid.id)
+      drops_a_rating =
+        is_narrow and not was.is_narrow and @counting_on(was).any(it => it.speed == 5000)
+      is_allowed =
+        not @has_twin(grid) and not (is_rated and (grid.metal != was.metal or drops_a_rating))
       change = Edit.of(was.setup(), grid.setup())
       expect is_accepted(() => { _ = shop.dale.send(Server.setup.update(grid.id, change)) })
         == is_allowed
@@ -202,5 +203,20 @@ test "they agree on swapping back to an older grid" with scenarios {
     :set_retired(0, false),
     :set_retired(0, true),
     :set_retired(1, false),
+  ])
+}
+
+test "they agree on narrowing a grid that an older one's rating counts on" with scenarios {
+  expect_agreement([
+    :rate(:ann, 0, each(Verdict.clean, :rough), is_outer: true),
+    :replace(0),
+    :update(1, :brass, is_narrow: each(false, true)),
+    :rate(:dale, 1, :clean, is_outer: false),
+    :update(1, :brass, is_narrow: true),
+    :update(1, :brass, is_narrow: false),
+    :withdraw(:dale, 1),
+    :update(1, :brass, is_narrow: true),
+    :withdraw(:ann, 0),
+    :update(1, :brass, is_narrow: true),
   ])
 }

@@ -52,7 +52,10 @@ export query saved(_: Staff, db: State, id: Text) -> SavedSetup {
 export mutation update(_: Staff, edit db: State, id: Text, change: Edit<Setup>) -> Setup {
   previous = access.grid(db, id)
   grid = Grid { ..grid_from(change.over(setup_of(previous))), is_retired: previous.is_retired }
-  check_ratings_fit(db.ratings_of(id), previous, grid)
+  if not db.ratings_of(id).is_empty() {
+    check_ratings_fit(warnings.ratings_for(db, id, previous), previous, grid)
+  }
+
   check_no_twin(db, id, grid)
   db.grids.put(id, grid)
   setup_of(grid)
@@ -82,12 +85,12 @@ export mutation delete(_: Staff, edit db: State, seen: Seen<GridName>) {
 }
 
 fn check_ratings_fit(ratings: [Rating], previous: Grid, grid: Grid) {
-  if not ratings.is_empty() and (grid.tool != previous.tool or grid.metal != previous.metal) {
+  if grid.tool != previous.tool or grid.metal != previous.metal {
     fail calls.invalid("This grid has been rated, so its tool and metal can't change.")
   }
 
-  stranded =
-    ratings.first_where(it => it.is_standing() and not grid.axes.has(it.setting)) else return
+  on_squares = ratings.filter(it => it.is_standing() and previous.axes.has(it.setting))
+  stranded = on_squares.first_where(it => not grid.axes.has(it.setting)) else return
   (speed, feed) = (stranded.setting.speed, stranded.setting.feed)
   if not grid.axes.speeds.has(speed) {
     fail calls.invalid(

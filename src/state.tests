@@ -141,6 +141,30 @@ test "a grid whose only rating was withdrawn still isn't deleted or given anothe
   expect tx.broken_rule?.text() == "no change to a grid gets rid of a rating"
 }
 
+// Returns whether a foreman may take 10 in/min off a grid, if a retired one has `elsewhere`.
+fn may_drop_feed(elsewhere: Rating, metal: Metal = "brass", is_rated: Bool = true) -> Bool {
+  var before = State {}
+  before.grids.insert("mill", end_mill())
+  before.grids.insert("other", Grid { ..end_mill(), metal, is_retired: true })
+  if is_rated { before.ratings.insert("0", anns_mistake()) }
+  before.ratings.insert("1", elsewhere)
+  var after = copy before, tx = saved_state.fake_tx("dale", Moment.epoch(), Role.foreman.rank())
+  axes = Axes { speeds: [1000, 2000, 3000], feeds: [5, 12, 15] }
+  after.grids.put("mill", Grid { ..end_mill(), axes })
+  saved_state.run_rules(before, after, edit tx)
+  tx.broken_rule is none
+}
+
+test "a rated grid keeps a square that another grid's rating counts on" {
+  warning = Rating { ..anns_rating(), grid_id: "other", verdict: each(Verdict.rough, :damaging) }
+  expect not may_drop_feed(warning)
+
+  expect may_drop_feed(warning, is_rated: false) and may_drop_feed(warning, metal: "Bronze")
+  expect may_drop_feed(Rating { ..warning, verdict: :clean })
+  expect may_drop_feed(Rating { ..warning, withdrawn_at: Moment.epoch() })
+  expect may_drop_feed(Rating { ..warning, setting: Setting { speed: 2500, feed: 10 } })
+}
+
 test "a tool and a metal have only one grid in use" {
   foreman = Role.foreman.rank()
   twin = Grid { ..end_mill(), tool: each("End mill", "END  mill"), metal: each("Brass", "brass") }

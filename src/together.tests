@@ -68,6 +68,21 @@ test "an edit that's overtaken by a rating can't take its square away" with scen
   })
 }
 
+test "a first rating that overtakes an edit keeps an older grid's damage on its square"
+    with scenarios, test_tabs {
+  in_shop(first => {
+    _ = first.rate(first.ann, 2000, 10, :damaging)
+    fresh = first.replace_grid(end_mill)
+    tab = fresh.dale.open_tab("/grids/{fresh.grid_id}/edit")
+    tab.type("Spindle speeds (RPM)", "1000, 3000, 4000")
+    tab.set_network(:late_request(5s), only: "/_calls/setup/update")
+    tab.click("Save grid")
+    _ = fresh.rate(fresh.bo, 1000, 5, :clean)
+    wait(6s)
+    expect tab.is_visible("Keep 2,000 RPM, since it has a standing rating.")
+  })
+}
+
 test "a new name that's overtaken by a first rating can be undone, to save the rest"
     with scenarios, test_tabs {
   (field, saved) = each(("Tool", "End mill"), ("Metal", "Brass"))
