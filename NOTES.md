@@ -35,6 +35,7 @@ Grids:
 - Tools and metals are the same if they differ only in capitals, in the number or kind of spaces between their words, in the style of a quote, an inch mark or a dash, or in characters that can't be seen. “End mill” and “Endmill” are two tools, and so are ½ and 1/2.
 - Neighbors are the next speeds and feeds on the grid, however far apart those are. So adding or removing one can move the recommendation, and removing an untried one can create it.
 - If several squares with room share the fastest feed, the lowest spindle speed is recommended.
+- Rough and damaging ratings that a grid has no square for are listed on its screen, from the worst and then the newest. One that was given on another grid links to it, and leaves this grid's lists once it's withdrawn.
 - A machinist may rate a square again after each run. Their earlier ratings stand until they withdraw them.
 - A retired grid keeps its colors, but recommends nothing, since nobody could report new damage on it. Its ratings can still be withdrawn.
 - In typed speeds and feeds, a word's only comma marks thousands if it has one to three digits before it, not starting with 0, and exactly three after. So “2,500” and “1,250.5” are each one number, and so is the start of “100,150, 200”. Any other comma separates numbers, as in “100,200,300”.

@@ -24,6 +24,7 @@ test "each route keeps users apart" with scenarios {
     :shared("/_calls/logbook/page"),
     :shared("/_calls/ratings/add"),
     :shared("/_calls/ratings/at_square"),
+    :shared("/_calls/ratings/without_square"),
   ])
 }
 

@@ -156,6 +156,9 @@ fn Model.compare(self, shop: Shop) {
     board = shop.bo.send(Server.grids.one(grid.id))
     expect board.name.metal == grid.metal and board.is_retired == grid.is_retired
     expect board.speeds.size == if grid.is_narrow { 3 } else { 5 }
+    unplaced = @counting_on(grid).filter(it => grid.is_narrow and it.speed == 5000)
+    expect shop.bo.send(Server.ratings.without_square(grid.id)).map(it => it.id).sorted()
+      == unplaced.map(it => it.id).sorted()
     for square in board.rows[3].squares {
       here = @counting_on(grid).filter(it => it.speed == square.setting.speed)
       expect square.standing_ratings == here.size

@@ -1,4 +1,4 @@
-// Rating a square, withdrawing a rating, and listing a square's ratings.
+// Rating a square, withdrawing a rating, and listing a grid's ratings.
 import calls { Seen }
 import server/backend { Tx, User }
 import ../share/axes { Setting }
@@ -49,6 +49,14 @@ export query at_square(
   own = db.ratings.all_with_key(it => it.grid, grid_id).to_list()
   all = own + warnings.carried_to(db, grid_id, grid)
   worst_first(db, user, all.filter(((_, rating)) => rating.setting == setting))
+}
+
+// Lists the warnings from other grids that color nothing here, since this grid lacks their speed or
+// their feed.
+export query without_square(user: User, db: State, grid_id: Text) -> List<ShownRating> {
+  grid = access.grid(db, grid_id)
+  carried = warnings.carried_to(db, grid_id, grid)
+  worst_first(db, user, carried.filter(((_, rating)) => not grid.axes.has(rating.setting)))
 }
 
 // The standing ratings come first, from the worst, so the top one is what a square shows. Among

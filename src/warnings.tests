@@ -109,3 +109,57 @@ test "a square keeps ratings from several grids in order, and links to where eac
     expect tab.texts(css(".history .note")) == ["newest", "own", "oldest", "stays behind"]
   })
 }
+
+// ## A grid that lacks the speed or the feed
+
+test "damage between two feeds is listed, until the grid gains its square"
+    with scenarios, test_tabs {
+  in_shop_with(three_by_three, first => {
+    damage = first.rate(first.ann, 2000, 20, :damaging)
+    fresh = first.replace_grid(Setup { ..three_by_three, feeds: "10, 15, 30" })
+    fresh.rate_five_clean(fresh.bo, middle_feed: 15)
+    tab = fresh.open_grid(fresh.dale)
+    expect tab.texts(css(".figures")) == ["15 in/min at 2,000 RPM"]
+    expect tab.texts(css(".off-grid .setting, .off-grid .verdict, .off-grid .author"))
+      == ["20 in/min at 2,000 RPM", "Damaging", "ann"]
+    expect tab.count(css(".off-grid button")) == 0
+
+    tab.click("Edit grid")
+    tab.type("Feed rates (in/min)", "10, 15, 20, 30")
+    tab.click("Save grid")
+    expect picture_on(tab) == [".c.", ".d.", "ccc", ".c."]
+    expect tab.count(css(".off-grid")) == 0 and gives_no_advice(tab)
+
+    tab.click("Edit grid")
+    tab.type("Feed rates (in/min)", "10, 15, 30")
+    tab.click("Save grid")
+    expect tab.texts(css(".field-error")) == ["Keep 20 in/min, since it has a standing rating."]
+    fresh.ann.send(Server.ratings.withdraw(damage))
+    tab.click("Save grid")
+    expect tab.texts(css(".figures")) == ["15 in/min at 2,000 RPM"]
+    expect tab.count(css(".off-grid")) == 0
+  })
+}
+
+test "a rating with no square here is withdrawn from the list, on a retired grid too"
+    with scenarios, test_tabs {
+  is_retired = each(false, true)
+  in_shop_with(three_by_three, first => {
+    _ = first.rate(first.ann, 2000, 20, :damaging)
+    _ = first.rate(first.bo, 3000, 10, :rough)
+    _ = first.rate(first.ann, 1000, 10, :rough)
+    first.rate_five_clean(first.bo)
+    fresh =
+      first.replace_grid(Setup { ..three_by_three, speeds: "1000 2000 2500", feeds: "10 15 30" })
+    fresh.dale.send(Server.setup.set_retired(fresh.grid_id, is_retired))
+
+    tab = fresh.open_grid(fresh.ann)
+    expect picture_on(tab) == ["...", "...", "r.."]
+    expect tab.texts(css(".off-grid .setting"))
+      == ["20 in/min at 2,000 RPM", "10 in/min at 3,000 RPM"]
+    tab.click("Withdraw your damaging rating of 20 in/min at 2,000 RPM")
+    tab.click("Withdraw rating")
+    expect tab.texts(css(".off-grid .setting")) == ["10 in/min at 3,000 RPM"]
+    expect picture_on(first.open_grid(first.ann)) == [".c.", "ccc", "rcr"]
+  })
+}

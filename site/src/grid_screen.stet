@@ -4,9 +4,11 @@ import ../../share/axes { Feed, Setting, Speed }
 import ../../src/account
 import ../../src/board { Board, Square }
 import ../../src/grids
+import ../../src/ratings
 import ./layout { Shell }
 import ./lead_list { LeadList }
 import ./matrix { Matrix }
+import ./rating_list { RatingList }
 import ./recommendation { Recommendation }
 import ./square_panel { SquarePanel }
 import ./squares { square_at, square_id }
@@ -20,6 +22,7 @@ view GridScreen(
   edit feed: Feed? = none,
 ) at "/grids/{id}" in Shell {
   live board = await Server.grids.one(id)
+  live without_square = await Server.ratings.without_square(id)
   live is_foreman = await Server.account.is_foreman()
   live picked = find_square(@board, @speed, @feed)
 
@@ -63,6 +66,15 @@ view GridScreen(
           <p class="muted">"Pick a square to rate it, or to see who has."</p>
         }
         if not @board.is_retired { <LeadList board={@board} on.select={pick(value)}/> }
+        if not @without_square.is_empty() {
+          <section class="off-grid">
+            <h2><Icon name={icons.triangle_alert}/>"Trouble at other settings"</h2>
+            <p class="muted">
+              "These ratings are for this tool and metal, at a speed or a feed that this grid lacks. They color no square, and the advice here doesn't allow for them."
+            </p>
+            <RatingList ratings={@without_square} grid_id={id} shows_settings={true}/>
+          </section>
+        }
       </div>
     </div>
   </main>

@@ -15,11 +15,5 @@ h2 { margin: 0; outline: 0; font-size: 1.15rem }
 form { gap: 0.75rem }
 form > button { width: 100%; min-height: 2.75rem }
 
-.history { margin: 0; padding: 0; list-style: none; outline: 0 }
-.history li { display: flex; flex-wrap: wrap; align-items: center; justify-content: space-between; gap: 0.25rem; margin: 0; padding-block: 0.65rem; border-top: 1px solid var(--border) }
-.history li:last-child { padding-bottom: 0 }
-.history :is(p, small) { flex-basis: 100%; margin: 0; overflow-wrap: anywhere }
-.history small, .withdrawn { color: var(--muted-foreground) }
-
 /* The heading gets the focus, and on a phone that should scroll the whole form into view. */
 @media (max-width: 899px) { h2 { scroll-margin-bottom: 24rem } }

@@ -1,16 +1,15 @@
 // The square that has been picked: where it stands, a form to rate it, and its ratings so far.
 import calls
 import icons { Icon }
-import widgets/relative_time { RelativeTime }
 import widgets/toasts
 import ../../share/axes { Setting }
 import ../../share/verdicts { Verdict }
 import ../../src/board { Board, GridName, Square }
-import ../../src/ratings { ShownRating }
+import ../../src/ratings
 import ./layout { Field }
+import ./rating_list { RatingList }
 import ./squares { is_beside_damage, lead_through, neighbors }
-import ./verdict_views { VerdictBadge, VerdictIcon, paint }
-import ./withdrawing { WithdrawButton }
+import ./verdict_views { VerdictIcon, paint }
 import ./words { setting_text }
 
 pub view SquarePanel(board: Board, square: Square, on.close) {
@@ -30,9 +29,7 @@ pub view SquarePanel(board: Board, square: Square, on.close) {
       <p class="muted">"It has no standing rating."</p>
     }
     if @history is some(history) and not history.is_empty() {
-      <ul class="history" aria-label="Ratings" tabindex="-1">
-        for rating in history { <RatingRow rating={rating} grid_id={board.name.id}/> }
-      </ul>
+      <RatingList ratings={history} grid_id={board.name.id}/>
     }
   </section>
 }
@@ -113,23 +110,4 @@ view RatingForm(grid: GridName, setting: Setting) {
     <Field label="Note (optional)" name="note" autocomplete="off"/>
     <button class="primary">"Save rating"</button>
   </form>
-}
-
-view RatingRow(rating: ShownRating, grid_id: Text) {
-  <li class.withdrawn={not rating.is_standing}>
-    <VerdictBadge verdict={rating.verdict} is_standing={rating.is_standing}/>
-    if rating.may_withdraw { <WithdrawButton rating={rating}/> }
-    if not rating.note.is_blank() { <p class="note">{rating.note}</p> }
-    <small>
-      <span class="author">{rating.author}</span>
-      " · "
-      <RelativeTime at={rating.rated_at} is_past={true}/>
-      if rating.grid_id != grid_id {
-        " · "
-        <a href="/grids/{rating.grid_id}?speed={rating.setting.speed}&feed={rating.setting.feed}">
-          "From another grid"
-        </a>
-      }
-    </small>
-  </li>
 }
