@@ -74,11 +74,3 @@ pub fn grids_have_no_twins(before: State, after: State) -> Bool {
     grid.is_retired or after.grids.count_by(it => it.pairing, grid.pairing()) == 1
   })
 }
-
-// Only a grid in use takes ratings, so this is the one way for it to fall behind another.
-pub fn returning_grids_are_current(before: State, after: State) -> Bool {
-  after.grids.all_changes(before.grids, (id, old_grid, new_grid) => {
-    grid = new_grid else return true
-    grid.is_retired or old_grid?.is_retired != true or warnings.missed_by(after, id, grid) is none
-  })
-}

@@ -70,22 +70,6 @@ fn Model.counting_on(self, grid: ModelGrid) -> List<ModelRating> {
   })
 }
 
-// The ratings are in the order that they were given.
-fn Model.is_out_of_date(self, grid: ModelGrid) -> Bool {
-  for at, run in @ratings {
-    if not (run.grid_id == grid.id and run.stands and run.verdict is :clean) { continue }
-    for later in @ratings[at + 1..] {
-      is_same_job =
-        @grids.any(it => it.id == later.grid_id and it.id != grid.id and it.metal == grid.metal)
-      if is_same_job and later.stands and later.speed == run.speed and later.verdict is not :clean {
-        return true
-      }
-    }
-  }
-
-  false
-}
-
 fn Model.take_step(edit self, shop: Shop, step: Step) {
   match step {
     :add(alloy) => {
@@ -110,7 +94,7 @@ fn Model.take_step(edit self, shop: Shop, step: Step) {
     }
     :set_retired(at, is_retired) if at < @grids.size => {
       grid = ModelGrid { ..@grids[at], is_retired }
-      is_allowed = not @has_twin(grid) and (is_retired or not @is_out_of_date(grid))
+      is_allowed = not @has_twin(grid)
       expect is_accepted(() => shop.dale.send(Server.setup.set_retired(grid.id, is_retired)))
         == is_allowed
       if is_allowed { @grids[at] = grid }

@@ -48,15 +48,6 @@ pub spec fn qualifies(axes: Axes, ratings: [Rating], column: Int, row: Int) -> B
     and runs_clean(ratings, axes.speeds[column], axes.feeds[row + 1])
 }
 
-// Both ratings stand, and the setting ran clean before it was rough or damaging.
-pub spec fn overtakes(warning: Rating, run: Rating) -> Bool {
-  run.withdrawn_at is none
-    and run.verdict is :clean
-    and stands_at(warning, run.setting.speed, run.setting.feed)
-    and warning.verdict is not :clean
-    and warning.rated_at >= run.rated_at
-}
-
 // ## Leads
 
 pub spec fn is_untried(ratings: [Rating], speed: Speed, feed: Feed) -> Bool {

@@ -62,14 +62,9 @@ export mutation update(_: Staff, edit db: State, id: Text, change: Edit<Setup>) 
 }
 
 export mutation set_retired(_: Staff, edit db: State, id: Text, is_retired: Bool) {
-  previous = access.grid(db, id)
-  grid = Grid { ..previous, is_retired }
+  grid = Grid { ..access.grid(db, id), is_retired }
   check_no_twin(db, id, grid)
   db.grids.put(id, grid)
-
-  // This is what the store's rule against twins needs. It's easier to prove before the next check.
-  prove is_retired or db.grids.count_by(it => it.pairing, grid.pairing()) == 1
-  if previous.is_retired and not is_retired { check_no_newer_warning(db, id, grid) }
 }
 
 // This is for a grid that was set up by mistake.
@@ -130,19 +125,10 @@ fn grid_from(setup: Setup) -> Grid {
   Grid { tool, metal, notes: setup.notes, axes: Axes { speeds, feeds } }
 }
 
-// With two grids for one job, damage could be reported on one while the other recommends it.
+// Two grids for one job would split its clean runs, and could recommend two settings.
 fn check_no_twin(db: State, id: Str, grid: Grid) {
   if grid.is_retired { return }
   if db.grids.find(it => it.pairing, grid.pairing()) is some((other_id, other)) and other_id != id {
     fail calls.invalid("There's already a grid for {other.tool} in {other.metal}.")
   }
-}
-
-// Its old clean runs could otherwise recommend a setting that has done damage since.
-fn check_no_newer_warning(db: State, id: Str, grid: Grid) {
-  warning = warnings.missed_by(db, id, grid) else return
-  setting = "{rate_text(warning.setting.feed)} in/min at {warning.setting.speed.with_commas()} RPM"
-  fail calls.invalid(
-    "This grid is out of date: {setting} has since been rated {warning.verdict.name} on another grid for this tool and metal."
-  )
 }

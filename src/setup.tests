@@ -1,4 +1,4 @@
-import test_tabs { css }
+import test_tabs { css, wait }
 import server/scenarios
 import ./board { at }
 import ./shop { Shop, end_mill, in_shop, picture_on }
@@ -180,7 +180,7 @@ test "a retired grid can be replaced, and its ratings withdrawn" with scenarios 
   })
 }
 
-test "an old grid isn't put back to recommend a setting that has since done damage"
+test "an old grid that's put back doesn't recommend a setting that has since done damage"
     with scenarios, test_tabs {
   in_shop(shop => {
     shop.paint(shop.ann, [".....", ".....", ".c...", "ccc..", ".c...", "....."])
@@ -192,11 +192,10 @@ test "an old grid isn't put back to recommend a setting that has since done dama
 
     tab = shop.open_grid(shop.dale)
     tab.click("Put back in use")
-    expect tab.texts(css(".figures")).is_empty()
-    expect tab.has_text(css("body"), "10 in/min at 2,000 RPM has since been rated damaging")
+    expect tab.is_visible("No recommendation yet") and picture_on(tab)[3] == "cdc.."
 
     shop.bo.send(Server.ratings.withdraw(damage))
-    tab.click("Put back in use")
+    wait(2s)
     expect tab.texts(css(".figures")) == ["10 in/min at 2,000 RPM"]
   })
 }

@@ -197,11 +197,5 @@ pub State is saved_state.Stored {
       conditions.grids_have_no_twins(before, after),
     )
     proved require kept_single
-
-    kept_current = tx.keeps_rule(
-      "a grid isn't put back in use once one of its clean settings has been rated worse",
-      conditions.returning_grids_are_current(before, after),
-    )
-    proved require kept_current
   }
 }

@@ -180,38 +180,6 @@ test "a tool and a metal have only one grid in use" {
   })
 }
 
-// Returns whether a foreman may put back a grid that has `run`, if another grid has `later`.
-fn may_put_back(run: Rating, later: Rating, metal: Metal = "brass") -> Bool {
-  var before = State {}
-  before.grids.insert("mill", Grid { ..end_mill(), is_retired: true })
-  before.grids.insert("other", Grid { ..end_mill(), metal, is_retired: true })
-  before.ratings.insert("0", run)
-  before.ratings.insert("1", later)
-  var after = copy before, tx = saved_state.fake_tx("dale", Moment.epoch(), Role.foreman.rank())
-  after.grids.put("mill", end_mill())
-  saved_state.run_rules(before, after, edit tx)
-  tx.broken_rule is none
-}
-
-test "a grid isn't put back in use once one of its clean settings has been rated worse" {
-  run = Rating { ..anns_rating(), verdict: :clean, rated_at: Moment.epoch() - 1h }
-  warning = Rating { ..anns_rating(), grid_id: "other", verdict: each(Verdict.rough, :damaging) }
-  expect not may_put_back(run, warning)
-
-  expect may_put_back(run, warning, metal: "Bronze")
-  expect may_put_back(Rating { ..run, withdrawn_at: Moment.epoch() }, warning)
-  expect may_put_back(
-    run,
-    each(
-      Rating { ..warning, verdict: :clean },
-      Rating { ..warning, withdrawn_at: Moment.epoch() },
-      Rating { ..warning, rated_at: Moment.epoch() - 2h },
-      Rating { ..warning, setting: Setting { speed: 2000, feed: 15 } },
-      Rating { ..warning, grid_id: "mill" },
-    ),
-  )
-}
-
 // ## Which names are the same
 
 // Each string has the ways that a keyboard or a catalog may write one character.

@@ -1,4 +1,4 @@
-import test_tabs { BrowserTab, css }
+import test_tabs { BrowserTab, css, wait }
 import extra/data_table { Query }
 import server/scenarios
 import ./grids
@@ -107,6 +107,28 @@ test "a square keeps ratings from several grids in order, and links to where eac
     expect tab.texts(css(".history .note")) == ["newest", "own", "oldest"]
     tab.click(css(".history li:last-child a"))
     expect tab.texts(css(".history .note")) == ["newest", "own", "oldest", "stays behind"]
+  })
+}
+
+test "an old grid can be put back, and shows a newer grid's rough rating"
+    with scenarios, test_tabs {
+  in_shop_with(three_by_three, first => {
+    first.rate_five_clean(first.ann)
+    fresh = first.replace_grid(three_by_three)
+    chatter = fresh.rate(fresh.bo, 2000, 30, :rough)
+    tab = first.open_grid(first.dale)
+    tab.click("Put back in use")
+    expect tab.has_text(css("body"), "There's already a grid for 1/2 end mill in 4140.")
+    expect tab.is_visible("Retired") and picture_on(tab) == [".r.", "ccc", ".c."]
+
+    fresh.dale.send(Server.setup.set_retired(fresh.grid_id, true))
+    tab.click("Put back in use")
+    expect picture_on(tab) == [".r.", "ccc", ".c."] and tab.texts(css(".matrix .count")) == ["2"]
+    expect gives_no_advice(tab)
+
+    fresh.bo.send(Server.ratings.withdraw(chatter))
+    wait(2s)
+    expect tab.texts(css(".figures")) == ["20 in/min at 2,000 RPM"]
   })
 }
 
