@@ -1,7 +1,7 @@
 import test_tabs { css, wait }
 import server/scenarios
 import ./board { at }
-import ./shop { Shop, end_mill, in_shop, picture_on }
+import ./shop { Shop, end_mill, in_shop, in_shop_with, picture_on, three_by_three }
 import ./grids
 import ./ratings
 
@@ -143,6 +143,49 @@ test "an edit can't make a twin, undo another edit, or come from a machinist"
     change_to(shop, Setup { ..end_mill, notes: "Mist" })
     expect shop.dale.send(Server.setup.update(shop.grid_id, dry)) fails _
     expect shop.ann.send(Server.grids.one(shop.grid_id)).notes == "Mist"
+  })
+}
+
+// ## Changing the notes
+
+const question = "Change the setup notes?"
+
+fn saved_notes(shop: Shop) -> Text { shop.ann.send(Server.grids.one(shop.grid_id)).notes }
+
+test "the page asks before new notes inherit clean ratings" with scenarios, test_tabs {
+  in_shop_with(three_by_three, shop => {
+    shop.rate_five_clean(shop.ann)
+    tab = shop.dale.open_tab("/grids/{shop.grid_id}/edit")
+    tab.type("Setup notes", "Dry")
+    tab.click("Save grid")
+    expect tab.is_visible(question) and saved_notes(shop) == "Flood coolant"
+    expect tab.has_text(css("dialog"), "were given under the old notes, and will still count")
+    expect tab.has_text(css("dialog"), "retire this grid and start a fresh one")
+    tab.click("Keep editing")
+    expect saved_notes(shop) == "Flood coolant" and tab.value("Setup notes") == "Dry"
+    expect tab.count(css(".form-error, .field-error")) == 0
+
+    tab.click("Save grid")
+    tab.click("Change notes")
+    expect tab.texts(css("hgroup .notes")) == ["Dry"]
+    expect tab.texts(css(".figures")) == ["20 in/min at 2,000 RPM"]
+  })
+}
+
+test "it asks nothing about a new feed, or the notes of a grid with no clean rating"
+    with scenarios, test_tabs {
+  in_shop_with(three_by_three, shop => {
+    _ = shop.rate(shop.ann, 3000, 30, :rough)
+    tab = shop.dale.open_tab("/grids/{shop.grid_id}/edit")
+    tab.type("Setup notes", "Dry")
+    tab.click("Save grid")
+    expect tab.texts(css("hgroup .notes")) == ["Dry"]
+
+    shop.rate_five_clean(shop.ann)
+    tab.click("Edit grid")
+    tab.type("Feed rates (in/min)", "10, 20, 30, 40")
+    tab.click("Save grid")
+    expect picture_on(tab) == ["...", ".cr", "ccc", ".c."]
   })
 }
 
