@@ -1,5 +1,6 @@
 import test_tabs { css, wait }
 import server/scenarios
+import ../share/verdicts { Verdict }
 import ./board { at }
 import ./shop { Shop, end_mill, in_shop, in_shop_with, picture_on, three_by_three }
 import ./grids
@@ -186,6 +187,60 @@ test "it asks nothing about a new feed, or the notes of a grid with no clean rat
     tab.type("Feed rates (in/min)", "10, 20, 30, 40")
     tab.click("Save grid")
     expect picture_on(tab) == ["...", ".cr", "ccc", ".c."]
+  })
+}
+
+type Timing = on_an_older_grid | before_the_edit | during_the_edit | while_it_is_sent
+data Run { verdict: Verdict, timing: Timing, is_withdrawn: Bool }
+
+fn Run.report_if(self, timing: Timing, shop: Shop) {
+  if @timing != timing { return }
+  id = shop.rate(shop.ann, 2000, 10, @verdict)
+  if @is_withdrawn { shop.ann.send(Server.ratings.withdraw(id)) }
+}
+
+test "notes change under a standing clean rating just if the foreman agrees, whenever it came"
+    with scenarios, test_tabs {
+  set_time_limit(5m)
+  run = Run {
+    verdict: each(Verdict.all),
+    timing: each(Timing.all),
+    is_withdrawn: each(false, true),
+  }
+
+  notes: Text = each("Flood coolant", "flood coolant ", "")
+  must_ask = notes != end_mill.notes
+    and run.verdict is :clean
+    and not run.is_withdrawn
+    and run.timing != :on_an_older_grid
+  declines = must_ask and each(false, true)
+  in_shop(older => {
+    run.report_if(:on_an_older_grid, older)
+    shop = older.replace_grid(end_mill)
+    run.report_if(:before_the_edit, shop)
+    tab = shop.dale.open_tab("/grids/{shop.grid_id}/edit")
+    tab.type("Setup notes", notes)
+    tab.type("Spindle speeds (RPM)", "1000, 2000, 3000")
+    run.report_if(:during_the_edit, shop)
+    tab.set_network(:late_request(5s), only: "/_calls/setup/update")
+    tab.click("Save grid")
+    run.report_if(:while_it_is_sent, shop)
+    wait(6s)
+
+    expect tab.is_visible(question) == must_ask
+    if must_ask {
+      tab.click(if declines { "Keep editing" } else { "Change notes" })
+    }
+
+    wait(6s)
+
+    board = shop.ann.send(Server.grids.one(shop.grid_id))
+    if declines {
+      expect board.notes == end_mill.notes and board.speeds.size == 5
+      expect tab.value("Setup notes") == notes
+    } else {
+      expect board.notes == notes and board.speeds.size == 3
+    }
   })
 }
 
