@@ -22,6 +22,7 @@ Ratings:
 Grids:
 - Only a foreman sets up or changes a grid.
 - A tool and a metal have only one grid in use.
+- The notes of a grid with a standing clean rating change only after the foreman has been asked, and has agreed. Declining saves nothing, and keeps what was typed.
 - Each square shows the worst standing rating that counts there, however many better ones it has. With none, it's untried.
 - No grid recommends a setting, or asks anyone to try it, while a rough or damaging rating of it stands on any grid for that tool and metal.
 - A recommended square and its four neighbors each ran clean on that very grid, and none has such a rating against it. So it's never on an edge, or beside an untried square.

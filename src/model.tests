@@ -88,8 +88,10 @@ fn Model.take_step(edit self, shop: Shop, step: Step) {
       is_allowed =
         not @has_twin(grid) and not (is_rated and (grid.metal != was.metal or drops_a_rating))
       change = Edit.of(was.setup(), grid.setup())
-      expect is_accepted(() => { _ = shop.dale.send(Server.setup.update(grid.id, change)) })
-        == is_allowed
+      expect is_accepted(() => {
+        _ = shop.dale.send(Server.setup.update(grid.id, false, change))
+      }) == is_allowed
+
       if is_allowed { @grids[at] = grid }
     }
     :set_retired(at, is_retired) if at < @grids.size => {

@@ -5,6 +5,7 @@ import text_search
 import unicode
 import server/backend { Staff, Tx }
 import ../share/axes { Axes, rate_text }
+import ../share/refusals
 import ../share/typed_steps
 import ./access
 import ./board { GridName }
@@ -49,7 +50,26 @@ export query saved(_: Staff, db: State, id: Text) -> SavedSetup {
   }
 }
 
-export mutation update(_: Staff, edit db: State, id: Text, change: Edit<Setup>) -> Setup {
+// `is_confirmed` says that the foreman has agreed to keep the clean ratings under new notes. It's
+// the server that decides whether to ask, since a first clean rating may overtake the form.
+export mutation update(
+  _: Staff,
+  edit db: State,
+  id: Text,
+  is_confirmed: Bool,
+  change: Edit<Setup>,
+) -> Setup {
+  // Unless they've agreed, a standing clean rating stays under the notes that it had.
+  claim every rating_id: Text {
+    if succeeds
+        and not is_confirmed
+        and db.ratings.row(rating_id) is some(run)
+        and run.withdrawn_at is none
+        and run.verdict is :clean {
+      db.grids.row(run.grid_id)?.notes == (old db).grids.row(run.grid_id)?.notes
+    }
+  }
+
   previous = access.grid(db, id)
   grid = Grid { ..grid_from(change.over(setup_of(previous))), is_retired: previous.is_retired }
   if not db.ratings_of(id).is_empty() {
@@ -57,6 +77,9 @@ export mutation update(_: Staff, edit db: State, id: Text, change: Edit<Setup>) 
   }
 
   check_no_twin(db, id, grid)
+
+  // This comes last, so that nobody is asked about a change that would be refused anyway.
+  if grid.notes != previous.notes and not is_confirmed { check_no_clean_rating(db.ratings_of(id)) }
   db.grids.put(id, grid)
   setup_of(grid)
 }
@@ -98,6 +121,13 @@ fn check_ratings_fit(ratings: [Rating], previous: Grid, grid: Grid) {
     "Keep {rate_text(feed)} in/min, since it has a standing rating.",
     field: "feeds",
   )
+}
+
+fn check_no_clean_rating(ratings: [Rating]) {
+  if ratings.any(it => it.is_standing() and it.verdict is :clean) {
+    fail calls.invalid("This grid has clean ratings, so new notes have to be confirmed.")
+      .with_code(refusals.new_notes_need_consent)
+  }
 }
 
 fn setup_of(grid: Grid) -> Setup {

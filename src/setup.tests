@@ -78,8 +78,8 @@ test "a machinist can't set up a grid" with scenarios, test_tabs {
 
 // ## Changing a grid
 
-fn change_to(shop: Shop, setup: Setup) {
-  _ = shop.dale.send(Server.setup.update(shop.grid_id, Edit.of(end_mill, setup)))
+fn change_to(shop: Shop, setup: Setup, is_confirmed: Bool = false) {
+  _ = shop.dale.send(Server.setup.update(shop.grid_id, is_confirmed, Edit.of(end_mill, setup)))
 }
 
 test "ratings keep their speed and feed when the grid changes around them"
@@ -139,10 +139,11 @@ test "an edit can't make a twin, undo another edit, or come from a machinist"
 
     dry = Edit.of(end_mill, Setup { ..end_mill, notes: "Dry" })
     expect not shop.open_grid(shop.ann).is_visible("Edit grid")
-    expect shop.ann.send(Server.setup.update(shop.grid_id, dry)) fails e and e.kind is :forbidden
+    expect shop.ann.send(Server.setup.update(shop.grid_id, true, dry)) fails e
+      and e.kind is :forbidden
 
     change_to(shop, Setup { ..end_mill, notes: "Mist" })
-    expect shop.dale.send(Server.setup.update(shop.grid_id, dry)) fails _
+    expect shop.dale.send(Server.setup.update(shop.grid_id, true, dry)) fails _
     expect shop.ann.send(Server.grids.one(shop.grid_id)).notes == "Mist"
   })
 }
@@ -261,7 +262,7 @@ test "a retired grid keeps its colors, and gives no advice until it's back"
     expect not tab.is_visible("Save rating")
     expect shop.rate(shop.bo, 2000, 10, :rough) fails e and e.message.contains("has been retired")
 
-    change_to(shop, Setup { ..end_mill, notes: "Editing leaves it retired." })
+    change_to(shop, Setup { ..end_mill, notes: "Editing leaves it retired." }, is_confirmed: true)
     tab.click("Put back in use")
     expect tab.texts(css(".figures")) == ["10 in/min at 2,000 RPM"]
   })

@@ -99,7 +99,24 @@ test "a new name that's overtaken by a first rating can be undone, to save the r
     expect tab.is_visible("This grid has been rated, so it has to stay End mill in Brass.")
     tab.type(field, saved)
     tab.click("Save grid")
+    tab.click("Change notes")
     expect tab.texts(css("hgroup .notes")) == ["Mist"]
+  })
+}
+
+test "agreeing to new notes doesn't undo another foreman's edit" with scenarios, test_tabs {
+  in_shop(shop => {
+    _ = shop.rate(shop.ann, 2000, 10, :clean)
+    tab = shop.dale.open_tab("/grids/{shop.grid_id}/edit")
+    tab.type("Setup notes", "Dry")
+    tab.click("Save grid")
+    mist = Edit.of(end_mill, Setup { ..end_mill, notes: "Mist" })
+    _ = signed_in("admin").send(Server.setup.update(shop.grid_id, true, mist))
+    wait(each(0s, 2s))
+    tab.click("Change notes")
+    wait(2s)
+    expect shop.ann.send(Server.grids.one(shop.grid_id)).notes == "Mist"
+    expect tab.value("Setup notes") == "Dry"
   })
 }
 

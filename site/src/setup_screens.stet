@@ -3,6 +3,7 @@ import calls
 import editing { Draft }
 import router
 import widgets/dialog
+import ../../share/refusals
 import ../../src/board { GridName }
 import ../../src/setup { Setup }
 import ./layout { Shell }
@@ -48,7 +49,11 @@ view EditGridScreen(id: Text) at "/grids/{id}/edit" in Shell {
       edits={edit @draft}
       key={id}
       on.submit={
-        await Server.setup.update(id, form)
+        await Server.setup.update(id, false, form) catch refusal {
+          if refusal.code != refusals.new_notes_need_consent { fail refusal }
+          if not await confirm_new_notes() { return }
+          await Server.setup.update(id, true, form)
+        }
         router.push("/grids/{id}")
       }
     >
@@ -68,6 +73,15 @@ view EditGridScreen(id: Text) at "/grids/{id}/edit" in Shell {
       <RetireGrid id={id}/>
     }
   </main>
+}
+
+fn confirm_new_notes() -> Bool {
+  await dialog.confirm(
+    "Change the setup notes?",
+    detail: "This grid's clean ratings were given under the old notes, and will still count. If the setup is different, retire this grid and start a fresh one instead.",
+    accept: "Change notes",
+    decline: "Keep editing",
+  )
 }
 
 view RetireGrid(id: Text) {
