@@ -1,10 +1,14 @@
 // Reading the shop's grids. Everyone who is signed in sees them all.
+part proofs/grids
+
 import text_search
 import server/backend { User }
+import ../share/axes { Setting }
 import ./access
 import ./board { Board, board_of }
-import ./promises { is_safe_to_recommend, is_safe_to_try }
-import ./state { State }
+import ./leads { Lead }
+import ./promises { is_lead_to, is_safe_to_recommend, is_safe_to_try, qualifies }
+import ./state { Grid, Rating, State }
 import ./summary { Summary, summary_of }
 import ./warnings { ratings_for }
 
@@ -27,10 +31,7 @@ export query list(_: User, db: State) -> List<Summary> {
       and (if summary.first_lead is some(lead) { is_safe_to_try(db, summary.name.id, lead) })
   }
 
-  summaries = db.grids.all()
-    .to_list()
-    .map(((id, grid)) => { summary_of(board_of(id, grid, ratings_for(db, id, grid))) })
-
+  summaries = db.grids.all().to_list().map(((id, grid)) => summary_of(board_for(db, id, grid)))
   summaries.sorted_by(it => (text_search.fold(it.name.metal), text_search.fold(it.name.tool)))
 }
 
@@ -45,6 +46,16 @@ export query one(_: User, db: State, id: Text) -> Board {
     every lead in result.leads { is_safe_to_try(db, id, lead) }
   }
 
-  grid = access.grid(db, id)
-  board_of(id, grid, ratings_for(db, id, grid))
+  board_for(db, id, access.grid(db, id))
+}
+
+fn board_for(db: State, id: Str, grid: Grid) -> Board {
+  proved require db.grids.row(id) == grid
+  claim result == board_of(id, grid, ratings_for(db, id, grid))
+  claim if result.recommended is some(best) { is_safe_to_recommend(db, id, best) }
+  claim every lead in result.leads { is_safe_to_try(db, id, lead) }
+
+  ratings = ratings_for(db, id, grid)
+  proof advice_is_safe(db, id, grid, ratings)
+  board_of(id, grid, ratings)
 }

@@ -141,6 +141,7 @@ pub spec fn is_trusted(db: State, grid_id: Str, grid: Grid, speed: Speed, feed: 
 }
 
 pub spec fn is_safe_to_recommend(db: State, grid_id: Str, best: Setting) -> Bool {
+  opaque
   db.grids.row(grid_id) is some(grid) and any column in 1..grid.axes.speeds.size - 1 {
     any row in 1..grid.axes.feeds.size - 1 {
       grid.axes.speeds[column] == best.speed
@@ -155,6 +156,7 @@ pub spec fn is_safe_to_recommend(db: State, grid_id: Str, best: Setting) -> Bool
 }
 
 pub spec fn is_safe_to_try(db: State, grid_id: Str, lead: Lead) -> Bool {
+  opaque
   db.grids.row(grid_id) is some(grid)
     and nobody_warns_of(db, grid, lead.target.speed, lead.target.feed)
     and every setting in lead.to_try { nobody_warns_of(db, grid, setting.speed, setting.feed) }
