@@ -147,6 +147,7 @@ pub fn board_of(id: Str, grid: Grid, ratings: [Rating]) -> Board {
         == leads.is_open(chart, room.cross_at(grid.axes, column, row))
     }
   } by {
+    // The chart shows each square's worst rating, so the two say the same.
     open_means_promising(chart, ratings, column, row)
   }
 
