@@ -1,6 +1,6 @@
 #!/usr/bin/env python3
 """Starts the built server, rates every square of the largest grid from eight threads at once, and
-checks what it recommends."""
+checks what it recommends, and what its replacement inherits."""
 import concurrent.futures
 import http.cookiejar
 import json
@@ -58,6 +58,16 @@ def check_largest_grid():
     board = call("grids/one", id=grid_id)
     assert [square["standing_ratings"] for row in board["rows"] for square in row["squares"]] == [1] * 225
     assert board["recommended"] == {"speed": 187_000, "feed": 9_997}, board["recommended"]
+
+    saved = call("setup/saved", id=grid_id)["setup"]
+    call("setup/update", id=grid_id, is_confirmed=True, change={"was": saved, "now": saved | {"notes": "話" * 1_000}})
+    call("setup/set_retired", id=grid_id, is_retired=True)
+
+    # The replacement has one of the two rough feeds.
+    fresh_id = call("setup/add", setup=setup | {"feeds": "9,985 to 9,999 by 1"})
+    board = call("grids/one", id=fresh_id)
+    assert [square["verdict"] for row in board["rows"] for square in row["squares"]] == ["rough"] * 15 + [None] * 210
+    assert [rating["setting"]["feed"] for rating in call("ratings/without_square", grid_id=fresh_id)] == [10_000] * 15
 
 
 if __name__ == "__main__":
