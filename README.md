@@ -2,7 +2,11 @@
 
 A machine shop's record of which cutting settings work. A foreman sets up a grid of spindle speeds and feed rates for each tool and metal, and machinists rate the settings that they try as clean, rough or damaging. The app colors the grid, recommends the fastest feed whose square and four neighbors are all clean, and points out the untried squares that could justify going faster. There's also a logbook of every rating, and a wall chart of recommendations to print.
 
-NOTES.md has the rules, and the questions that the brief left open.
+A standing rough or damaging rating counts on every grid for its tool and metal, whether older or newer, retired or in use. A clean rating counts only on the grid where it was given. NOTES.md has the rest of the rules.
+
+The app has two limits that a shop should know:
+- **A bad rating only colors its exact speed and feed.** If a grid lacks either, the app doesn't guess which squares the rating bears on. So a grid with feeds of 10, 15 and 30 can recommend 15 although 20 has done damage. The grid's screen lists such ratings, but its card and the wall chart don't.
+- **It can't tell a corrected typo from a new setup.** Before it saves any change to the notes of a grid with a standing clean rating, it asks the foreman. If they agree, the old ratings still count, and the recommendation stands beside the new notes. For a different setup, retire the grid and start a fresh one.
 
 ## Starting it
 
@@ -26,8 +30,10 @@ For any grid and any ratings, in what the server works out for the page (src/boa
 - If a lead's tries all run clean, the grid then recommends at least that lead's feed, which is a faster recommendation or a first one. That supposes that meanwhile nobody changes the grid, withdraws a rating or reports anything worse than clean.
 - A retired grid recommends nothing, marks no room and points nothing out.
 
-For any saved data, in the queries behind a grid's screen, the cards and the wall chart (src/grids.stet, src/summary.stet):
-- They work from all of that grid's saved ratings, and no others. So they never recommend a setting that a standing rating of that grid calls rough or damaging.
+For any saved data, in the queries behind a grid's screen, the cards and the wall chart (src/grids.stet, src/warnings.stet, src/summary.stet):
+- They work from all of that grid's saved ratings, the standing rough and damaging ones of every other grid for its tool and metal, and no others.
+- No grid recommends a setting, or asks anyone to try it, while a rough or damaging rating of it stands on any grid for that tool and metal.
+- A recommended square and its four neighbors each ran clean on that very grid, and none has such a rating against it.
 - Every saved grid can be fetched, and is listed once, with the same colors, recommendation and first lead.
 
 For rating and withdrawing (src/ratings.stet):
@@ -35,19 +41,21 @@ For rating and withdrawing (src/ratings.stet):
 - A withdrawal is accepted just if it comes from the rating's author, and the rating then no longer stands.
 - Neither touches any other rating.
 
+For editing a grid (src/setup.stet):
+- The notes of a grid with a standing clean rating change only if the request says that the foreman has agreed. That the page asks them first is only tested.
+
 For every mutation, including any that's added later (src/state.stet). These are also checked at each change:
 - Only the person who gave a rating can withdraw it, and a rating is never otherwise edited or erased.
 - Nobody rates from someone else's account or backdates a rating, and a new rating is for a square of a grid in use.
 - Only a foreman or an admin sets up or changes a grid.
-- A rated grid isn't deleted or given another tool or metal, and a square with a standing rating stays on it.
-- No change gives a tool and a metal a second grid in use. Which spellings count as the same name is only tested.
-- A retired grid isn't put back in use if one of its standing clean ratings is older than a standing rough or damaging one of that setting, on another grid for that tool and metal. That it can be put back otherwise is only tested.
+- A rated grid isn't deleted or given another tool or metal, and it keeps each square that a standing rating counts on, wherever that rating was given.
+- No change gives a tool and a metal a second grid in use.
 
 Where the proofs stop:
 - They end at what the server returns, and say nothing of what the page draws or sends.
 - They cover calls that return, and don't rule out a panic.
 - They rely on Stet's store and its indexes working as they say, and on sign-in naming the right person.
-- A grid's colors and advice come from its own ratings alone. Damage that was reported on a retired grid doesn't count on its replacement, which is NOTES.md's first question.
+- Which spellings count as the same tool or metal is only tested. Damage doesn't carry over from “End mill” to “Endmill”.
 - The rules for mutations are about changes, and not about rows that another version saved.
 
 ## What's checked as it runs, and not proved
@@ -57,18 +65,18 @@ Where the proofs stop:
 - At a start, that the saved data has no two grids in use for one tool and metal.
 
 ## What's only tested
-- That a foreman's valid change to a grid is accepted, and saved as it was sent. src/model.tests compares the server with two plain lists.
+- That a foreman's valid change to a grid is accepted, including putting one back in use, and is saved as it was sent. src/model.tests compares the server with two plain lists.
 - That no lead or try is listed twice, and the order of the cards.
-- Reading typed speeds and feeds, a square's list of ratings, the logbook, and everything that the page draws.
+- Reading typed speeds and feeds, a square's list of ratings, the list of those that have no square, the logbook, and everything that the page draws.
 - That every query and mutation refuses a visitor, apart from those for joining, signing in and choosing a password.
 - That only foremen and admins see email addresses. No table is private, since the whole shop shares the grids and the ratings.
 - Who may invite and disable people, and give out roles.
 - Calls that cross, lost replies, screens that are out of date, and a power cut.
 
-The list of grids and the logbook read every rating each time. With 200 grids and 50,000 ratings, each took 40 ms or less when measured by hand.
+The list of grids and the logbook read every rating each time. With 200 grids and 50,000 ratings, each took 40 ms or less when measured by hand. The list also reads a bad rating again for each other grid of its tool and metal. With two ratings in five bad, it took 45 ms with four grids to each tool and metal, and 2 s with all 200 for the same one.
 
 ## Reading the code
-- src/state.stet has the saved data and names its rules, which are spelled out in src/conditions.stet. src/warnings.stet finds what a retired grid has missed.
+- src/state.stet has the saved data and names its rules, which are spelled out in src/conditions.stet. src/warnings.stet finds the rough and damaging ratings that count on a grid from others.
 - src/chart.stet, src/room.stet and src/leads.stet turn ratings into colors, a recommendation and squares to try. src/promises.stet words the brief's rules for the proofs, and src/proofs/ has their lemmas.
 - src/grids.stet, src/ratings.stet, src/setup.stet and src/logbook.stet are what the page calls.
 - site/ is the page, which starts in site/src/app.stet, and share/ is used by both sides.
@@ -84,5 +92,7 @@ For a hosting service, run `stet release --verify --target x86_64-linux-gnu` and
 - DATA is the folder that it saves in, which has to be on a disk that lasts. After the first start, set DATA_THERE=1, so that it won't start empty if that disk is missing. Back it up with `out/backup --from FOLDER --to NEW_FOLDER`, and never with cp.
 - ADMIN_EMAIL and ADMIN_PASSWORD add an admin. Use an address that's yours, since its mail can reset the password. If no admin can sign in, a new address adds another.
 - SMTP is the mail relay's HOST:PORT, and SMTP_LOGIN is user:password@HOST if it needs a login. MAIL_FROM is the sender's address, and SITE_URL is where a mail's links lead.
+
+Earlier versions counted a rating only on its own grid. Upgrading from one changes no saved data, but a grid may lose its recommendation to an older grid's bad rating, so print the wall chart again.
 
 The server won't start on data that has two grids in use for one tool and metal. Earlier versions allowed that if the names differed in a space, a quote, a dash or an invisible character, so retire one of any such pair before you upgrade. If you miss one, the new version names the grids' ids and changes nothing, and the old one still starts.
