@@ -66,7 +66,7 @@ def check_largest_grid():
     # The replacement has one of the two rough feeds.
     fresh_id = call("setup/add", setup=setup | {"feeds": "9,985 to 9,999 by 1"})
     board = call("grids/one", id=fresh_id)
-    assert [square["verdict"] for row in board["rows"] for square in row["squares"]] == ["rough"] * 15 + [None] * 210
+    assert [square.get("verdict") for row in board["rows"] for square in row["squares"]] == ["rough"] * 15 + [None] * 210
     assert [rating["setting"]["feed"] for rating in call("ratings/without_square", grid_id=fresh_id)] == [10_000] * 15
 
 
