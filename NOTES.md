@@ -6,15 +6,16 @@ None.
 ## Rules that always hold
 Who may do what:
 - A visitor sees nothing but the sign-in form. People get in by invitation, since nobody could take back a stranger's rating.
-- A machinist sees every grid and every rating, rates squares, and withdraws their own ratings.
-- A foreman also sets up, changes and retires grids, and invites and disables machinists. Only foremen and admins see email addresses.
+- A machinist sees every grid, machine and rating, rates squares, and withdraws their own ratings.
+- A foreman also sets up, changes and retires grids and machines, and invites and disables machinists. Only foremen and admins see email addresses.
 - An admin is a foreman who also gives out roles.
 
 Ratings:
 - Nobody rates from someone else's account, changes their own name to someone else's, or backdates a rating.
 - Only the person who gave a rating can withdraw it. A foreman or an admin can't, even once that person has left.
 - A rating is never edited or erased. A withdrawn one stays on record, and no longer counts.
-- A new rating is for a square of a grid that's in use.
+- A new rating is for a square of a grid that's in use. If it names a machine, then when it arrives that machine is in use, and the setting is within its reach.
+- A rating counts for every machine, whichever it names.
 - A standing rough or damaging rating counts on every grid for its tool and metal that has its exact speed and feed, whether that grid is older or newer, retired or in use. A clean rating counts only on the grid where it was given.
 - A grid that has been rated is never deleted or given another tool or metal. Each of its speeds and feeds stays for as long as a standing rating counts on one of its squares, wherever that rating was given.
 - A grid that has never been rated itself can be changed in any way, or deleted.
@@ -26,8 +27,18 @@ Grids:
 - Each square shows the worst standing rating that counts there, however many better ones it has. With none, it's untried.
 - No grid recommends a setting, or asks anyone to try it, while a rough or damaging rating of it stands on any grid for that tool and metal.
 - A recommended square and its four neighbors each ran clean on that very grid, and none has such a rating against it. So it's never on an edge, or beside an untried square.
-- No square with that much room has a faster feed than the recommended one. If any square has that room, one is recommended.
+- No square with that much room has a faster feed than the recommended one. If any square has that room, one is recommended. With a machine picked, this is about the squares within its reach.
 - A square that's pointed out is untried. If it and the rest of its lead ran clean, a faster feed would be recommended, or a first one.
+
+Machines:
+- Only a foreman or an admin adds, changes, retires, puts back or deletes a machine.
+- No two machines share a name, even if one is retired. A machine's lowest speed is never above its top speed.
+- A machine that any rating names, standing or withdrawn, is never deleted.
+- A setting is within a machine's reach if its speed and its feed are within the machine's limits, ends included.
+- With a machine picked, nothing beyond its reach is recommended or pointed out, whether as a lead's target or as one of its tries. A lead has to beat that machine's recommendation.
+- A machine's recommendation is marked “Not yet run on this machine” unless that square has a standing clean rating, on that grid, that names the machine.
+- Picking, changing, retiring or deleting a machine never changes a rating, hides a rough or damaging one, or excuses a recommended square from having four clean neighbors. Those neighbors may be out of reach.
+- While the picked machine is retired or deleted, the screens say so and give no advice.
 
 ## Other rules that you'd notice
 - Speeds are in RPM, and feeds in inches per minute.
@@ -44,3 +55,11 @@ Grids:
 - Leads are listed by the fewest tries, then the fastest feed, then the lowest spindle speed. The first one's squares are marked “Try first”.
 - An untried square beside a damaging one can still be pointed out, with a warning.
 - People can change their own name, and their earlier ratings then show the new one. Names are compared as tools are, and someone who has left keeps theirs. A foreman can still invite two people under one name.
+- Machines' names are compared as tools are, and they're listed by name. Each of a machine's limits is one number, typed and limited like a grid's.
+- The picked machine is in the address, and belongs to one browser tab. Back and Forward keep the latest choice. An address that's opened without one is for the whole shop.
+- The picker, and the rating form's machine, show only while there's a machine to offer or the picked one is gone. In a shop with no machines, only foremen have the link to Machines, so that they can add the first.
+- A square that's out of reach keeps its “Room for error” mark, which is one of the shop's colors. While the picked machine is retired or deleted, no square has that mark.
+- A machine's limits are given as why there's no recommendation if a square out of reach has room for error, or if only edge squares are within reach, or none.
+- They're given as why there's no lead if they rule out a lead or a faster square with room, or every faster square off the edge. Adding faster feeds is only suggested for a machine that can feed faster than the grid's top row.
+- If the machine in a rating form is retired or deleted, the form keeps it, and the rating is refused until the machinist names another or none.
+- A grid that's too wide for the screen opens scrolled across to the square that its link names, or else to the recommendation, the first lead or a rated square. It scrolls again when another machine is picked, but not when a rating arrives.
