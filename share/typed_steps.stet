@@ -1,34 +1,47 @@
 // Reads a grid's speeds or feeds as a foreman types them: "5, 7.5, 10", "2,000 to 5,000 by 500", or
-// a mix of both. The page uses this for its preview, and the server for what it saves.
+// a mix of both. The page uses this for its preview, and the server for what it saves. A
+// machine's limits are typed in the same way, with one number for each.
 import ./axes { Feed, Feeds, Rate, Speed, Speeds, max_steps, min_steps, rate_text }
 
 pub data Mistake { message: Text }
 
 pub fn read_speeds(typed: Str) -> Speeds {
   var speeds = List<Speed>()
-  for step in read_steps(typed) {
-    whole = step.to_int(:down)
-    if Rate(whole) != step {
-      fail Mistake { message: "A speed has to be a whole number." }
-    }
-
-    speeds.push(Speed.of(whole) else fail Mistake { message: "A speed can't be over 200,000." })
-  }
-
+  for step in read_steps(typed) { speeds.push(as_speed(step)) }
   speeds
 }
 
 pub fn read_feeds(typed: Str) -> Feeds {
   var feeds = List<Feed>()
-  for step in read_steps(typed) {
-    feeds.push(Feed.of(step) else fail Mistake { message: "A feed can't be over 10,000." })
-  }
-
+  for step in read_steps(typed) { feeds.push(as_feed(step)) }
   feeds
 }
 
+pub fn read_speed(typed: Str) -> Speed { as_speed(only_number(typed)) }
+pub fn read_feed(typed: Str) -> Feed { as_feed(only_number(typed)) }
+
 pub fn write_speeds(speeds: [Speed]) -> Text { speeds.map(speed => "{speed}").join(", ") }
 pub fn write_feeds(feeds: [Feed]) -> Text { feeds.map(feed => rate_text(feed)).join(", ") }
+
+fn as_speed(step: Rate) -> Speed {
+  whole = step.to_int(:down)
+  if Rate(whole) != step {
+    fail Mistake { message: "A speed has to be a whole number." }
+  }
+
+  Speed.of(whole) else fail Mistake { message: "A speed can't be over 200,000." }
+}
+
+fn as_feed(step: Rate) -> Feed {
+  Feed.of(step) else fail Mistake { message: "A feed can't be over 10,000." }
+}
+
+fn only_number(typed: Str) -> Rate {
+  not_one = Mistake { message: "Enter one number, such as 40 or 2,500." }
+  words = words_of(typed) catch _ { fail not_one }
+  [word] = words else fail not_one
+  number(word)
+}
 
 // Returns the steps from lowest to highest, each once.
 fn read_steps(typed: Str) -> List<Rate> {

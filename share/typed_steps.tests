@@ -91,3 +91,14 @@ test "typed speeds are read as they were meant, or else refused" (
 
   expect read_back == speeds
 }
+
+test "a machine's limit is one number, typed like a grid's" {
+  expect read_speed(each("4200", " 4,200 ")) == 4200 and read_speed("200,000") == 200_000
+  expect read_feed(".5") == 0.5 and read_feed("1,250.5") == 1250.5 and read_feed("29.999") == 29.999
+}
+
+test "a list or a run isn't a limit" {
+  expect read_feed(each("", "10 20", "0,125", "7,5", "1,500,2000", "10 to 40 by 5")) fails Mistake {
+    message: "Enter one number, such as 40 or 2,500.",
+  }
+}

@@ -6,10 +6,11 @@ import server/two_worlds
 import ../share/axes { Setting }
 import ./account { joined, mailed_code, signed_in }
 import ./board { GridName }
+import ./machine_setup { MachineSetup }
 import ./main { play }
 import ./people { invited }
 import ./setup { Setup }
-import ./shop { end_mill }
+import ./shop { end_mill, knee_mill }
 import ./ratings
 import ./reset
 
@@ -22,6 +23,7 @@ test "each route keeps users apart" with scenarios {
     :shared("/_calls/reset/*"),
     :shared("/_calls/grids/*"),
     :shared("/_calls/logbook/page"),
+    :shared("/_calls/machines/list"),
     :shared("/_calls/ratings/add"),
     :shared("/_calls/ratings/at_square"),
     :shared("/_calls/ratings/without_square"),
@@ -107,12 +109,13 @@ fn set_up_users(name: Str) -> Customer {
   tool = "{name}'s end mill"
   id = clerk.send(Server.setup.add(Setup { ..end_mill, tool }))
   (grid, setting) = (GridName { id, tool, metal: "Brass" }, Setting { speed: 2000, feed: 10 })
+  _ = clerk.send(Server.machine_setup.add(MachineSetup { ..knee_mill, name: "{name}'s mill" }))
   _ = user.send(Server.ratings.add(Seen.of(grid), setting, :clean, "{name}'s note"))
   _ = user.send(Server.ratings.at_square(id, setting))
   Customer {
     people: [user],
     staff: [copy admin, copy clerk],  // They may see every user's data.
-    staff_only: ["/_calls/people/*", "/_calls/setup/*"],
+    staff_only: ["/_calls/machine_setup/*", "/_calls/people/*", "/_calls/setup/*"],
     refused: [
       (signed_out, "/_calls/account/my_name"),
       (clerk, only_for_admins),

@@ -74,3 +74,14 @@ pub fn grids_have_no_twins(before: State, after: State) -> Bool {
     grid.is_retired or after.grids.count_by(it => it.pairing, grid.pairing()) == 1
   })
 }
+
+pub fn only_foremen_change_machines(before: State, after: State, tx: Tx) -> Bool {
+  tx.role >= Role.foreman.rank() or after.machines.all_changes(before.machines, (_, _, _) => false)
+}
+
+pub fn machines_have_no_namesakes(before: State, after: State) -> Bool {
+  after.machines.all_changes(before.machines, (_, _, new_machine) => {
+    machine = new_machine else return true
+    after.machines.count_by(it => it.name, machine.plain_name()) == 1
+  })
+}

@@ -5,6 +5,8 @@ import ./account
 import ./account_mail
 import ./grids
 import ./logbook
+import ./machine_setup
+import ./machines
 import ./people
 import ./ratings
 import ./reset
@@ -23,6 +25,8 @@ pub fn add(edit router: backend.Router) {
   account.add_routes(edit router)
   grids.add_routes(edit router)
   logbook.add_routes(edit router)
+  machine_setup.add_routes(edit router)
+  machines.add_routes(edit router)
   people.add_routes(edit router)
   ratings.add_routes(edit router)
   reset.add_routes(edit router)

@@ -1,11 +1,14 @@
 // The shop that most scenes start from.
-import calls { Seen }
+import calls { Edit, Seen }
 import test_tabs { BrowserTab, css }
 import server/scenarios { TestClient }
 import ../share/axes { Feed, Setting, Speed }
+import ../share/reach { ShownMachine }
 import ../share/verdicts { Verdict }
 import ./account { joined }
 import ./board { GridName }
+import ./machine_setup { MachineSetup }
+import ./machines
 import ./main { play }
 import ./people { invited }
 import ./ratings { ShownRating }
@@ -121,3 +124,45 @@ fn letter_for(classes: Str) -> Str {
   if classes.contains("is-damaging") { return "d" }
   "."
 }
+
+// ## Machines
+
+pub const knee_mill = MachineSetup {
+  name: "Knee mill",
+  lowest_speed: "60",
+  top_speed: "3,000",
+  top_feed: "40",
+}
+
+pub const vmc = MachineSetup {
+  name: "VMC",
+  lowest_speed: "100",
+  top_speed: "10,000",
+  top_feed: "400",
+}
+
+pub const router = MachineSetup {
+  name: "Router",
+  lowest_speed: "4,000",
+  top_speed: "24,000",
+  top_feed: "200",
+}
+
+// Returns the machine's id.
+pub fn Shop.add_machine(self, setup: MachineSetup) -> Text {
+  @dale.send(Server.machine_setup.add(setup))
+}
+
+pub fn Shop.change_machine(self, id: Str, setup: MachineSetup) {
+  saved = @dale.send(Server.machine_setup.saved(id))
+  _ = @dale.send(Server.machine_setup.update(id, Edit.of(saved.setup, setup)))
+}
+
+pub fn Shop.retire_machine(self, id: Str) { @dale.send(Server.machine_setup.set_retired(id, true)) }
+
+pub fn Shop.delete_machine(self, id: Str) {
+  saved = @dale.send(Server.machine_setup.saved(id))
+  @dale.send(Server.machine_setup.delete(Seen.of(saved.machine)))
+}
+
+pub fn Shop.all_machines(self) -> List<ShownMachine> { @ann.send(Server.machines.list()) }

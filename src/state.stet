@@ -5,6 +5,7 @@ import server/members
 import server/saved_state
 import server/store
 import ../share/axes { Axes, Setting }
+import ../share/reach { Limits }
 import ../share/verdicts { Verdict }
 import ./conditions
 import ./roles { Role }
@@ -61,6 +62,19 @@ pub GridIndexes is store.Indexes<Text, Grid> {
   }
 }
 
+pub type MachineName = Text where not it.is_blank(), "Name the machine."
+
+pub data Machine { name: MachineName, limits: Limits, is_retired: Bool = false }
+
+// Two machines with the same key have the same name.
+pub fn Machine.plain_name(self) -> Text { name_key(@name) }
+
+pub data MachineIndexes { name: store.Index<Text> }
+
+pub MachineIndexes is store.Indexes<Text, Machine> {
+  fn add_keys(edit self, _id: Text, machine: Machine) { @name.add_unique(machine.plain_name()) }
+}
+
 pub type RatingNote = Text where it.char_count() <= 300, "Keep the note to 300 characters."
 
 pub data Rating {
@@ -92,6 +106,9 @@ pub type State {
   // By user id. Show these to others, and not email addresses.
   pub names: store.Table<Text, UserName> = store.Table(),
   pub grids: store.Table<Text, Grid, store.InMemory, GridIndexes> = store.Table(),  // by id
+
+  // By id.
+  pub machines: store.Table<Text, Machine, store.InMemory, MachineIndexes> = store.Table(),
 
   // By id, which puts them in the order that they were given.
   pub ratings: store.Table<Text, Rating, store.InMemory, RatingIndexes> = store.Table(),
@@ -143,7 +160,7 @@ pub State is saved_state.Stored {
   // nothing is saved. state.tests breaks each one on purpose.
   fn rules(before: State, after: State, edit tx: saved_state.Tx) {
     // A new table won't compile until it's listed here, as a reminder to give it rules.
-    State { names: _, grids: _, ratings: _ } = after
+    State { names: _, grids: _, machines: _, ratings: _ } = after
 
     tx.guard_rule(
       "only a foreman can set someone else's name",
@@ -197,5 +214,17 @@ pub State is saved_state.Stored {
       conditions.grids_have_no_twins(before, after),
     )
     proved require kept_single
+
+    kept_machines_by_foreman = tx.keeps_rule(
+      "only a foreman adds or changes a machine",
+      conditions.only_foremen_change_machines(before, after, tx),
+    )
+    proved require kept_machines_by_foreman
+
+    kept_names_apart = tx.keeps_rule(
+      "no two machines share a name",
+      conditions.machines_have_no_namesakes(before, after),
+    )
+    proved require kept_names_apart
   }
 }

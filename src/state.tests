@@ -26,14 +26,15 @@ fn anns_mistake() -> Rating {
   }
 }
 
-// Returns whether the rules let `user_id` make this edit, starting from a State with one grid,
-// which Ann has rated twice. She has withdrawn one of those.
+// Returns whether the rules let `user_id` make this edit, starting from a State with one machine
+// and one grid, which Ann has rated twice. She has withdrawn one of those.
 fn is_allowed(user_id: Str, role: Int = 0, make_edit: fn(edit State)) -> Bool {
   var before = State {}
   before.names.insert("cy", "Cy Novak")
   before.grids.insert("mill", end_mill())
   before.ratings.insert("0", anns_mistake())
   before.ratings.insert("1", anns_rating())
+  before.machines.insert("lathe", lathe())
   var after = copy before, tx = saved_state.fake_tx(user_id, Moment.epoch(), role)
   make_edit(edit after)
   saved_state.run_rules(before, after, edit tx)
@@ -178,6 +179,33 @@ test "a tool and a metal have only one grid in use" {
     current.grids.put("mill", Grid { ..end_mill(), is_retired: true })
     current.grids.put("twin", twin)
   })
+}
+
+// ## Machines
+
+fn lathe() -> Machine {
+  Machine { name: "Lathe", limits: Limits { lowest_speed: 2000, top_speed: 2000, top_feed: 10 } }
+}
+
+test "only a foreman adds or changes a machine" {
+  (id, changed) = each(
+    ("lathe", Machine { ..lathe(), is_retired: true }),
+    ("another", Machine { ..lathe(), name: "Router" }),
+  )
+  role = each(Role.machinist, :foreman, :admin)
+  expect is_allowed("dale", role.rank(), current => current.machines.put(id, changed))
+    == (role is not :machinist)
+  expect is_allowed("dale", role.rank(), current => current.machines.remove("lathe"))
+    == (role is not :machinist)
+}
+
+test "no two machines share a name" {
+  namesake = Machine { ..lathe(), name: each("Lathe", " LATHE"), is_retired: each(false, true) }
+  expect not is_allowed(
+    "dale",
+    Role.foreman.rank(),
+    current => current.machines.put("another", namesake),
+  )
 }
 
 // ## Which names are the same

@@ -1,0 +1,96 @@
+// How a foreman adds, changes and retires machines. Each export takes `Staff`, so a machinist is
+// refused.
+import calls { Edit, Seen }
+import unicode
+import server/backend { Staff, Tx }
+import ../share/axes { Speed, rate_text }
+import ../share/reach { Limits, ShownMachine }
+import ../share/typed_steps
+import ./access
+import ./machines
+import ./state { Machine, MachineName, State }
+
+// A machine as the foreman's form has it, with the limits as they were typed.
+pub data MachineSetup { name: MachineName, lowest_speed: Text, top_speed: Text, top_feed: Text }
+
+// Returns the new machine's id.
+export mutation add(_: Staff, edit db: State, edit tx: Tx, setup: MachineSetup) -> Text {
+  (id, machine) = (tx.new_id(), machine_from(setup))
+  check_no_namesake(db, id, machine)
+  db.machines.insert(id, machine)
+  id
+}
+
+// What the form starts from.
+pub data SavedMachine { machine: ShownMachine, setup: MachineSetup }
+
+export query saved(_: Staff, db: State, id: Text) -> SavedMachine {
+  machine = access.machine(db, id)
+  SavedMachine { machine: machines.shown(id, machine), setup: setup_of(machine) }
+}
+
+export mutation update(
+  _: Staff,
+  edit db: State,
+  id: Text,
+  change: Edit<MachineSetup>,
+) -> MachineSetup {
+  previous = access.machine(db, id)
+  typed = machine_from(change.over(setup_of(previous)))
+  machine = Machine { ..typed, is_retired: previous.is_retired }
+  check_no_namesake(db, id, machine)
+  db.machines.put(id, machine)
+  setup_of(machine)
+}
+
+export mutation set_retired(_: Staff, edit db: State, id: Text, is_retired: Bool) {
+  db.machines.put(id, Machine { ..access.machine(db, id), is_retired })
+}
+
+// This is for a machine that was added by mistake.
+export mutation delete(_: Staff, edit db: State, seen: Seen<ShownMachine>) {
+  id = seen.value.id
+  machine = db.machines.get(id) else return
+  seen.check_unchanged(machines.shown(id, machine))
+  db.machines.remove(id)
+}
+
+fn setup_of(machine: Machine) -> MachineSetup {
+  MachineSetup {
+    name: machine.name,
+    lowest_speed: "{machine.limits.lowest_speed}",
+    top_speed: "{machine.limits.top_speed}",
+    top_feed: rate_text(machine.limits.top_feed),
+  }
+}
+
+fn machine_from(setup: MachineSetup) -> Machine {
+  name = MachineName.of(unicode.trim(setup.name))
+    else fail calls.invalid("Name the machine.", field: "name")
+  lowest_speed = typed_steps.read_speed(setup.lowest_speed) catch mistake {
+    fail calls.invalid(mistake.message, field: "lowest_speed")
+  }
+
+  top_speed = typed_steps.read_speed(setup.top_speed) catch mistake {
+    fail calls.invalid(mistake.message, field: "top_speed")
+  }
+
+  top_feed = typed_steps.read_feed(setup.top_feed) catch mistake {
+    fail calls.invalid(mistake.message, field: "top_feed")
+  }
+
+  if lowest_speed > top_speed {
+    fail calls.invalid("The lowest speed can't be above the top speed.", field: "lowest_speed")
+  }
+
+  Machine { name, limits: Limits { lowest_speed, top_speed, top_feed } }
+}
+
+// A retired machine keeps its name, since old ratings still show it.
+fn check_no_namesake(db: State, id: Str, machine: Machine) {
+  (other_id, other) = db.machines.find(it => it.name, machine.plain_name()) else return
+  if other_id != id {
+    kind = if other.is_retired { "retired machine" } else { "machine" }
+    fail calls.invalid("There's already a {kind} called {other.name}.", field: "name")
+  }
+}

@@ -1,0 +1,71 @@
+import server/scenarios { anonymous }
+import ./account { signed_in }
+import ./shop { in_shop, knee_mill, router, vmc }
+
+test "a foreman or an admin adds machines, and a machinist sees them by name" with scenarios {
+  in_shop(shop => {
+    _ = shop.add_machine(vmc)
+    _ = signed_in("admin")
+      .send(Server.machine_setup.add(MachineSetup { ..knee_mill, name: " knee mill " }))
+    expect shop.all_machines().map(it => (it.name, it.limits)) == [
+      ("knee mill", Limits { lowest_speed: 60, top_speed: 3000, top_feed: 40 }),
+      ("VMC", Limits { lowest_speed: 100, top_speed: 10_000, top_feed: 400 }),
+    ]
+    expect anonymous().send(Server.machines.list()) fails e and e.kind is :signed_out
+  })
+}
+
+test "no two machines share a name, even if one is retired" with scenarios {
+  in_shop(shop => {
+    (mill, other) = (shop.add_machine(knee_mill), shop.add_machine(vmc))
+    if each(false, true) { shop.retire_machine(mill) }
+    before = shop.all_machines()
+    namesake = MachineSetup { ..vmc, name: each("KNEE  mill", "Knee\u{a0}mi\u{200b}ll") }
+    expect shop.add_machine(namesake) fails e and e.message.contains("machine called Knee mill.")
+    expect shop.change_machine(other, namesake) fails e
+      and e.message.contains("machine called Knee mill.")
+    expect shop.all_machines() == before
+
+    // A machine can respell its own name, and doing so doesn't put it back in use.
+    shop.change_machine(mill, namesake)
+    respelled = shop.all_machines()[0]
+    expect respelled.name == namesake.name and respelled.is_retired == before[0].is_retired
+  })
+}
+
+test "limits are refused as a grid's numbers are, or if they're upside down" with scenarios {
+  in_shop(shop => {
+    for (lowest_speed, top_speed, top_feed, why) in [
+      ("3,001", "3,000", "40", "The lowest speed can't be above the top speed."),
+      ("0", "3000", "40", "Each number has to be more than zero."),
+      ("60.5", "3000", "40", "A speed has to be a whole number."),
+      ("60", "200,001", "40", "A speed can't be over 200,000."),
+      ("60", "3000", "10000.001", "A feed can't be over 10,000."),
+      ("60", "3000", "1.0005", "“1.0005” isn't a number with up to three decimals."),
+    ] {
+      setup = MachineSetup { name: "Lathe", lowest_speed, top_speed, top_feed }
+      expect shop.add_machine(setup) fails e and e.message == why
+    }
+
+    expect shop.all_machines().is_empty()
+    _ = shop.add_machine(MachineSetup { ..knee_mill, lowest_speed: "3000" })
+  })
+}
+
+test "a machinist can't add, change, retire or delete a machine" with scenarios {
+  in_shop(shop => {
+    id = shop.add_machine(router)
+    SavedMachine { machine, setup, .. } = shop.dale.send(Server.machine_setup.saved(id))
+    expect shop.ann.send(Server.machine_setup.add(vmc)) fails e and e.kind is :forbidden
+    expect shop.ann.send(Server.machine_setup.update(id, Edit.of(setup, vmc))) fails e
+      and e.kind is :forbidden
+    expect shop.ann.send(Server.machine_setup.set_retired(id, true)) fails e
+      and e.kind is :forbidden
+    expect shop.ann.send(Server.machine_setup.delete(Seen.of(machine))) fails e
+      and e.kind is :forbidden
+    expect shop.all_machines() == [machine]
+
+    shop.delete_machine(id)
+    expect shop.all_machines().is_empty()
+  })
+}
