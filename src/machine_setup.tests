@@ -1,3 +1,4 @@
+import test_tabs { css, wait }
 import server/scenarios { anonymous }
 import ./account { signed_in }
 import ./shop { in_shop, knee_mill, router, vmc }
@@ -67,5 +68,68 @@ test "a machinist can't add, change, retire or delete a machine" with scenarios 
 
     shop.delete_machine(id)
     expect shop.all_machines().is_empty()
+  })
+}
+
+// ## Through the page
+
+test "a foreman adds a machine, and a machinist can then look it up" with scenarios, test_tabs {
+  in_shop(shop => {
+    (tab, anns) = (shop.dale.open_tab("/"), shop.ann.open_tab("/"))
+    expect not anns.is_visible("Machines")
+    tab.click("Machines")
+    expect tab.is_visible("No machines yet.")
+    tab.click("New machine")
+    tab.type("Name", "Knee mill")
+    tab.type("Lowest speed (RPM)", "3,001")
+    tab.type("Top speed (RPM)", "3,000")
+    tab.type("Top feed (in/min)", "37.5")
+    tab.click("Add machine")
+    expect tab.texts(css(".field-error")) == ["The lowest speed can't be above the top speed."]
+    tab.type("Lowest speed (RPM)", "60")
+    tab.click("Add machine")
+    expect tab.texts(css("tbody td")) == ["Knee mill", "60 to 3,000 RPM", "37.5 in/min", "Edit"]
+
+    wait(2s)
+    anns.click("Machines")
+    expect anns.texts(css("tbody td")) == ["Knee mill", "60 to 3,000 RPM", "37.5 in/min"]
+    expect not anns.is_visible("New machine")
+    anns.visit("/new-machine")
+    expect anns.is_visible("Only a foreman can add a machine.")
+  })
+}
+
+test "a foreman changes, retires, puts back and deletes a machine" with scenarios, test_tabs {
+  in_shop(shop => {
+    tab = shop.dale.open_tab("/machines/{shop.add_machine(knee_mill)}/edit")
+    tab.type("Name", "Mill 2")
+    tab.type("Top feed (in/min)", "29.999")
+    tab.click("Save machine")
+    expect tab.texts(css("tbody td")) == ["Mill 2", "60 to 3,000 RPM", "29.999 in/min", "Edit"]
+
+    tab.click("Edit Mill 2")
+    tab.click("Retire machine")
+    expect tab.texts(css("tbody .badge")) == ["Retired"]
+    tab.click("Edit Mill 2")
+    tab.click("Put back in use")
+    expect tab.count(css("tbody .badge")) == 0
+
+    tab.click("Edit Mill 2")
+    tab.click("Delete machine")
+    tab.click("Delete")
+    expect tab.is_visible("No machines yet.")
+  })
+}
+
+test "a late edit doesn't undo another foreman's lower limit" with scenarios, test_tabs {
+  in_shop(shop => {
+    id = shop.add_machine(knee_mill)
+    tab = signed_in("admin").open_tab("/machines/{id}/edit")
+    tab.type("Name", "Mill 2")
+    tab.set_network(:late_request(5s), only: "/_calls/machine_setup/update")
+    tab.click("Save machine")
+    shop.change_machine(id, MachineSetup { ..knee_mill, top_feed: "30" })
+    wait(6s)
+    expect shop.all_machines()[0].limits.top_feed == 30 and tab.value("Name") == "Mill 2"
   })
 }

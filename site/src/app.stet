@@ -6,6 +6,8 @@ import ./account_screen
 import ./grid_screen
 import ./home_screen
 import ./logbook_screen
+import ./machine_setup_screens
+import ./machines_screen
 import ./people_screen
 import ./reset_screens
 import ./setup_screens

@@ -5,6 +5,7 @@ import router
 import widgets/dialog
 import widgets/toasts
 import ../../src/account
+import ../../src/machines
 import ./sign_in { SignInAgain }
 
 pub const app_name = "Forgiving Cutting Speed"
@@ -26,6 +27,7 @@ pub view Layout(children: view()) {
 pub view Shell(children: view()) in Layout {
   live name = await Server.account.my_name()
   live is_foreman = await Server.account.is_foreman()
+  live all_machines = await Server.machines.list()
   live section = router.segments().first() else "grids"
 
   task live { await Server.follow_changes() }
@@ -46,6 +48,12 @@ pub view Shell(children: view()) in Layout {
           <Icon name={icons.printer}/>
           "Wall chart"
         </a>
+        if @is_foreman or not @all_machines.is_empty() {
+          <a href="/machines" aria-current={if @section == "machines" { "page" }}>
+            <Icon name={icons.cog}/>
+            "Machines"
+          </a>
+        }
         if @is_foreman {
           <a href="/people" aria-current={if @section == "people" { "page" }}>
             <Icon name={icons.users}/>

@@ -1,5 +1,6 @@
 // How the screens word things.
 import ../../share/axes { Feed, Setting, Speed, rate_text }
+import ../../share/reach { Limits }
 import ../../src/board { GridName }
 
 pub fn grid_title(name: GridName) -> Text { "{name.tool} in {name.metal}" }
@@ -8,6 +9,10 @@ pub fn feed_text(feed: Feed) -> Text { "{rate_text(feed)} in/min" }
 
 pub fn setting_text(setting: Setting) -> Text {
   "{feed_text(setting.feed)} at {speed_text(setting.speed)}"
+}
+
+pub fn speeds_text(limits: Limits) -> Text {
+  "{limits.lowest_speed.with_commas()} to {speed_text(limits.top_speed)}"
 }
 
 // Rounds down, so that a lead never promises more than it gives.
