@@ -85,3 +85,22 @@ pub fn machines_have_no_namesakes(before: State, after: State) -> Bool {
     after.machines.count_by(it => it.name, machine.plain_name()) == 1
   })
 }
+
+pub fn new_ratings_fit_their_machines(before: State, after: State) -> Bool {
+  after.ratings.all_new_values(
+    before.ratings,
+    rating => (rating.machine_id, rating.setting),
+    ((machine_id, setting)) => {
+      id = machine_id else return true
+      after.machines.get(id) is some(machine)
+        and not machine.is_retired
+        and machine.limits.reaches(setting)
+    },
+  )
+}
+
+pub fn named_machines_stay(before: State, after: State) -> Bool {
+  after.machines.all_changes(before.machines, (id, _, new_machine) => {
+    new_machine is not none or not after.has_rating_naming(id)
+  })
+}

@@ -8,6 +8,7 @@ import ./account
 import ./board { GridName }
 import ./ratings { ShownRating }
 import ./state { Rating, State }
+import ./machines
 
 pub data Entry { rating: ShownRating, grid: GridName }
 
@@ -37,6 +38,7 @@ export query page(user: User, db: State, query: Query) -> ServerPage<Entry> {
 fn mentions(db: State, rating: Rating, words: [Text]) -> Bool {
   if words.is_empty() { return true }
   grid = access.grid(db, rating.grid_id)
-  text = "{grid.tool} {grid.metal} {account.name_of(db, rating.author_id)} {rating.note}"
+  (author, machine) = (account.name_of(db, rating.author_id), machines.named_by(db, rating) else "")
+  text = "{grid.tool} {grid.metal} {author} {machine} {rating.note}"
   words.all(word => text_search.contains(text, word))
 }

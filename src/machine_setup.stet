@@ -21,12 +21,16 @@ export mutation add(_: Staff, edit db: State, edit tx: Tx, setup: MachineSetup) 
   id
 }
 
-// What the form starts from.
-pub data SavedMachine { machine: ShownMachine, setup: MachineSetup }
+// What the form starts from. Once a rating names a machine, it can't be deleted.
+pub data SavedMachine { machine: ShownMachine, setup: MachineSetup, has_ratings: Bool }
 
 export query saved(_: Staff, db: State, id: Text) -> SavedMachine {
   machine = access.machine(db, id)
-  SavedMachine { machine: machines.shown(id, machine), setup: setup_of(machine) }
+  SavedMachine {
+    machine: machines.shown(id, machine),
+    setup: setup_of(machine),
+    has_ratings: db.has_rating_naming(id),
+  }
 }
 
 export mutation update(
@@ -52,6 +56,10 @@ export mutation delete(_: Staff, edit db: State, seen: Seen<ShownMachine>) {
   id = seen.value.id
   machine = db.machines.get(id) else return
   seen.check_unchanged(machines.shown(id, machine))
+  if db.has_rating_naming(id) {
+    fail calls.invalid("A rating names this machine, so it can't be deleted. Retire it instead.")
+  }
+
   db.machines.remove(id)
 }
 

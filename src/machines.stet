@@ -2,7 +2,7 @@
 import text_search
 import server/backend { User }
 import ../share/reach { ShownMachine }
-import ./state { Machine, State }
+import ./state { Machine, Rating, State }
 
 // Lists the machines by name, including those that are retired.
 export query list(_: User, db: State) -> List<ShownMachine> {
@@ -12,4 +12,11 @@ export query list(_: User, db: State) -> List<ShownMachine> {
 
 pub fn shown(id: Str, machine: Machine) -> ShownMachine {
   ShownMachine { id, name: machine.name, limits: machine.limits, is_retired: machine.is_retired }
+}
+
+// Returns the current name of the machine that a rating ran on, if it names one.
+pub fn named_by(db: State, rating: Rating) -> Text? {
+  machine =
+    db.machines.get(try rating.machine_id) else panic("a machine that's named isn't deleted")
+  machine.name
 }

@@ -1,6 +1,7 @@
 // The brief's rules, in terms of the saved ratings alone. board.stet claims that what it sends to
 // the page follows them. They share no code with what they check.
 import ../share/axes { Axes, Feed, Setting, Speed }
+import ../share/reach { Limits }
 import ../share/verdicts { Verdict }
 import ./leads { Lead }
 import ./state { Grid, Rating, State }
@@ -160,4 +161,17 @@ pub spec fn is_safe_to_try(db: State, grid_id: Str, lead: Lead) -> Bool {
   db.grids.row(grid_id) is some(grid)
     and nobody_warns_of(db, grid, lead.target.speed, lead.target.feed)
     and every setting in lead.to_try { nobody_warns_of(db, grid, setting.speed, setting.feed) }
+}
+
+// ## Machines
+
+pub spec fn is_within(limits: Limits, speed: Speed, feed: Feed) -> Bool {
+  not (speed < limits.lowest_speed or speed > limits.top_speed or feed > limits.top_feed)
+}
+
+// The machine is in use, and the setting is within its reach.
+pub spec fn can_run(db: State, machine_id: Str, setting: Setting) -> Bool {
+  db.machines.row(machine_id) is some(machine)
+    and not machine.is_retired
+    and is_within(machine.limits, setting.speed, setting.feed)
 }

@@ -6,6 +6,8 @@ import ../share/verdicts { Verdict }
 import ./access
 import ./account
 import ./board { GridName }
+import ./machines
+import ./promises { can_run }
 import ./state { Rating, RatingNote, State }
 import ./warnings
 
@@ -16,6 +18,7 @@ pub data ShownRating {
   verdict: Verdict,
   note: Text,
   author: Text,
+  machine: Text?,  // its current name
   rated_at: Moment,
   is_standing: Bool,
   may_withdraw: Bool,
@@ -32,6 +35,7 @@ pub fn shown(db: State, user: User, id: Str, rating: Rating) -> ShownRating {
     verdict: rating.verdict,
     note: rating.note,
     author: account.name_of(db, rating.author_id),
+    machine: machines.named_by(db, rating),
     rated_at: rating.rated_at,
     is_standing: rating.is_standing(),
     may_withdraw: rating.is_standing() and access.may_withdraw(user, rating),
@@ -77,6 +81,7 @@ export mutation add(
   setting: Setting,
   verdict: Verdict,
   note: RatingNote,
+  machine_id: Text? = none,
 ) -> Text {
   // Refusing everything would keep the store's rules too, so this says just when it's accepted.
   claim succeeds
@@ -85,7 +90,8 @@ export mutation add(
       and rated.metal == seen.value.metal
       and not rated.is_retired
       and rated.axes.speeds.has(setting.speed)
-      and rated.axes.feeds.has(setting.feed))
+      and rated.axes.feeds.has(setting.feed)
+      and (if machine_id is some(named) { can_run(old db, named, setting) }))
 
   // It's saved as it was sent, it stands, and no other rating is touched.
   claim if succeeds {
@@ -96,6 +102,7 @@ export mutation add(
       and saved.setting == setting
       and saved.verdict == verdict
       and saved.note == note
+      and saved.machine_id == machine_id
       and saved.withdrawn_at is none
   }
 
@@ -110,10 +117,39 @@ export mutation add(
     fail calls.invalid("That speed and feed aren't on this grid. The foreman may have changed it.")
   }
 
+  if machine_id is some(named) { check_can_run(db, named, setting) }
+
   id = tx.new_id()
-  rating = Rating { grid_id, setting, verdict, note, author_id: tx.user_id, rated_at: tx.now }
+  rating = Rating {
+    grid_id,
+    setting,
+    verdict,
+    note,
+    author_id: tx.user_id,
+    rated_at: tx.now,
+    machine_id,
+  }
+
   db.ratings.insert(id, rating)
   id
+}
+
+fn check_can_run(db: State, machine_id: Str, setting: Setting) {
+  machine = db.machines.get(machine_id)
+    else fail calls.invalid("That machine has been deleted.", field: "machine_id")
+  if machine.is_retired {
+    fail calls.invalid(
+      "{machine.name} has been retired, so a new rating can't name it.",
+      field: "machine_id",
+    )
+  }
+
+  if not machine.limits.reaches(setting) {
+    fail calls.invalid(
+      "That speed and feed are out of reach for {machine.name}.",
+      field: "machine_id",
+    )
+  }
 }
 
 // Withdrawing it again, as from a second tab, changes nothing.

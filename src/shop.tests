@@ -36,6 +36,8 @@ pub const three_by_three = Setup {
   feeds: "10, 20, 30",
 }
 
+pub const five_by_five = Setup { ..end_mill, feeds: "10, 20, 30, 40, 50" }
+
 // Runs a scene in a shop that has one grid, with no ratings.
 pub fn in_shop(scene: fn(Shop)) { in_shop_with(end_mill, scene) }
 
@@ -65,8 +67,11 @@ pub fn Shop.rate(
   feed: Feed,
   verdict: Verdict,
   note: Str = "",
+  machine_id: Text? = none,
 ) -> Text {
-  who.send(Server.ratings.add(Seen.of(@grid_name()), Setting { speed, feed }, verdict, note))
+  who.send(
+    Server.ratings.add(Seen.of(@grid_name()), Setting { speed, feed }, verdict, note, machine_id)
+  )
 }
 
 // Rates the middle square of a three-by-three grid clean, and its four neighbors.

@@ -85,19 +85,25 @@ pub data Rating {
   author_id: Text,
   rated_at: Moment,
   withdrawn_at: Moment? = none,
+  machine_id: Text? = none,  // what it ran on, if the machinist said
 }
 
 pub fn Rating.is_standing(self) -> Bool { @withdrawn_at is none }
 
 pub fn Rating.is_warning(self) -> Bool { @is_standing() and @verdict is not :clean }
 
-// Both are by the id of the grid where a rating was given.
-pub data RatingIndexes { grid: store.Index<Text>, warning: store.Index<Text> }
+// The first two are by the id of the grid where a rating was given.
+pub data RatingIndexes {
+  grid: store.Index<Text>,
+  warning: store.Index<Text>,
+  machine: store.Index<Text>,
+}
 
 pub RatingIndexes is store.Indexes<Text, Rating> {
   fn add_keys(edit self, _id: Text, rating: Rating) {
     @grid.add(rating.grid_id)
     if rating.is_warning() { @warning.add(rating.grid_id) }
+    if rating.machine_id is some(machine_id) { @machine.add(machine_id) }
   }
 }
 
@@ -129,6 +135,15 @@ pub fn State.ratings_of(self, grid_id: Str) -> List<Rating> {
   claim result.size == @ratings.rows_with(it => it.grid, grid_id).size()
 
   @ratings.all_with_key(it => it.grid, grid_id).values()
+}
+
+// A withdrawn rating still names its machine.
+pub fn State.has_rating_naming(self, machine_id: Str) -> Bool {
+  claim result == any id: Text {
+    @ratings.row(id) is some(rating) and rating.machine_id == machine_id
+  }
+
+  @ratings.count_by(it => it.machine, machine_id) > 0
 }
 
 // A user may have a name that's theirs already, or nobody's. People who have left keep theirs.
@@ -226,5 +241,17 @@ pub State is saved_state.Stored {
       conditions.machines_have_no_namesakes(before, after),
     )
     proved require kept_names_apart
+
+    kept_in_reach = tx.keeps_rule(
+      "a new rating only names a machine in use that can run it",
+      conditions.new_ratings_fit_their_machines(before, after),
+    )
+    proved require kept_in_reach
+
+    kept_named = tx.keeps_rule(
+      "a machine that a rating names isn't deleted",
+      conditions.named_machines_stay(before, after),
+    )
+    proved require kept_named
   }
 }

@@ -90,6 +90,7 @@ test "a withdrawal changes nothing else, and can't be backdated, dated again or 
     ("1", Rating { ..withdrawn, verdict: :clean }),
     ("1", Rating { ..withdrawn, note: "Never mind" }),
     ("1", Rating { ..withdrawn, author_id: "bo" }),
+    ("1", Rating { ..withdrawn, machine_id: "lathe" }),
     ("1", Rating { ..withdrawn, withdrawn_at: Moment.epoch() - 1h }),
     ("0", Rating { ..anns_mistake(), withdrawn_at: Moment.epoch() }),
     ("0", Rating { ..anns_mistake(), withdrawn_at: none }),
@@ -206,6 +207,33 @@ test "no two machines share a name" {
     Role.foreman.rank(),
     current => current.machines.put("another", namesake),
   )
+}
+
+test "a new rating only names a machine in use that can run it" {
+  run = Rating { ..anns_rating(), machine_id: "lathe" }
+  expect is_allowed("ann", current => current.ratings.put("2", run))
+  expect not is_allowed("ann", Role.foreman.rank(), current => {
+    current.machines.put("lathe", Machine { ..lathe(), is_retired: true })
+    current.ratings.put("2", run)
+  })
+
+  astray = each(
+    Rating { ..run, machine_id: "another" },
+    Rating { ..run, setting: Setting { speed: 1000, feed: 10 } },
+    Rating { ..run, setting: Setting { speed: 3000, feed: 10 } },
+    Rating { ..run, setting: Setting { speed: 2000, feed: 15 } },
+  )
+  expect not is_allowed("ann", current => current.ratings.put("2", astray))
+}
+
+test "a machine that a rating names isn't deleted, even if that was withdrawn" {
+  var before = State {}
+  before.machines.insert("lathe", lathe())
+  before.ratings.insert("0", Rating { ..each(anns_rating(), anns_mistake()), machine_id: "lathe" })
+  var after = copy before, tx = saved_state.fake_tx("dale", Moment.epoch(), Role.foreman.rank())
+  after.machines.remove("lathe")
+  saved_state.run_rules(before, after, edit tx)
+  expect tx.broken_rule?.text() == "a machine that a rating names isn't deleted"
 }
 
 // ## Which names are the same

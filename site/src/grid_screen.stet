@@ -4,6 +4,7 @@ import ../../share/axes { Feed, Setting, Speed }
 import ../../src/account
 import ../../src/board { Board, Square }
 import ../../src/grids
+import ../../src/machines
 import ../../src/ratings
 import ./layout { Shell }
 import ./lead_list { LeadList }
@@ -23,6 +24,7 @@ view GridScreen(
 ) at "/grids/{id}" in Shell {
   live board = await Server.grids.one(id)
   live without_square = await Server.ratings.without_square(id)
+  live all_machines = await Server.machines.list()
   live is_foreman = await Server.account.is_foreman()
   live picked = find_square(@board, @speed, @feed)
 
@@ -58,6 +60,7 @@ view GridScreen(
             key={square.setting}
             board={@board}
             square={square}
+            all_machines={@all_machines}
             on.close={close_panel(square.setting)}
           />
         } else if @board.is_retired {

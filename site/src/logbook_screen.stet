@@ -90,6 +90,7 @@ view Cell(entry: Entry, field: Text) {
     "note" => if not @rating.note.is_blank() { <span class="note">{@rating.note}</span> }
     "author" => <div class="lines">
       <span class="author">{@rating.author}</span>
+      if @rating.machine is some(machine) { <small class="machine">"on {machine}"</small> }
       <small>{locale.date_time(@rating.rated_at)}</small>
     </div>
     else => if @rating.may_withdraw { <WithdrawButton rating={@rating}/> }

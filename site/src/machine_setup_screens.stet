@@ -60,7 +60,7 @@ view EditMachineScreen(id: Text) at "/machines/{id}/edit" in Shell {
       </footer>
     </form>
     if @saved.machine.is_retired { <PutMachineBack id={id}/> } else { <RetireMachine id={id}/> }
-    <DeleteMachine machine={@saved.machine}/>
+    if not @saved.has_ratings { <DeleteMachine machine={@saved.machine}/> }
   </main>
 }
 

@@ -15,6 +15,7 @@ pub view RatingList(ratings: List<ShownRating>, grid_id: Text, shows_settings: B
         if not rating.note.is_blank() { <p class="note">{rating.note}</p> }
         <small>
           <span class="author">{rating.author}</span>
+          if rating.machine is some(machine) { <span class="machine">" on {machine}"</span> }
           " · "
           <RelativeTime at={rating.rated_at} is_past={true}/>
           if rating.grid_id != grid_id {

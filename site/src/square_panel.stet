@@ -3,16 +3,18 @@ import calls
 import icons { Icon }
 import widgets/toasts
 import ../../share/axes { Setting }
+import ../../share/reach { ShownMachine }
 import ../../share/verdicts { Verdict }
 import ../../src/board { Board, GridName, Square }
 import ../../src/ratings
 import ./layout { Field }
+import ./machine_field { MachineField }
 import ./rating_list { RatingList }
 import ./squares { is_beside_damage, lead_through, neighbors }
 import ./verdict_views { VerdictIcon, paint }
 import ./words { setting_text }
 
-pub view SquarePanel(board: Board, square: Square, on.close) {
+pub view SquarePanel(board: Board, square: Square, all_machines: List<ShownMachine>, on.close) {
   live history = Server.ratings.at_square(board.name.id, square.setting)
 
   <section class="card panel" aria-label="Selected square" on.keydown.escape={on.close()}>
@@ -24,7 +26,7 @@ pub view SquarePanel(board: Board, square: Square, on.close) {
     </header>
     if not board.is_retired {
       <Standing board={board} square={square}/>
-      <RatingForm grid={board.name} setting={square.setting}/>
+      <RatingForm grid={board.name} setting={square.setting} all_machines={all_machines}/>
     } else if square.verdict is none {
       <p class="muted">"It has no standing rating."</p>
     }
@@ -78,7 +80,7 @@ view Untried(board: Board, setting: Setting) {
   }
 }
 
-view RatingForm(grid: GridName, setting: Setting) {
+view RatingForm(grid: GridName, setting: Setting, all_machines: List<ShownMachine>) {
   live decision = calls.deciding_on(grid)
 
   <form
@@ -107,6 +109,7 @@ view RatingForm(grid: GridName, setting: Setting) {
         }
       </div>
     </fieldset>
+    <MachineField all_machines={all_machines}/>
     <Field label="Note (optional)" name="note" autocomplete="off"/>
     <button class="primary">"Save rating"</button>
   </form>
