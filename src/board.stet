@@ -2,11 +2,13 @@
 part proofs/board
 
 import ../share/axes { Feed, Setting, Speed }
+import ../share/reach { Choice }
 import ../share/verdicts { Verdict }
 import ./chart { Chart }
 import ./leads { Lead }
 import ./promises {
-  count_standing, is_lead_to, is_promising, is_worst, may_precede, qualifies, stands_at,
+  count_standing, is_clean_run_on, is_lead_to, is_promising, is_worst, may_advise, may_precede,
+  may_pursue, qualifies, stands_at,
 }
 import ./room
 import ./state { Grid, Rating }
@@ -25,21 +27,25 @@ pub data Board {
   is_retired: Bool,
   speeds: List<Speed>,
   rows: List<Row>,
+  choice: Choice,  // whom the advice is for
   recommended: Setting?,
+  is_not_yet_run: Bool,  // The recommendation hasn't run clean on the picked machine.
   leads: List<Lead>,
+  has_more_out_of_reach: Bool,  // Its limits rule out a lead, or a faster square with room.
 }
 
 pub fn name_of(id: Str, grid: Grid) -> GridName {
   GridName { id, tool: grid.tool, metal: grid.metal }
 }
 
-pub fn board_of(id: Str, grid: Grid, ratings: [Rating]) -> Board {
+pub fn board_of(id: Str, grid: Grid, ratings: [Rating], choice: Choice) -> Board {
   spec speeds = grid.axes.speeds
   spec feeds = grid.axes.feeds
 
-  // The advice is given for this tool and this metal.
+  // The advice is given for this tool and this metal, and for the machine that was picked.
   claim result.name == GridName { id, tool: grid.tool, metal: grid.metal }
   claim result.notes == grid.notes and result.is_retired == grid.is_retired
+  claim result.choice == choice
 
   // Every square of the grid is there, once and in its place.
   claim result.speeds == speeds and result.rows.size == feeds.size
@@ -60,10 +66,12 @@ pub fn board_of(id: Str, grid: Grid, ratings: [Rating]) -> Board {
   }
 
   // A square is marked as having room for error just if it qualifies, on a grid that's in use.
+  // A machine's reach makes no difference, but one that's gone gets no such marks.
   claim every from_top, row in result.rows {
     every column, square in row.squares {
       square.has_room
         == (not grid.is_retired
+          and choice is :whole_shop | :machine(_)
           and qualifies(grid.axes, ratings, column, feeds.size - 1 - from_top))
     }
   }
@@ -79,17 +87,32 @@ pub fn board_of(id: Str, grid: Grid, ratings: [Rating]) -> Board {
     }
   }
 
-  // If any square of a grid in use qualifies, one is recommended, and its feed is at least as fast.
-  // A tie goes to the lowest spindle speed.
+  // If any square within reach qualifies on a grid in use, one is recommended, and its feed is at
+  // least as fast. A tie goes to the lowest spindle speed.
   claim every column in 0..speeds.size {
     every row in 0..feeds.size {
-      if not grid.is_retired and qualifies(grid.axes, ratings, column, row) {
+      if not grid.is_retired
+          and qualifies(grid.axes, ratings, column, row)
+          and may_advise(choice, speeds[column], feeds[row]) {
         result.recommended is some(best)
           and best.feed >= feeds[row]
           and (if best.feed == feeds[row] { best.speed <= speeds[column] })
       }
     }
   }
+
+  // Nobody is sent beyond their machine's reach, or anywhere at all if it's retired or deleted.
+  claim if result.recommended is some(best) { may_advise(choice, best.speed, best.feed) }
+  claim every lead in result.leads {
+    may_advise(choice, lead.target.speed, lead.target.feed)
+      and every setting in lead.to_try { may_advise(choice, setting.speed, setting.feed) }
+  }
+
+  // A machine's recommendation is marked, unless it has run clean on that machine and this grid.
+  claim result.is_not_yet_run
+    == (choice is :machine(machine)
+      and result.recommended is some(best)
+      and every rating in ratings { not is_clean_run_on(rating, machine.id, id, best) })
 
   // Nobody is sent to a setting that someone still says is rough or damaging.
   claim every rating in ratings {
@@ -113,11 +136,13 @@ pub fn board_of(id: Str, grid: Grid, ratings: [Rating]) -> Board {
 
   claim every lead in result.leads { not lead.to_try.is_empty() }
 
-  // No promising square that would beat the recommendation is left out.
+  // No promising square that would beat the recommendation is left out, if it and its tries are
+  // within reach.
   claim every column in 0..speeds.size {
     every row in 0..feeds.size {
       if not grid.is_retired
           and is_promising(grid.axes, ratings, column, row)
+          and may_pursue(choice, grid.axes, ratings, column, row)
           and (if result.recommended is some(best) { feeds[row] > best.feed }) {
         any lead in result.leads { is_lead_to(lead, grid.axes, ratings, column, row) }
       }
@@ -131,7 +156,8 @@ pub fn board_of(id: Str, grid: Grid, ratings: [Rating]) -> Board {
 
   proof axes.steps_are_in_order(grid.axes)
   chart = Chart.of(grid.axes, ratings)
-  roomy: List<Setting> = if grid.is_retired { [] } else { room.with_room(chart) }
+  gives_advice = not grid.is_retired and not choice.is_gone()
+  roomy: List<Setting> = if gives_advice { room.with_room(chart) } else { [] }
   prove every column in 1..speeds.size - 1 {
     every row in 1..feeds.size - 1 {
       qualifies(grid.axes, ratings, column, row)
@@ -139,8 +165,8 @@ pub fn board_of(id: Str, grid: Grid, ratings: [Rating]) -> Board {
     }
   }
 
-  recommended = room.fastest(roomy)
-  found: List<Lead> = if grid.is_retired { [] } else { leads.find(chart, recommended) }
+  recommended = room.fastest(roomy.filter(setting => not choice.rules_out(setting)))
+  found: List<Lead> = if gives_advice { leads.find(chart, recommended) } else { [] }
   prove every column in 1..speeds.size - 1 {
     every row in 1..feeds.size - 1 {
       is_promising(grid.axes, ratings, column, row)
@@ -171,9 +197,24 @@ pub fn board_of(id: Str, grid: Grid, ratings: [Rating]) -> Board {
     is_retired: grid.is_retired,
     speeds: grid.axes.speeds,
     rows: rows_of(chart, standing_counts(ratings), roomy),
+    choice,
     recommended,
-    leads: found,
+    is_not_yet_run: choice is :machine(machine)
+      and recommended is some(best)
+      and not has_run_clean(ratings, machine.id, id, best),
+    leads: found.filter(lead => lead.is_within_reach(choice)),
+    has_more_out_of_reach: found.any(lead => not lead.is_within_reach(choice)),
   }
+}
+
+fn has_run_clean(ratings: [Rating], machine_id: Str, grid_id: Str, setting: Setting) -> Bool {
+  ratings.any(rating => {
+    is_here = rating.setting == setting and rating.grid_id == grid_id
+    is_here
+      and rating.machine_id == machine_id
+      and rating.is_standing()
+      and rating.verdict is :clean
+  })
 }
 
 // Once each of a lead's tries has run clean, and nothing worse has been reported, the grid
@@ -184,17 +225,20 @@ pub proof fn running_a_lead_clean_pays_off(
   before: [Rating],
   after: [Rating],
   lead: Lead,
+  choice: Choice,
 ) {
-  require board_of(id, grid, before).leads.has(lead)
+  require board_of(id, grid, before, choice).leads.has(lead)
   require every rating in before { after.has(rating) }
   require every rating in after { before.has(rating) or rating.verdict is :clean }
   require every setting in lead.to_try {
     any rating in after { stands_at(rating, setting.speed, setting.feed) }
   }
 
-  claim board_of(id, grid, after).recommended is some(best)
+  claim board_of(id, grid, after, choice).recommended is some(best)
     and best.feed >= lead.target.feed
-    and (if board_of(id, grid, before).recommended is some(earlier) { best.feed > earlier.feed })
+    and (if board_of(id, grid, before, choice).recommended is some(earlier) {
+      best.feed > earlier.feed
+    })
 
   prove every column in 0..grid.axes.speeds.size {
     every row in 0..grid.axes.feeds.size {

@@ -26,6 +26,7 @@ pub fn board_from(picture: [Text]) -> Board {
     "",
     Grid { tool: "Drill", metal: "Brass", notes: "", axes: Axes { speeds, feeds } },
     ratings,
+    :whole_shop,
   )
 }
 

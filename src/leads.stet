@@ -1,10 +1,15 @@
 // The untried squares that could justify a faster feed.
 import ../share/axes { Setting }
+import ../share/reach { Choice }
 import ./chart { Chart }
 import ./room { Cross }
 
 // If every setting in `to_try` ran clean, `target` would have room for error.
 pub data Lead { target: Setting, to_try: List<Setting> }
+
+pub fn Lead.is_within_reach(self, choice: Choice) -> Bool {
+  not choice.rules_out(@target) and not @to_try.any(setting => choice.rules_out(setting))
+}
 
 // Returns the leads that would beat `best`. Those that take the fewest tries come first, then the
 // fastest, and then the lowest spindle speed.

@@ -136,7 +136,7 @@ fn Model.take_step(edit self, shop: Shop, step: Step) {
 }
 
 fn Model.compare(self, shop: Shop) {
-  listed = shop.bo.send(Server.grids.list())
+  listed = shop.bo.send(Server.grids.list()).grids
   expect listed.map(it => it.name.id).sorted() == @grids.map(it => it.id).sorted()
   for grid in @grids {
     board = shop.bo.send(Server.grids.one(grid.id))

@@ -1,7 +1,7 @@
 // The brief's rules, in terms of the saved ratings alone. board.stet claims that what it sends to
 // the page follows them. They share no code with what they check.
 import ../share/axes { Axes, Feed, Setting, Speed }
-import ../share/reach { Limits }
+import ../share/reach { Choice, Limits }
 import ../share/verdicts { Verdict }
 import ./leads { Lead }
 import ./state { Grid, Rating, State }
@@ -174,4 +174,55 @@ pub spec fn can_run(db: State, machine_id: Str, setting: Setting) -> Bool {
   db.machines.row(machine_id) is some(machine)
     and not machine.is_retired
     and is_within(machine.limits, setting.speed, setting.feed)
+}
+
+// The choice describes the machine that was picked, as it's saved now.
+pub spec fn is_choice_of(choice: Choice, db: State, machine_id: Text?) -> Bool {
+  match choice {
+    :whole_shop => machine_id is none
+    :deleted => machine_id is some(id) and db.machines.row(id) is none
+    :retired(name) => machine_id is some(id)
+      and db.machines.row(id) is some(saved)
+      and saved.is_retired
+      and saved.name == name
+    :machine(shown) => machine_id == shown.id
+      and db.machines.row(shown.id) is some(saved)
+      and not saved.is_retired
+      and saved.name == shown.name
+      and saved.limits == shown.limits
+  }
+}
+
+// Whoever made this choice may be sent to the setting.
+pub spec fn may_advise(choice: Choice, speed: Speed, feed: Feed) -> Bool {
+  choice is :whole_shop or (choice is :machine(machine) and is_within(machine.limits, speed, feed))
+}
+
+// They may be sent to this square, and to each of its neighbors that's untried.
+pub spec fn may_pursue(
+  choice: Choice,
+  axes: Axes,
+  ratings: [Rating],
+  column: Int,
+  row: Int,
+) -> Bool {
+  opaque
+  may_advise(choice, axes.speeds[column], axes.feeds[row]) and every setting: Setting {
+    if is_at_or_beside(setting, axes, column, row)
+        and is_untried(ratings, setting.speed, setting.feed) {
+      may_advise(choice, setting.speed, setting.feed)
+    }
+  }
+}
+
+pub spec fn is_clean_run_on(
+  rating: Rating,
+  machine_id: Str,
+  grid_id: Str,
+  setting: Setting,
+) -> Bool {
+  stands_at(rating, setting.speed, setting.feed)
+    and rating.verdict is :clean
+    and rating.grid_id == grid_id
+    and rating.machine_id == machine_id
 }

@@ -23,7 +23,8 @@ test "a foreman previews a grid and creates it" with scenarios, test_tabs {
     expect tab.is_visible("12 squares, of which 2 could be recommended")
     tab.click("Create grid")
     expect tab.texts(css("h1")) == ["Drill in Aluminum"]
-    expect shop.ann.send(Server.grids.list()).map(grid => grid.name.tool) == ["Drill", "End mill"]
+    expect shop.ann.send(Server.grids.list()).grids.map(grid => grid.name.tool)
+      == ["Drill", "End mill"]
   })
 }
 

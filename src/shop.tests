@@ -6,7 +6,8 @@ import ../share/axes { Feed, Setting, Speed }
 import ../share/reach { ShownMachine }
 import ../share/verdicts { Verdict }
 import ./account { joined }
-import ./board { GridName }
+import ./board { Board, GridName }
+import ./grids
 import ./machine_setup { MachineSetup }
 import ./machines
 import ./main { play }
@@ -171,3 +172,35 @@ pub fn Shop.delete_machine(self, id: Str) {
 }
 
 pub fn Shop.all_machines(self) -> List<ShownMachine> { @ann.send(Server.machines.list()) }
+
+pub fn Shop.board_for(self, machine_id: Text?) -> Board {
+  @ann.send(Server.grids.one(@grid_id, machine_id))
+}
+
+pub data MachineIds { knee_mill: Text, vmc: Text, router: Text }
+
+// Runs a scene on the five-by-five grid, in a shop with all three machines. Two squares and their
+// neighbors have run clean on the VMC: 40 in/min at 4,000 RPM, and 20 in/min at 2,000 RPM.
+pub fn in_shop_with_machines(scene: fn(Shop, MachineIds)) {
+  in_shop_with(five_by_five, shop => {
+    ids = MachineIds {
+      knee_mill: shop.add_machine(knee_mill),
+      vmc: shop.add_machine(vmc),
+      router: shop.add_machine(router),
+    }
+
+    for middle in [2, 4] {
+      for (across, up) in [(0, 0), (-1, 0), (1, 0), (0, -1), (0, 1)] {
+        _ = shop.rate(
+          shop.bo,
+          (middle + across) * 1000,
+          Feed((middle + up) * 10),
+          :clean,
+          machine_id: ids.vmc,
+        )
+      }
+    }
+
+    scene(shop, ids)
+  })
+}

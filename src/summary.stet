@@ -10,6 +10,7 @@ pub data Summary {
   notes: Text,
   is_retired: Bool,
   recommended: Setting?,
+  is_not_yet_run: Bool,
   first_lead: Lead?,
   tiles: List<List<Tile>>,  // from the fastest feed down
 }
@@ -17,7 +18,7 @@ pub data Summary {
 pub fn summary_of(board: Board) -> Summary {
   claim result.name == board.name and result.notes == board.notes
   claim result.is_retired == board.is_retired
-  claim result.recommended == board.recommended
+  claim result.recommended == board.recommended and result.is_not_yet_run == board.is_not_yet_run
   claim result.first_lead == board.leads.first()
 
   // Each square has a tile in the same place, which shows its verdict unless it's recommended.
@@ -31,6 +32,7 @@ pub fn summary_of(board: Board) -> Summary {
     notes: board.notes,
     is_retired: board.is_retired,
     recommended: board.recommended,
+    is_not_yet_run: board.is_not_yet_run,
     first_lead: board.leads.first(),
     tiles: board.rows.map(row => row.squares.map(square => tile_for(board, square))),
   }

@@ -8,7 +8,8 @@ import ./grid_card { GridCard }
 import ./layout { Logo, Shell }
 
 view HomeScreen(edit search: Text = "") at "/" in Shell {
-  live all_grids = await Server.grids.list()
+  live listing = await Server.grids.list()
+  live all_grids = @listing.grids
   live is_foreman = await Server.account.is_foreman()
   live found = @all_grids.filter(grid => matches(grid, @search))
   live retired = @found.filter(grid => grid.is_retired)

@@ -36,7 +36,8 @@ fn columns() -> List<Column> {
 }
 
 view WallChartScreen() at "/wall-chart" in Shell {
-  live all_grids = await Server.grids.list()
+  live listing = await Server.grids.list()
+  live all_grids = @listing.grids
   live lines = @all_grids.filter_map(grid => line_for(grid))
   live waiting = @all_grids.count(grid => not grid.is_retired) - @lines.size
   live table = data_table.table(@lines, line => line.id, columns(), is_paged: false)
