@@ -9,6 +9,7 @@ import ./logbook_screen
 import ./machine_setup_screens
 import ./machines_screen
 import ./people_screen
+import ./picking { link }
 import ./reset_screens
 import ./setup_screens
 import ./sign_in { SignInForm }
@@ -25,7 +26,7 @@ view ErrorPage(error: CallError) at else in Layout {
       <SignInForm/>
     } else {
       <h1>{error.message}</h1>
-      <a href="/">"Go to the grids"</a>
+      <a href={link("/")}>"Go to the grids"</a>
     }
   </main>
 }

@@ -1,9 +1,12 @@
 // A grid on the first screen: a small picture of it, and what it recommends.
 import icons { Icon }
+import ../../share/reach { Choice }
 import ../../src/summary { Summary, Tile }
+import ./machine_picker { NotYetRun }
+import ./picking { link }
 import ./words { feed_text, grid_title, setting_text }
 
-pub view GridCard(grid: Summary) {
+pub view GridCard(grid: Summary, choice: Choice) {
   live tiles = grid.tiles.flat_map(row => row)
   live tried = @tiles.count(tile => tile is not :untried)
 
@@ -11,7 +14,9 @@ pub view GridCard(grid: Summary) {
     <Thumbnail tiles={grid.tiles}/>
     <div class="names">
       <h2>
-        <a href="/grids/{grid.name.id}" aria-label={grid_title(grid.name)}>{grid.name.tool}</a>
+        <a href={link("/grids/{grid.name.id}")} aria-label={grid_title(grid.name)}>
+          {grid.name.tool}
+        </a>
       </h2>
       <p>{grid.name.metal}</p>
       <small>"{@tried} of {@tiles.size} squares tried"</small>
@@ -19,10 +24,9 @@ pub view GridCard(grid: Summary) {
     <div class="advice">
       if grid.recommended is some(best) {
         <p class="best"><Icon name={icons.star}/>{setting_text(best)}</p>
+        if grid.is_not_yet_run { <NotYetRun/> }
       } else {
-        <p class="muted">
-          if grid.is_retired { "Retired" } else { "No recommendation yet" }
-        </p>
+        <p class="muted">{no_advice_text(grid.is_retired, choice)}</p>
       }
       if grid.first_lead is some(lead) {
         <p class="lead">
@@ -32,6 +36,13 @@ pub view GridCard(grid: Summary) {
       }
     </div>
   </li>
+}
+
+table no_advice_text(is_retired: Bool, choice: Choice) -> Str {
+  true  | _           => "Retired"
+  false | :whole_shop => "No recommendation yet"
+  false | :machine(_) => "No recommendation for this machine"
+  false | _           => "No advice"
 }
 
 view Thumbnail(tiles: List<List<Tile>>) {

@@ -8,7 +8,9 @@ import ../../src/machines
 import ../../src/ratings
 import ./layout { Shell }
 import ./lead_list { LeadList }
+import ./machine_picker { MachinePicker }
 import ./matrix { Matrix }
+import ./picking { link }
 import ./rating_list { RatingList }
 import ./recommendation { Recommendation }
 import ./square_panel { SquarePanel }
@@ -21,8 +23,9 @@ view GridScreen(
   id: Text,
   edit speed: Speed? = none,
   edit feed: Feed? = none,
+  machine: Text? = none,
 ) at "/grids/{id}" in Shell {
-  live board = await Server.grids.one(id)
+  live board = await Server.grids.one(id, machine)
   live without_square = await Server.ratings.without_square(id)
   live all_machines = await Server.machines.list()
   live is_foreman = await Server.account.is_foreman()
@@ -46,9 +49,10 @@ view GridScreen(
         <button on.click={await Server.setup.set_retired(id, false)}>"Put back in use"</button>
       }
       if @is_foreman {
-        <a class="button" href="/grids/{id}/edit"><Icon name={icons.pencil}/>"Edit grid"</a>
+        <a class="button" href={link("/grids/{id}/edit")}><Icon name={icons.pencil}/>"Edit grid"</a>
       }
     </header>
+    <MachinePicker choice={@board.choice} all_machines={@all_machines}/>
     <div class="workbench">
       <Recommendation board={@board}/>
       <div class="plot">
@@ -61,6 +65,7 @@ view GridScreen(
             board={@board}
             square={square}
             all_machines={@all_machines}
+            machine_id={machine}
             on.close={close_panel(square.setting)}
           />
         } else if @board.is_retired {
@@ -68,7 +73,9 @@ view GridScreen(
         } else {
           <p class="muted">"Pick a square to rate it, or to see who has."</p>
         }
-        if not @board.is_retired { <LeadList board={@board} on.select={pick(value)}/> }
+        if not @board.is_retired and not @board.choice.is_gone() {
+          <LeadList board={@board} on.select={pick(value)}/>
+        }
         if not @without_square.is_empty() {
           <section class="off-grid">
             <h2><Icon name={icons.triangle_alert}/>"Trouble at other settings"</h2>

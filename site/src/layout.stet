@@ -6,6 +6,7 @@ import widgets/dialog
 import widgets/toasts
 import ../../src/account
 import ../../src/machines
+import ./picking { link }
 import ./sign_in { SignInAgain }
 
 pub const app_name = "Forgiving Cutting Speed"
@@ -34,35 +35,35 @@ pub view Shell(children: view()) in Layout {
 
   <div class="shell">
     <header>
-      <a class="brand" href="/"><Logo/>{app_name}</a>
+      <a class="brand" href={link("/")}><Logo/>{app_name}</a>
       <nav>
-        <a href="/" aria-current={if @section == "grids" { "page" }}>
+        <a href={link("/")} aria-current={if @section == "grids" { "page" }}>
           <Icon name={icons.grid_3x3}/>
           "Grids"
         </a>
-        <a href="/logbook" aria-current={if @section == "logbook" { "page" }}>
+        <a href={link("/logbook")} aria-current={if @section == "logbook" { "page" }}>
           <Icon name={icons.notebook_text}/>
           "Logbook"
         </a>
-        <a href="/wall-chart" aria-current={if @section == "wall-chart" { "page" }}>
+        <a href={link("/wall-chart")} aria-current={if @section == "wall-chart" { "page" }}>
           <Icon name={icons.printer}/>
           "Wall chart"
         </a>
         if @is_foreman or not @all_machines.is_empty() {
-          <a href="/machines" aria-current={if @section == "machines" { "page" }}>
+          <a href={link("/machines")} aria-current={if @section == "machines" { "page" }}>
             <Icon name={icons.cog}/>
             "Machines"
           </a>
         }
         if @is_foreman {
-          <a href="/people" aria-current={if @section == "people" { "page" }}>
+          <a href={link("/people")} aria-current={if @section == "people" { "page" }}>
             <Icon name={icons.users}/>
             "People"
           </a>
         }
       </nav>
       <div class="row">
-        <a class="account-link" href="/account" aria-label="Your account">
+        <a class="account-link" href={link("/account")} aria-label="Your account">
           <Avatar name={@name}/>
           <span class="wide-only">{@name}</span>
         </a>

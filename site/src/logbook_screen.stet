@@ -4,6 +4,7 @@ import extra/data_table { Column, DataTable, FilterOption, Query }
 import ../../share/verdicts { Verdict }
 import ../../src/logbook { Entry }
 import ./layout { Shell }
+import ./picking { link }
 import ./verdict_views { VerdictBadge }
 import ./withdrawing { WithdrawButton }
 import ./words { grid_title, setting_text }
@@ -81,7 +82,11 @@ view Cell(entry: Entry, field: Text) {
 
   match field {
     "job" => <div class="lines">
-      <a href="/grids/{entry.grid.id}?speed={@rating.setting.speed}&feed={@rating.setting.feed}">
+      <a
+        href={link(
+          "/grids/{entry.grid.id}?speed={@rating.setting.speed}&feed={@rating.setting.feed}"
+        )}
+      >
         {setting_text(@rating.setting)}
       </a>
       <small>{grid_title(entry.grid)}</small>

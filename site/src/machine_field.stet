@@ -1,19 +1,21 @@
 // The rating form's field for the machine that a run was on.
 import ../../share/reach { ShownMachine }
 
-pub view MachineField(all_machines: List<ShownMachine>) {
+// It follows `picked` until the machinist chooses for themselves. An empty id is for no machine.
+pub view MachineField(all_machines: List<ShownMachine>, picked: Text) {
   var chosen = ""
 
   // A machine that goes while it's in the field stays there, so that the rating is refused, and
   // isn't quietly saved with no machine.
   live in_use = all_machines.filter(it => not it.is_retired).map(it => it.id)
-  live offered = @in_use + [@chosen].filter(id => id != "" and not @in_use.has(id))
+  live held: List<Text> = if @chosen == picked { [picked] } else { [picked, @chosen] }
+  live offered = @in_use + @held.filter(id => id != "" and not @in_use.has(id))
 
   if not @offered.is_empty() {
     <div>
       <label>
         "Machine (optional)"
-        <select name="machine_id" on.input={@chosen = value}>
+        <select name="machine_id" value={picked} on.input={@chosen = value}>
           <option value="">"None"</option>
           for id in @offered {
             <option value={id}>{label_for(all_machines, id)}</option>

@@ -7,6 +7,7 @@ import ../../share/reach { ShownMachine }
 import ../../src/account
 import ../../src/machine_setup { MachineSetup }
 import ./layout { Field, Shell }
+import ./picking { link }
 
 view NewMachineScreen() at "/new-machine" in Shell {
   live is_foreman = await Server.account.is_foreman()
@@ -22,12 +23,12 @@ view NewMachineScreen() at "/new-machine" in Shell {
         key={1}
         on.submit={
           _ = await Server.machine_setup.add(form)
-          router.push("/machines")
+          router.push(link("/machines"))
         }
       >
         <MachineFields draft={edit @draft}/>
         <footer>
-          <button type="button" on.click={router.push("/machines")}>"Cancel"</button>
+          <button type="button" on.click={router.push(link("/machines"))}>"Cancel"</button>
           <button class="primary">"Add machine"</button>
         </footer>
       </form>
@@ -50,12 +51,12 @@ view EditMachineScreen(id: Text) at "/machines/{id}/edit" in Shell {
       key={id}
       on.submit={
         await Server.machine_setup.update(id, form)
-        router.push("/machines")
+        router.push(link("/machines"))
       }
     >
       <MachineFields draft={edit @draft}/>
       <footer>
-        <button type="button" on.click={router.push("/machines")}>"Cancel"</button>
+        <button type="button" on.click={router.push(link("/machines"))}>"Cancel"</button>
         <button class="primary">"Save machine"</button>
       </footer>
     </form>
@@ -93,7 +94,7 @@ view PutMachineBack(id: Text) {
 
 fn set_retired(id: Text, is_retired: Bool) {
   await Server.machine_setup.set_retired(id, is_retired)
-  router.push("/machines")
+  router.push(link("/machines"))
 }
 
 view DeleteMachine(machine: ShownMachine) {
@@ -112,7 +113,7 @@ view DeleteMachine(machine: ShownMachine) {
             is_destructive: true,
           ) {
             await Server.machine_setup.delete(@decision.seen)
-            router.push("/machines")
+            router.push(link("/machines"))
           }
         }
       >

@@ -7,6 +7,7 @@ import ../../share/reach { ShownMachine }
 import ../../src/account
 import ../../src/machines
 import ./layout { Shell }
+import ./picking { link }
 import ./words { feed_text, speeds_text }
 
 data Line { id: Text, name: Text, speeds: Text, top_feed: Feed, is_retired: Bool }
@@ -47,7 +48,9 @@ view MachinesScreen() at "/machines" in Shell {
         <p>"Pick one of these on a grid or the wall chart, to get advice that it can run."</p>
       </hgroup>
       if @is_foreman {
-        <a class="button primary" href="/new-machine"><Icon name={icons.plus}/>"New machine"</a>
+        <a class="button primary" href={link("/new-machine")}>
+          <Icon name={icons.plus}/>"New machine"
+        </a>
       }
     </header>
     <data_table.Table table={@table} label="The shop's machines" empty="No machines yet.">
@@ -61,7 +64,7 @@ view MachinesScreen() at "/machines" in Shell {
           "top_feed" => "{feed_text(line.top_feed)}"
           else => <a
             class="button small"
-            href="/machines/{line.id}/edit"
+            href={link("/machines/{line.id}/edit")}
             aria-label="Edit {line.name}"
           >
             "Edit"

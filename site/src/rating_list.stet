@@ -1,6 +1,7 @@
 // Ratings as a grid's screen lists them, wherever they were given.
 import widgets/relative_time { RelativeTime }
 import ../../src/ratings { ShownRating }
+import ./picking { link }
 import ./verdict_views { VerdictBadge }
 import ./withdrawing { WithdrawButton }
 import ./words { setting_text }
@@ -20,7 +21,11 @@ pub view RatingList(ratings: List<ShownRating>, grid_id: Text, shows_settings: B
           <RelativeTime at={rating.rated_at} is_past={true}/>
           if rating.grid_id != grid_id {
             " · "
-            <a href="/grids/{rating.grid_id}?speed={rating.setting.speed}&feed={rating.setting.feed}">
+            <a
+              href={link(
+                "/grids/{rating.grid_id}?speed={rating.setting.speed}&feed={rating.setting.feed}"
+              )}
+            >
               "From another grid"
             </a>
           }

@@ -2,6 +2,7 @@
 import icons { Icon }
 import ../../share/axes { rate_text }
 import ../../src/board { Board }
+import ./machine_picker { NotYetRun }
 
 pub view Recommendation(board: Board) {
   <section class="recommendation" class.is-found={board.recommended is not none} aria-live="polite">
@@ -13,10 +14,15 @@ pub view Recommendation(board: Board) {
         <strong>{best.speed.with_commas()}</strong>
         " RPM"
       </p>
-      <p>"The fastest feed that has a clean square with four clean neighbors."</p>
+      if board.is_not_yet_run { <NotYetRun/> }
+      feed = if board.choice is :whole_shop { "feed" } else { "feed within reach" }
+      <p>"The fastest {feed} that has a clean square with four clean neighbors."</p>
     } else if board.is_retired {
       <h2><Icon name={icons.archive}/>"Retired"</h2>
       <p>"This grid is kept for the record. It takes no new ratings, and recommends nothing."</p>
+    } else if board.choice.is_gone() {
+      <h2>"No advice"</h2>
+      <p>"The machine that was picked is no longer in use."</p>
     } else {
       <h2>"No recommendation yet"</h2>
       <p>"A square has to be clean, and so do the four beside it."</p>

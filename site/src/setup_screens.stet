@@ -7,6 +7,7 @@ import ../../share/refusals
 import ../../src/board { GridName }
 import ../../src/setup { Setup }
 import ./layout { Shell }
+import ./picking { link }
 import ./setup_fields { SetupFields }
 import ./words { grid_title }
 
@@ -23,12 +24,12 @@ view NewGridScreen() at "/new-grid" in Shell {
       key={1}
       on.submit={
         id = await Server.setup.add(form)
-        router.push("/grids/{id}")
+        router.push(link("/grids/{id}"))
       }
     >
       <SetupFields draft={edit @draft} known={@known}/>
       <footer>
-        <button type="button" on.click={router.push("/")}>"Cancel"</button>
+        <button type="button" on.click={router.push(link("/"))}>"Cancel"</button>
         <button class="primary">"Create grid"</button>
       </footer>
     </form>
@@ -54,7 +55,7 @@ view EditGridScreen(id: Text) at "/grids/{id}/edit" in Shell {
           if not await confirm_new_notes() { return }
           await Server.setup.update(id, true, form)
         }
-        router.push("/grids/{id}")
+        router.push(link("/grids/{id}"))
       }
     >
       <SetupFields
@@ -63,7 +64,7 @@ view EditGridScreen(id: Text) at "/grids/{id}/edit" in Shell {
         fixed_name={if @saved.has_been_rated { @name } else { none }}
       />
       <footer>
-        <button type="button" on.click={router.push("/grids/{id}")}>"Cancel"</button>
+        <button type="button" on.click={router.push(link("/grids/{id}"))}>"Cancel"</button>
         <button class="primary">"Save grid"</button>
       </footer>
     </form>
@@ -94,7 +95,7 @@ view RetireGrid(id: Text) {
       <button
         on.click={
           await Server.setup.set_retired(id, true)
-          router.push("/grids/{id}")
+          router.push(link("/grids/{id}"))
         }
       >
         "Retire grid"
@@ -119,7 +120,7 @@ view DeleteGrid(name: GridName) {
             is_destructive: true,
           ) {
             await Server.setup.delete(@decision.seen)
-            router.push("/")
+            router.push(link("/"))
           }
         }
       >

@@ -14,7 +14,13 @@ import ./squares { is_beside_damage, lead_through, neighbors }
 import ./verdict_views { VerdictIcon, paint }
 import ./words { setting_text }
 
-pub view SquarePanel(board: Board, square: Square, all_machines: List<ShownMachine>, on.close) {
+pub view SquarePanel(
+  board: Board,
+  square: Square,
+  all_machines: List<ShownMachine>,
+  machine_id: Text?,
+  on.close,
+) {
   live history = Server.ratings.at_square(board.name.id, square.setting)
 
   <section class="card panel" aria-label="Selected square" on.keydown.escape={on.close()}>
@@ -26,7 +32,12 @@ pub view SquarePanel(board: Board, square: Square, all_machines: List<ShownMachi
     </header>
     if not board.is_retired {
       <Standing board={board} square={square}/>
-      <RatingForm grid={board.name} setting={square.setting} all_machines={all_machines}/>
+      <RatingForm
+        grid={board.name}
+        setting={square.setting}
+        all_machines={all_machines}
+        machine_id={machine_id}
+      />
     } else if square.verdict is none {
       <p class="muted">"It has no standing rating."</p>
     }
@@ -46,6 +57,7 @@ view Standing(board: Board, square: Square) {
       some(:rough) | some(:damaging) => <p>
         "It shows its worst rating for as long as that stands, however many clean runs follow."
       </p>
+      some(:clean) if board.choice.is_gone() => <p>"It's clean."</p>
       some(:clean) if board.recommended == square.setting => <p>
         "This is the recommended setting."
       </p>
@@ -80,7 +92,12 @@ view Untried(board: Board, setting: Setting) {
   }
 }
 
-view RatingForm(grid: GridName, setting: Setting, all_machines: List<ShownMachine>) {
+view RatingForm(
+  grid: GridName,
+  setting: Setting,
+  all_machines: List<ShownMachine>,
+  machine_id: Text?,
+) {
   live decision = calls.deciding_on(grid)
 
   <form
@@ -109,7 +126,7 @@ view RatingForm(grid: GridName, setting: Setting, all_machines: List<ShownMachin
         }
       </div>
     </fieldset>
-    <MachineField all_machines={all_machines}/>
+    <MachineField all_machines={all_machines} picked={machine_id else ""}/>
     <Field label="Note (optional)" name="note" autocomplete="off"/>
     <button class="primary">"Save rating"</button>
   </form>

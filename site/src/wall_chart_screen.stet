@@ -5,11 +5,22 @@ import locale
 import extra/data_table { Column }
 import ../../share/axes { Feed, Speed }
 import ../../src/grids
+import ../../src/machines
 import ../../src/summary { Summary }
 import ./layout { Shell }
-import ./words { feed_text, speed_text }
+import ./machine_picker { MachinePicker, NotYetRun }
+import ./picking { link }
+import ./words { feed_text, limits_text, speed_text }
 
-data Line { id: Text, metal: Text, tool: Text, feed: Feed, speed: Speed, notes: Text }
+data Line {
+  id: Text,
+  metal: Text,
+  tool: Text,
+  feed: Feed,
+  speed: Speed,
+  notes: Text,
+  is_not_yet_run: Bool,
+}
 
 Line is fields.Fields
 
@@ -22,6 +33,7 @@ fn line_for(grid: Summary) -> Line? {
     feed: best.feed,
     speed: best.speed,
     notes: grid.notes,
+    is_not_yet_run: grid.is_not_yet_run,
   }
 }
 
@@ -35,17 +47,19 @@ fn columns() -> List<Column> {
   ]
 }
 
-view WallChartScreen() at "/wall-chart" in Shell {
-  live listing = await Server.grids.list()
+view WallChartScreen(machine: Text? = none) at "/wall-chart" in Shell {
+  live listing = await Server.grids.list(machine)
   live all_grids = @listing.grids
+  live all_machines = await Server.machines.list()
   live lines = @all_grids.filter_map(grid => line_for(grid))
   live waiting = @all_grids.count(grid => not grid.is_retired) - @lines.size
   live table = data_table.table(@lines, line => line.id, columns(), is_paged: false)
+  live qualifier = if @listing.choice is :whole_shop { "yet" } else { "for this machine" }
   var shown_at = Clock.now()
 
   // Paper doesn't follow new ratings, so the sheet says how old it is.
   task stamp {
-    restart on @all_grids
+    restart on @listing
     @shown_at = Clock.now()
   }
 
@@ -53,7 +67,12 @@ view WallChartScreen() at "/wall-chart" in Shell {
   <main class="flow">
     <header>
       <hgroup>
-        <h1>"Wall chart"</h1>
+        if @listing.choice is :machine(picked) {
+          <h1>"Wall chart for {picked.name}"</h1>
+          <p class="limits">{limits_text(picked.limits)}</p>
+        } else {
+          <h1>"Wall chart"</h1>
+        }
         <p>
           "Recommended settings as of {locale.date_time(@shown_at)}. A new rating can change them."
         </p>
@@ -62,27 +81,33 @@ view WallChartScreen() at "/wall-chart" in Shell {
         <Icon name={icons.printer}/>"Print"
       </button>
     </header>
-    <data_table.Table
-      table={@table}
-      label="Recommended settings"
-      empty="No grid has a recommendation yet."
-    >
-      view cell(line, field) {
-        match field {
-          "metal" => <span class="name">{line.metal}</span>
-          "tool" => <a class="name" href="/grids/{line.id}">{line.tool}</a>
-          "feed" => <strong>{feed_text(line.feed)}</strong>
-          "speed" => <strong>{speed_text(line.speed)}</strong>
-          else => if not line.notes.is_blank() {
-            <span class="setup-notes muted">{line.notes}</span>
+    <MachinePicker choice={@listing.choice} all_machines={@all_machines}/>
+    if not @listing.choice.is_gone() {
+      <data_table.Table
+        table={@table}
+        label="Recommended settings"
+        empty="No grid has a recommendation {@qualifier}."
+      >
+        view cell(line, field) {
+          match field {
+            "metal" => <span class="name">{line.metal}</span>
+            "tool" => <a class="name" href={link("/grids/{line.id}")}>{line.tool}</a>
+            "feed" => {
+              <strong>{feed_text(line.feed)}</strong>
+              if line.is_not_yet_run { <div><NotYetRun/></div> }
+            }
+            "speed" => <strong>{speed_text(line.speed)}</strong>
+            else => if not line.notes.is_blank() {
+              <span class="setup-notes muted">{line.notes}</span>
+            }
           }
         }
+      </data_table.Table>
+      if @waiting > 0 {
+        <p class="muted">
+          "Not listed: {@waiting.with_noun("grid", "grids")} with no recommendation {@qualifier}."
+        </p>
       }
-    </data_table.Table>
-    if @waiting > 0 {
-      <p class="muted">
-        "Not listed: {@waiting.with_noun("grid", "grids")} with no recommendation yet."
-      </p>
     }
   </main>
 }

@@ -15,6 +15,10 @@ pub fn speeds_text(limits: Limits) -> Text {
   "{limits.lowest_speed.with_commas()} to {speed_text(limits.top_speed)}"
 }
 
+pub fn limits_text(limits: Limits) -> Text {
+  "{speeds_text(limits)}, up to {feed_text(limits.top_feed)}"
+}
+
 // Rounds down, so that a lead never promises more than it gives.
 pub fn gain_text(current: Feed, faster: Feed) -> Text {
   percent = (faster.units - current.units) * 100 / current.units

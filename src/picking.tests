@@ -1,0 +1,161 @@
+// Picking a machine, and what the screens then show.
+import test_tabs { BrowserTab, css, wait }
+import server/scenarios
+import ./machine_setup
+import ./shop { in_shop, in_shop_with_machines, knee_mill, picture_on }
+
+const mills_best = "20 in/min at 2,000 RPM"
+const shops_best = "40 in/min at 4,000 RPM"
+const mark = "Not yet run on this machine"
+
+// Reads a grid's screen, or the list of grids.
+fn advice_on(tab: BrowserTab) -> List<Text> { tab.texts(css(".figures, .best, .not-yet-run")) }
+
+fn wall_chart_on(tab: BrowserTab) -> List<Text> {
+  tab.texts(css("h1, .limits, tbody strong, .not-yet-run"))
+}
+
+test "a shop with no machines has nothing to pick" with scenarios, test_tabs {
+  in_shop(shop => {
+    for address in ["/", "/grids/{shop.grid_id}?speed=2000&feed=10", "/wall-chart"] {
+      tab = shop.ann.open_tab(address)
+      expect tab.count(css(".machine-picker, .panel select")) == 0
+    }
+  })
+}
+
+test "the choice lasts, goes with a link, and affects nobody else" with scenarios, test_tabs {
+  in_shop_with_machines((shop, _) => {
+    tab = shop.ann.open_tab("/")
+    expect tab.texts(css("option")) == ["Whole shop", "Knee mill", "Router", "VMC"]
+    expect advice_on(tab) == [shops_best]
+    tab.type("Advice for", "Knee mill")
+    expect advice_on(tab) == [mills_best, mark]
+    cards_link = tab.attribute("End mill in Brass", "href") else panic("a card has a link")
+    tab.click("End mill in Brass")
+    expect advice_on(tab) == [mills_best, mark]
+    tab.reload()
+    expect advice_on(tab) == [mills_best, mark]
+    expect tab.count(css(".leads li")) == 2 and tab.count(css(".square.is-lead")) == 3
+
+    expect advice_on(shop.open_grid(shop.bo)) == [shops_best]
+    for copied in [tab.address(), cards_link] {
+      expect advice_on(shop.bo.open_tab(copied)) == [mills_best, mark]
+    }
+
+    tab.click("Logbook")
+    tab.click("Only mine")
+    tab.reload()
+    tab.click("Wall chart")
+    tab.set_printing(true)
+    expect wall_chart_on(tab) == [
+      "Wall chart for Knee mill",
+      "60 to 3,000 RPM, up to 40 in/min",
+      "20 in/min",
+      mark,
+      "2,000 RPM",
+    ]
+    expect tab.is_visible(css("h1")) and tab.is_visible(css(".limits")) and tab.is_visible(mark)
+    expect not tab.is_visible("Advice for")
+    tab.set_printing(false)
+    tab.type("Advice for", "Whole shop")
+    expect wall_chart_on(tab) == ["Wall chart", "40 in/min", "4,000 RPM"]
+    expect tab.address() == "/wall-chart"
+  })
+}
+
+test "the latest choice outlasts Back, Forward and an edit of the grid" with scenarios, test_tabs {
+  in_shop_with_machines((shop, _) => {
+    tab = shop.dale.open_tab("/?search=end+mill")
+    if each(false, true) { tab.type("Advice for", "VMC") }
+    tab.click("End mill in Brass")
+    expect advice_on(tab) == [shops_best]
+    tab.type("Advice for", "Knee mill")
+    tab.back()
+    wait(2s)
+    expect advice_on(tab) == [mills_best, mark]
+      and tab.value("Find a tool or a metal") == "end mill"
+    tab.type("Advice for", "Router")
+    tab.forward()
+    wait(2s)
+    expect advice_on(tab) == [shops_best, mark]
+    tab.click("Edit grid")
+    tab.click("Save grid")
+    tab.click("10 in/min at 1,000 RPM: untried")
+    tab.reload()
+    expect advice_on(tab) == [shops_best, mark] and tab.count(css(".panel")) == 1
+  })
+}
+
+test "the picker doesn't name a machine until its advice has come" with scenarios, test_tabs {
+  in_shop_with_machines((shop, ids) => {
+    tab = shop.open_grid(shop.ann)
+    tab.set_network(:late_request(5s), only: "grids/one")
+    tab.type("Advice for", "Knee mill")
+    expect tab.value("Advice for") == "" and advice_on(tab) == [shops_best]
+    wait(20s)
+    expect tab.value("Advice for") == ids.knee_mill and advice_on(tab) == [mills_best, mark]
+  })
+}
+
+test "a picked machine that's retired or deleted gets no advice" with scenarios, test_tabs {
+  (is_deleted, news) = each((false, "Knee mill has been retired."), (true, "has been deleted."))
+  in_shop_with_machines((shop, ids) => {
+    paths = ["/", "/grids/{shop.grid_id}", "/wall-chart"]
+    tabs = paths.map(path => shop.ann.open_tab("{path}?machine={ids.knee_mill}"))
+    if is_deleted { shop.delete_machine(ids.knee_mill) } else { shop.retire_machine(ids.knee_mill) }
+    wait(3s)
+    advice = ".figures, .best, .lead, .leads, tbody strong, rect.is-recommended"
+    marked_squares = ".square.is-recommended, .square.is-lead, .square.has-room"
+    for tab in tabs {
+      expect tab.has_text(css(".gone"), news)
+      expect tab.count(css(advice)) == 0 and tab.count(css(marked_squares)) == 0
+    }
+
+    expect picture_on(tabs[1]) == ["...c.", "..ccc", ".c.c.", "ccc..", ".c..."]
+    if is_deleted {
+      tabs[1].type("Advice for", "Whole shop")
+      expect advice_on(tabs[1]) == [shops_best]
+    } else {
+      shop.dale.send(Server.machine_setup.set_retired(ids.knee_mill, false))
+      wait(3s)
+      for tab in tabs[..2] { expect advice_on(tab) == [mills_best, mark] }
+    }
+  })
+}
+
+test "the whole shop can still be picked once the only machine is deleted"
+    with scenarios, test_tabs {
+  in_shop(shop => {
+    id = shop.add_machine(knee_mill)
+    shop.delete_machine(id)
+    tab = shop.ann.open_tab("/?machine={each(copy id, "a%26b%2F%3F%23%20")}")
+    tab.click("End mill in Brass")
+    expect tab.count(css(".gone")) == 1
+    tab.type("Advice for", "Whole shop")
+    expect tab.count(css(".gone, select")) == 0 and tab.is_visible("No recommendation yet")
+  })
+}
+
+test "the rating form starts with the picked machine" with scenarios, test_tabs {
+  in_shop_with_machines((shop, ids) => {
+    tab = shop.ann.open_tab("/grids/{shop.grid_id}?speed=3000&feed=30")
+    expect tab.value("Machine (optional)") == ""
+    tab.click("Clean")
+    tab.type("Advice for", "Knee mill")
+    tab.click("Save rating")
+    expect advice_on(tab) == ["30 in/min at 3,000 RPM"]
+
+    tab.click("Clean")
+    tab.type("Machine (optional)", "None")
+    tab.click("Save rating")
+    expect tab.value("Machine (optional)") == ids.knee_mill
+
+    shop.retire_machine(ids.knee_mill)
+    wait(2s)
+    tab.click("Clean")
+    tab.click("Save rating")
+    expect tab.has_text(css(".field-error"), "Knee mill has been retired")
+    expect shop.ratings_at(3000, 30).map(it => it.machine) == [none, some("Knee mill")]
+  })
+}
