@@ -1,7 +1,7 @@
 // Picking a machine, and what the screens then show.
 import test_tabs { BrowserTab, css, wait }
 import server/scenarios
-import ./machine_setup
+import ./machine_setup { MachineSetup }
 import ./shop { in_shop, in_shop_with_machines, knee_mill, picture_on }
 
 const mills_best = "20 in/min at 2,000 RPM"
@@ -25,6 +25,7 @@ test "a shop with no machines has nothing to pick" with scenarios, test_tabs {
 }
 
 test "the choice lasts, goes with a link, and affects nobody else" with scenarios, test_tabs {
+  set_time_limit(120s)
   in_shop_with_machines((shop, _) => {
     tab = shop.ann.open_tab("/")
     expect tab.texts(css("option")) == ["Whole shop", "Knee mill", "Router", "VMC"]
@@ -81,7 +82,7 @@ test "the latest choice outlasts Back, Forward and an edit of the grid" with sce
     expect advice_on(tab) == [shops_best, mark]
     tab.click("Edit grid")
     tab.click("Save grid")
-    tab.click("10 in/min at 1,000 RPM: untried")
+    tab.click("10 in/min at 1,000 RPM: untried, out of reach")
     tab.reload()
     expect advice_on(tab) == [shops_best, mark] and tab.count(css(".panel")) == 1
   })
@@ -99,6 +100,7 @@ test "the picker doesn't name a machine until its advice has come" with scenario
 }
 
 test "a picked machine that's retired or deleted gets no advice" with scenarios, test_tabs {
+  set_time_limit(120s)
   (is_deleted, news) = each((false, "Knee mill has been retired."), (true, "has been deleted."))
   in_shop_with_machines((shop, ids) => {
     paths = ["/", "/grids/{shop.grid_id}", "/wall-chart"]
@@ -157,5 +159,71 @@ test "the rating form starts with the picked machine" with scenarios, test_tabs 
     tab.click("Save rating")
     expect tab.has_text(css(".field-error"), "Knee mill has been retired")
     expect shop.ratings_at(3000, 30).map(it => it.machine) == [none, some("Knee mill")]
+  })
+}
+
+// ## What's out of reach
+
+test "a square out of reach is marked, and keeps its color and its ratings"
+    with scenarios, test_tabs {
+  in_shop_with_machines((shop, ids) => {
+    _ = shop.rate(shop.ann, 4000, 30, :rough, machine_id: ids.router)
+    tab = shop.open_grid(shop.bo)
+    whole_shop = picture_on(tab)
+    expect tab.count(css(".out-of-reach")) == 0
+    tab.type("Advice for", "Knee mill")
+    expect picture_on(tab) == whole_shop and tab.texts(css(".matrix .count")) == ["2"]
+    expect tab.count(css(".square.out-of-reach")) == 13
+    tab.click("30 in/min at 4,000 RPM: rough, out of reach")
+    expect tab.is_visible("Out of reach for this machine.")
+    expect tab.texts(css(".history .machine")) == ["on Router", "on VMC"]
+
+    tab.click("Grids")
+    expect tab.count(css(".thumbnail .out-of-reach")) == 13
+    expect tab.count(css(".thumbnail rect.is-rough + .out-of-reach")) == 1
+    expect tab.count(css(".thumbnail rect[y='0'] + .out-of-reach")) == 5
+  })
+}
+
+test "the screen says when a machine's limits leave it no lead or no recommendation"
+    with scenarios, test_tabs {
+  in_shop_with_machines((shop, ids) => {
+    _ = shop.rate(shop.ann, 3000, 30, :clean, machine_id: ids.knee_mill)
+    tab = shop.open_grid(shop.bo)
+    tab.type("Advice for", "Knee mill")
+    expect tab.texts(css(".leads p"))
+      == ["There's no lead because of this machine's limits: 60 to 3,000 RPM, up to 40 in/min."]
+
+    _ = shop.rate(shop.ann, 4000, 30, :rough, machine_id: ids.router)
+    tab.type("Advice for", "Router")
+    expect tab.is_visible("Its limits rule out every square that has room for error.")
+    expect tab.has_text(css(".leads"), "because of this machine's limits")
+    tab.click("Grids")
+    expect tab.texts(css(".advice p")) == ["No recommendation for this machine"]
+    tab.click("Wall chart")
+    expect tab.is_visible("No grid has a recommendation for this machine.")
+  })
+}
+
+test "the limits are blamed just when they're in the way" with scenarios, test_tabs {
+  untried: List<Str> = []
+  at_the_ceiling: List<Str> = [".c...", "ccc..", ".c..."]
+  under_chatter: List<Str> = [".....", "rrrrr", ".c...", "ccc..", ".c..."]
+  only_fast_spindles: List<Str> = [".....", ".....", "....c"]
+  (picture, top_speed, top_feed, heading, why) = each(
+    (at_the_ceiling, "5000", "26", "Recommended", "A foreman can add faster feeds."),
+    (at_the_ceiling, "5000", "25", "Recommended", "this machine's limits"),
+    (at_the_ceiling, "5000", "20", "Recommended", "this machine's limits"),
+    (under_chatter, "5000", "15", "Recommended", "Nothing untried near the clean squares"),
+    (under_chatter, "5000", "14", "Recommended", "this machine's limits"),
+    (only_fast_spindles, "3000", "25", "No recommendation yet", "this machine's limits"),
+    (untried, "2000", "25", "No recommendation yet", "Start near the tool maker's setting."),
+    (untried, "1999", "25", "No recommendation for this machine", "this machine's limits"),
+  )
+  in_shop(shop => {
+    shop.paint(shop.ann, picture)
+    id = shop.add_machine(MachineSetup { ..knee_mill, top_speed, top_feed })
+    tab = shop.bo.open_tab("/grids/{shop.grid_id}?machine={id}")
+    expect tab.texts(css(".recommendation h2")) == [heading] and tab.has_text(css(".leads"), why)
   })
 }

@@ -1,5 +1,5 @@
 // A grid in brief, for the screens that list them all.
-import ../share/axes { Setting }
+import ../share/axes { Feed, Setting, Speed }
 import ./board { Board, GridName, Square }
 import ./leads { Lead }
 
@@ -12,7 +12,9 @@ pub data Summary {
   recommended: Setting?,
   is_not_yet_run: Bool,
   first_lead: Lead?,
-  tiles: List<List<Tile>>,  // from the fastest feed down
+  speeds: List<Speed>,
+  feeds: List<Feed>,        // from the fastest down
+  tiles: List<List<Tile>>,  // a row for each of those feeds
 }
 
 pub fn summary_of(board: Board) -> Summary {
@@ -20,6 +22,7 @@ pub fn summary_of(board: Board) -> Summary {
   claim result.is_retired == board.is_retired
   claim result.recommended == board.recommended and result.is_not_yet_run == board.is_not_yet_run
   claim result.first_lead == board.leads.first()
+  claim result.speeds == board.speeds and result.feeds == board.rows.map(row => row.feed)
 
   // Each square has a tile in the same place, which shows its verdict unless it's recommended.
   claim result.tiles.size == board.rows.size and every y, row in board.rows {
@@ -34,6 +37,8 @@ pub fn summary_of(board: Board) -> Summary {
     recommended: board.recommended,
     is_not_yet_run: board.is_not_yet_run,
     first_lead: board.leads.first(),
+    speeds: board.speeds,
+    feeds: board.rows.map(row => row.feed),
     tiles: board.rows.map(row => row.squares.map(square => tile_for(board, square))),
   }
 }

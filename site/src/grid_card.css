@@ -2,6 +2,7 @@
 .grid-card:hover { border-color: var(--primary-text) }
 .thumbnail { width: 6rem; height: 6rem }
 rect { fill: var(--fill) }
+.out-of-reach { stroke: var(--foreground); stroke-opacity: 0.45; stroke-width: 0.6 }
 
 .names { display: grid; align-content: start; gap: 0.15rem; overflow-wrap: anywhere }
 h2 { margin: 0; font-size: 1.1rem }

@@ -1,7 +1,8 @@
 // A grid on the first screen: a small picture of it, and what it recommends.
 import icons { Icon }
+import ../../share/axes { Setting }
 import ../../share/reach { Choice }
-import ../../src/summary { Summary, Tile }
+import ../../src/summary { Summary }
 import ./machine_picker { NotYetRun }
 import ./picking { link }
 import ./words { feed_text, grid_title, setting_text }
@@ -11,7 +12,7 @@ pub view GridCard(grid: Summary, choice: Choice) {
   live tried = @tiles.count(tile => tile is not :untried)
 
   <li class="card grid-card">
-    <Thumbnail tiles={grid.tiles}/>
+    <Thumbnail grid={grid} choice={choice}/>
     <div class="names">
       <h2>
         <a href={link("/grids/{grid.name.id}")} aria-label={grid_title(grid.name)}>
@@ -45,11 +46,16 @@ table no_advice_text(is_retired: Bool, choice: Choice) -> Str {
   false | _           => "No advice"
 }
 
-view Thumbnail(tiles: List<List<Tile>>) {
-  <svg class="thumbnail" viewBox="0 0 {tiles[0].size * 10} {tiles.size * 10}" aria-hidden="true">
-    for y, row in tiles key y {
+view Thumbnail(grid: Summary, choice: Choice) {
+  live tiles = grid.tiles
+
+  <svg class="thumbnail" viewBox="0 0 {@tiles[0].size * 10} {@tiles.size * 10}" aria-hidden="true">
+    for y, row in @tiles key y {
       for x, tile in row key x {
         <rect class="is-{tile.name}" x={x * 10} y={y * 10} width="9" height="9" rx="1.5"/>
+        if choice.rules_out(Setting { speed: grid.speeds[x], feed: grid.feeds[y] }) {
+          <path class="out-of-reach" d="M{x * 10 + 1} {y * 10 + 8}l7 -7"/>
+        }
       }
     }
   </svg>

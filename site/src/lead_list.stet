@@ -1,10 +1,11 @@
 // What to try next, to justify a faster feed.
 import icons { Icon }
-import ../../share/axes { Setting }
+import ../../share/axes { Feed, Setting }
+import ../../share/reach { Limits }
 import ../../src/board { Board }
 import ../../src/leads { Lead }
-import ./squares { is_beside_damage }
-import ./words { feed_text, gain_text, setting_text }
+import ./squares { candidates, is_beside_damage }
+import ./words { feed_text, gain_text, limits_text, setting_text }
 
 const leads_at_first = 3
 
@@ -62,13 +63,24 @@ view LeadRow(board: Board, lead: Lead, on.select: Setting) {
 }
 
 fn why_none(board: Board) -> Text {
-  // The top row is an edge, so the one under it is as fast as this grid can recommend.
-  ceiling = board.rows[1].feed
-  if board.recommended?.feed == ceiling {
-    "This grid can't recommend more than {feed_text(ceiling)}. A foreman can add faster feeds."
+  if board.choice is :machine(machine) and is_held_back(board, machine.limits) {
+    "There's no lead because of this machine's limits: {limits_text(machine.limits)}."
+  } else if board.recommended?.feed == ceiling(board) {
+    "This grid can't recommend more than {feed_text(ceiling(board))}. A foreman can add faster feeds."
   } else if board.rows.any(row => row.squares.any(square => square.verdict == :clean)) {
     "Nothing untried near the clean squares could justify a faster feed."
   } else {
     "Start near the tool maker's setting. Once a square runs clean, you'll see where to go next."
   }
+}
+
+// The top row is an edge, so the one under it is as fast as this grid can recommend.
+fn ceiling(board: Board) -> Feed { board.rows[1].feed }
+
+// Whether the machine's limits rule out a lead, or would even with other ratings or more feeds.
+fn is_held_back(board: Board, limits: Limits) -> Bool {
+  if board.has_more_out_of_reach { return true }
+  best = board.recommended else return candidates(board).is_empty()
+  if best.feed == ceiling(board) { return limits.top_feed <= board.rows[0].feed }
+  candidates(board).all(square => square.setting.feed <= best.feed)
 }

@@ -17,6 +17,10 @@ tfoot th { padding-top: 0.25rem }
 .broad th { font-size: 0.7rem }
 .square:hover { filter: brightness(0.94) }
 .square[aria-pressed=true] { border: 3px solid var(--foreground); box-shadow: inset 0 0 0 2px var(--background) }
+
+/* The hatching goes over a square's color, which stays the whole shop's. */
+.out-of-reach { background-image: repeating-linear-gradient(135deg, transparent 0 6px, color-mix(in srgb, var(--ink) 35%, transparent) 6px 7.5px) }
+
 .count { position: absolute; right: 0.3rem; bottom: 0.15rem; font-size: 0.7rem; font-weight: 600 }
 
 figcaption { display: flex; max-width: none; flex-wrap: wrap; gap: 0.5rem 1rem; margin-top: 1rem; color: var(--muted-foreground); font-size: 0.85rem }

@@ -57,7 +57,7 @@ pub view Matrix(board: Board, selected: Setting?, on.select: Setting) {
       </table>
     </div>
     <p class="axis-title speeds">"Spindle speed (RPM) →"</p>
-    <Legend/>
+    <Legend has_machine={board.choice is :machine(_)}/>
   </figure>
 }
 
@@ -72,6 +72,7 @@ view SquareButton(board: Board, square: Square, ...button) {
     class.is-recommended={@is_recommended}
     class.is-lead={@lead is not none}
     class.is-next={@lead is some(lead) and lead == board.leads[0]}
+    class.out-of-reach={board.choice.rules_out(square.setting)}
     aria-label={describe(board, square)}
     ...
   >
@@ -99,10 +100,11 @@ fn describe(board: Board, square: Square) -> Text {
     ""
   }
 
-  "{setting_text(square.setting)}: {square.verdict?.name else "untried"}{remark}"
+  reach = if board.choice.rules_out(square.setting) { ", out of reach" } else { "" }
+  "{setting_text(square.setting)}: {square.verdict?.name else "untried"}{remark}{reach}"
 }
 
-view Legend() {
+view Legend(has_machine: Bool) {
   <figcaption>
     <span><span class="swatch is-recommended"><Icon name={icons.star}/></span>"Recommended"</span>
     <span>
@@ -118,6 +120,9 @@ view Legend() {
       <span class="swatch is-lead"><Icon name={icons.flask_conical}/></span>"Worth trying"
     </span>
     <span><span class="swatch is-untried"></span>"Untried"</span>
+    if has_machine {
+      <span><span class="swatch is-untried out-of-reach"></span>"Out of reach"</span>
+    }
     <p>"Each square shows its worst standing rating. A number says how many it has."</p>
   </figcaption>
 }

@@ -3,6 +3,7 @@ import icons { Icon }
 import ../../share/axes { rate_text }
 import ../../src/board { Board }
 import ./machine_picker { NotYetRun }
+import ./squares { candidates }
 
 pub view Recommendation(board: Board) {
   <section class="recommendation" class.is-found={board.recommended is not none} aria-live="polite">
@@ -23,6 +24,12 @@ pub view Recommendation(board: Board) {
     } else if board.choice.is_gone() {
       <h2>"No advice"</h2>
       <p>"The machine that was picked is no longer in use."</p>
+    } else if board.rows.any(row => row.squares.any(square => square.has_room)) {
+      <h2>"No recommendation for this machine"</h2>
+      <p>"Its limits rule out every square that has room for error."</p>
+    } else if candidates(board).is_empty() {
+      <h2>"No recommendation for this machine"</h2>
+      <p>"Its limits rule out every square that has four neighbors."</p>
     } else {
       <h2>"No recommendation yet"</h2>
       <p>"A square has to be clean, and so do the four beside it."</p>

@@ -52,6 +52,7 @@ view Standing(board: Board, square: Square) {
   live around = neighbors(board, square.setting)
 
   <div class="standing">
+    if board.choice.rules_out(square.setting) { <p><b>"Out of reach for this machine."</b></p> }
     match square.verdict {
       none => <Untried board={board} setting={square.setting}/>
       some(:rough) | some(:damaging) => <p>

@@ -26,6 +26,12 @@ pub fn neighbors(board: Board, setting: Setting) -> List<Square> {
   Direction.all.filter_map(direction => beside(board, setting, direction))
 }
 
+// Returns the squares that the picked machine could ever be recommended.
+pub fn candidates(board: Board) -> List<Square> {
+  inner = board.rows[1..board.rows.size - 1].flat_map(row => row.squares[1..row.squares.size - 1])
+  inner.filter(square => not board.choice.rules_out(square.setting))
+}
+
 // The id of the square's button.
 pub fn square_id(setting: Setting) -> HtmlName { "square-{setting.speed}-{setting.feed.units}" }
 
