@@ -36,3 +36,8 @@ main.narrow > form.card, main.narrow > form.card input { max-width: none }
 main.narrow > form.card > p { max-width: none; margin: 0 }
 
 @media print { .shell > header > .row { display: none } }
+
+/* With Machines in it, a tablet's top bar has no room for the app's name or the person's. */
+@media screen and (min-width: 768px) and (max-width: 1100px) {
+  .shell > header:has(nav > :nth-child(4)) :is(.brand, .wide-only) { font-size: 0 }
+}

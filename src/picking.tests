@@ -227,3 +227,23 @@ test "the limits are blamed just when they're in the way" with scenarios, test_t
     expect tab.texts(css(".recommendation h2")) == [heading] and tab.has_text(css(".leads"), why)
   })
 }
+
+// ## Small screens
+
+test "the top bar still fits on a tablet, and the rating form on a phone"
+    with scenarios, test_tabs {
+  set_time_limit(120s)
+  in_shop_with_machines((shop, ids) => {
+    tab = shop.dale.open_tab("/grids/{shop.grid_id}?machine={ids.knee_mill}")
+    tab.resize(768, 1024)
+    sign_out = tab.bounding_box("Sign out")
+    expect sign_out.x + sign_out.width <= 768.0
+    expect not tab.bounding_box("People").overlaps(tab.bounding_box("Your account"))
+
+    tab.resize(390, 800)
+    tab.click("40 in/min at 4,000 RPM: clean, with room for error, out of reach")
+    wait(1s)
+    save = tab.bounding_box("Save rating")
+    expect save.y + save.height <= tab.bounding_box(css("nav")).y
+  })
+}

@@ -16,4 +16,7 @@ form { gap: 0.75rem }
 form > button { width: 100%; min-height: 2.75rem }
 
 /* The heading gets the focus, and on a phone that should scroll the whole form into view. */
-@media (max-width: 899px) { h2 { scroll-margin-bottom: 24rem } }
+@media (max-width: 899px) {
+  h2 { scroll-margin-bottom: 24rem }
+  .panel:has(:global(select)) h2 { scroll-margin-bottom: 30rem }
+}
