@@ -1,17 +1,27 @@
 .matrix { margin: 0; min-width: 0 }
-.scroller { overflow-x: auto; padding: 3px }
 .axis-title { max-width: none; margin: 0; color: var(--muted-foreground); font-size: 0.85rem; font-weight: 500 }
 .axis-title.speeds { text-align: end }
 
-table { width: 100%; table-layout: fixed; border-collapse: separate; border-spacing: 3px }
+/* The hint has no height unless the grid is wider than its box. */
+.above { container-type: inline-size; display: flex; justify-content: space-between; gap: 0.5rem }
+.more-columns { max-height: calc((var(--least-width) - 100cqw) * 100); margin: 0; overflow: hidden; color: var(--primary-text); font-size: 0.85rem; font-weight: 600 }
+
+/* Only the body scrolls, so that the speeds can stick to the foot of the window. Inside a box that
+   scrolls, they could only stick to that. */
+table, tbody, tfoot { display: block }
+table { --gap: 3px; overflow: visible }
+tbody { overflow-x: auto; padding-top: 6px; scroll-padding-inline-start: 3rem; isolation: isolate }
+tfoot { position: sticky; bottom: 0; overflow: hidden; background: var(--background) }
+tr { display: flex; min-width: var(--least-width); padding: 0 3px var(--gap) 0 }
+tr > :not(:first-child) { flex: 1; min-width: 0; margin-inline-start: var(--gap) }
 tr, tr:hover { background: none }
-th, td { height: auto; padding: 0; border: 0; background: none; vertical-align: middle }
+th, td { height: auto; padding: 0; border: 0; background: none }
 th { color: var(--foreground); font-size: 0.85rem; font-weight: 600; font-variant-numeric: tabular-nums; text-align: center }
-tr > :first-child { position: sticky; left: -3px; z-index: 2; width: 2.75rem; padding-inline-end: 0.4rem; background: var(--background); text-align: end }
-tfoot th { padding-top: 0.25rem }
+tr > :first-child { position: sticky; left: 0; z-index: 2; display: grid; align-items: center; width: 2.75rem; padding-inline-end: 0.4rem; background: var(--background); text-align: end }
+tfoot th { padding-block: 0.25rem 3px }
 
 .square, .swatch { display: grid; place-items: center; border-radius: 5px; background: var(--fill); color: var(--ink) }
-.square { position: relative; width: 100%; height: 3.25rem; padding: 0; cursor: pointer }
+.square { position: relative; width: 100%; height: 3.25rem; padding: 0; scroll-margin-bottom: 2rem; cursor: pointer }
 .square :global(svg) { width: 1.3rem; height: 1.3rem; stroke-width: 2.5 }
 .tall .square { height: 2.35rem }
 .broad th { font-size: 0.7rem }
@@ -29,8 +39,11 @@ figcaption p { flex-basis: 100%; margin: 0 }
 .swatch { width: 1.4rem; height: 1.4rem }
 .swatch :global(svg) { width: 0.9rem; height: 0.9rem; stroke-width: 2.5 }
 
+/* At these widths the look puts the nav along the bottom. */
+@media screen and (width < 48rem) { tfoot { bottom: 3.5rem } }
+
 @media screen and (max-width: 600px) {
-  table { border-spacing: 2px }
+  table { --gap: 2px }
   th { font-size: 0.68rem }
   tr > :first-child { width: 2.1rem }
   .square { height: 2.6rem }

@@ -7,58 +7,81 @@ import ./squares { Direction, beside, lead_through, square_id }
 import ./verdict_views { VerdictIcon, paint }
 import ./words { setting_text }
 
+// Showing this many to its left puts a square near the middle of a phone.
+const columns_before = 3
+
 pub view Matrix(board: Board, selected: Setting?, on.select: Setting) {
   // Tab stops at just one square, and the arrow keys move among them.
   live tab_stop = selected else board.recommended else board.rows[0].squares[0].setting
 
   live column_width = if board.speeds.any(speed => speed >= 100_000) { 52 } else { 40 }
 
+  // A new rating doesn't restart this, since the squares would move under someone's finger.
+  task scroll_across {
+    restart on board.choice
+
+    setting = selected else first_of_interest(board) else return
+    column = board.speeds.count(speed => speed < setting.speed)
+    Window.scroll("squares", (column - columns_before) * @column_width, 0)
+  }
+
+  fn scroll_labels(left: F64) {
+    Window.scroll("speed-labels", left.round().to_int() else panic("a scroll is finite"), 0)
+  }
+
   fn move_from(setting: Setting, direction: Direction) {
     if beside(board, setting, direction) is some(next) { Window.focus(square_id(next.setting)) }
   }
 
-  <figure class="matrix" class.tall={board.rows.size > 10} class.broad={board.speeds.size > 10}>
-    <p class="axis-title">"↑ Feed rate (in/min)"</p>
-    <div class="scroller">
-      <table
-        role="grid"
-        aria-label="Ratings by feed rate and spindle speed"
-        style.min-width="{board.speeds.size * @column_width + 32}px"
-      >
-        <tbody>
-          for row in board.rows key row.feed.units {
-            <tr>
-              <th scope="row">{rate_text(row.feed)}</th>
-              for square in row.squares key square.setting.speed {
-                <td>
-                  <SquareButton
-                    board={board}
-                    square={square}
-                    id={square_id(square.setting)}
-                    aria-pressed={selected == square.setting}
-                    tabindex={if @tab_stop == square.setting { 0 } else { -1 }}
-                    on.click={on.select(square.setting)}
-                    on.keydown.up.prevent={move_from(square.setting, :up)}
-                    on.keydown.down.prevent={move_from(square.setting, :down)}
-                    on.keydown.left.prevent={move_from(square.setting, :left)}
-                    on.keydown.right.prevent={move_from(square.setting, :right)}
-                  />
-                </td>
-              }
-            </tr>
-          }
-        </tbody>
-        <tfoot>
-          <tr>
-            <td></td>
-            for speed in board.speeds { <th scope="col">{speed.with_commas()}</th> }
-          </tr>
-        </tfoot>
-      </table>
+  <figure
+    class="matrix"
+    class.tall={board.rows.size > 10}
+    class.broad={board.speeds.size > 10}
+    style.--least-width="{board.speeds.size * @column_width + 32}px"
+  >
+    <div class="above">
+      <p class="axis-title">"↑ Feed rate (in/min)"</p>
+      <p class="more-columns" aria-hidden="true">"← Scroll for more speeds →"</p>
     </div>
+    <table role="grid" aria-label="Ratings by feed rate and spindle speed">
+      <tbody id="squares" on.scroll={scroll_labels(event.left)}>
+        for row in board.rows key row.feed.units {
+          <tr>
+            <th scope="row">{rate_text(row.feed)}</th>
+            for square in row.squares key square.setting.speed {
+              <td>
+                <SquareButton
+                  board={board}
+                  square={square}
+                  id={square_id(square.setting)}
+                  aria-pressed={selected == square.setting}
+                  tabindex={if @tab_stop == square.setting { 0 } else { -1 }}
+                  on.click={on.select(square.setting)}
+                  on.keydown.up.prevent={move_from(square.setting, :up)}
+                  on.keydown.down.prevent={move_from(square.setting, :down)}
+                  on.keydown.left.prevent={move_from(square.setting, :left)}
+                  on.keydown.right.prevent={move_from(square.setting, :right)}
+                />
+              </td>
+            }
+          </tr>
+        }
+      </tbody>
+      <tfoot id="speed-labels">
+        <tr>
+          <td></td>
+          for speed in board.speeds { <th scope="col">{speed.with_commas()}</th> }
+        </tr>
+      </tfoot>
+    </table>
     <p class="axis-title speeds">"Spindle speed (RPM) →"</p>
     <Legend has_machine={board.choice is :machine(_)}/>
   </figure>
+}
+
+fn first_of_interest(board: Board) -> Setting? {
+  rated = board.rows.flat_map(row => row.squares).first_where(it => it.verdict is not none)
+  board.recommended else board.leads.first()?.target else rated?.setting
 }
 
 view SquareButton(board: Board, square: Square, ...button) {

@@ -1,0 +1,97 @@
+// The largest grid on a phone. These tests need Chromium.
+import test_tabs { BrowserTab, css, wait }
+import server/scenarios
+import ../share/axes { Feed }
+import ./machine_setup { MachineSetup }
+import ./setup { Setup }
+import ./shop { Shop, end_mill, in_shop, in_shop_with, knee_mill, router }
+
+const largest = Setup { ..end_mill, speeds: "1000 to 15000 by 1000", feeds: "5 to 75 by 5" }
+
+fn rate_five_clean(shop: Shop, speed: Int, feed: Int) {
+  for (across, up) in [(0, 0), (-1000, 0), (1000, 0), (0, -5), (0, 5)] {
+    _ = shop.rate(shop.ann, speed + across, Feed(feed + up), :clean)
+  }
+}
+
+// A foreman's screen has the most above the grid.
+fn open_on_phone(shop: Shop, query: Str = "") -> BrowserTab {
+  tab = shop.dale.open_tab("/{query}")
+  tab.resize(390, 800)
+  tab.click("End mill in Brass")
+  wait(1s)
+  tab
+}
+
+// The square and its two labels are on the screen and in line, and nothing covers them.
+fn is_in_view(tab: BrowserTab, speed: Int, feed: Int) -> Bool {
+  square = tab.bounding_box(css("#square-{speed}-{feed * 1000}"))
+  feed_label = tab.bounding_boxes(css(".matrix tbody th"))[15 - feed / 5]
+  speed_label = tab.bounding_boxes(css(".matrix tfoot th"))[speed / 1000 - 1]
+  0.0 <= feed_label.x
+    and feed_label.x + feed_label.width <= square.x
+    and square.x + square.width <= 390.0
+    and tab.bounding_box(css(".shell > header")).height <= square.y
+    and square.y + square.height <= speed_label.y
+    and speed_label.y + speed_label.height <= tab.bounding_box(css("nav")).y
+    and (speed_label.x - square.x).abs() < 2.0
+    and (feed_label.y - square.y).abs() < 2.0
+}
+
+test "a wide grid opens at its recommendation, with both labels in view" with scenarios, test_tabs {
+  set_time_limit(120s)
+  in_shop_with(largest, shop => {
+    rate_five_clean(shop, 12_000, 60)
+    query = if each(false, true) { "?machine={shop.add_machine(router)}" } else { "" }
+    tab = open_on_phone(shop, query)
+    expect is_in_view(tab, 12_000, 60) and not is_in_view(tab, 1000, 60)
+    expect tab.bounding_box(css(".more-columns")).height > 10.0
+    expect not tab.overflows_horizontally(css("html"))
+    tab.reload()
+    wait(1s)
+    expect is_in_view(tab, 12_000, 60)
+  })
+}
+
+test "the labels follow a scroll, which a new rating doesn't undo" with scenarios, test_tabs {
+  set_time_limit(120s)
+  in_shop_with(largest, shop => {
+    rate_five_clean(shop, 12_000, 60)
+    tab = open_on_phone(shop)
+    tab.scroll_by(css(".square.is-recommended"), -1000.0, 0.0)
+    tab.scroll_by(css(".recommendation"), 0.0, 150.0)
+    rate_five_clean(shop, 13_000, 70)
+    wait(2s)
+    expect is_in_view(tab, 1000, 30)
+  })
+}
+
+test "picking a machine scrolls to its recommendation" with scenarios, test_tabs {
+  set_time_limit(120s)
+  in_shop_with(largest, shop => {
+    rate_five_clean(shop, 12_000, 65)
+    rate_five_clean(shop, 2000, 60)
+    _ = shop.add_machine(MachineSetup { ..knee_mill, top_feed: "75" })
+    tab = open_on_phone(shop)
+    tab.type("Advice for", "Knee mill")
+    wait(1s)
+    expect is_in_view(tab, 2000, 60)
+  })
+}
+
+test "with no recommendation, a wide grid opens at its ratings" with scenarios, test_tabs {
+  set_time_limit(120s)
+  in_shop_with(largest, shop => {
+    _ = shop.rate(shop.ann, 14_000, 70, each(:clean, :damaging))
+    expect is_in_view(open_on_phone(shop), 14_000, 70)
+  })
+}
+
+test "a grid that fits doesn't say that it scrolls" with scenarios, test_tabs {
+  set_time_limit(120s)
+  in_shop(shop => {
+    tab = open_on_phone(shop)
+    expect tab.bounding_boxes(css(".more-columns")).all(box => box.height == 0.0)
+    expect not tab.overflows_horizontally(css(".matrix tbody"))
+  })
+}
