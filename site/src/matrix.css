@@ -9,7 +9,7 @@
 /* Only the body scrolls, so that the speeds can stick to the foot of the window. Inside a box that
    scrolls, they could only stick to that. */
 table, tbody, tfoot { display: block }
-table { --gap: 3px; overflow: visible }
+table { --gap: 3px; margin: 0; overflow: visible }
 tbody { overflow-x: auto; padding-top: 6px; scroll-padding-inline-start: 3rem; isolation: isolate }
 tfoot { position: sticky; bottom: 0; overflow: hidden; background: var(--background) }
 tr { display: flex; min-width: var(--least-width); padding: 0 3px var(--gap) 0 }

@@ -7,6 +7,9 @@ import ./squares { Direction, beside, lead_through, square_id }
 import ./verdict_views { VerdictIcon, paint }
 import ./words { setting_text }
 
+// Any phone shows this many at once.
+const columns_that_fit = 5
+
 // Showing this many to its left puts a square near the middle of a phone.
 const columns_before = 3
 
@@ -18,6 +21,7 @@ pub view Matrix(board: Board, selected: Setting?, on.select: Setting) {
 
   // A new rating doesn't restart this, since the squares would move under someone's finger.
   task scroll_across {
+    run while board.speeds.size > columns_that_fit
     restart on board.choice
 
     setting = selected else first_of_interest(board) else return
