@@ -165,7 +165,21 @@ pub fn board_of(id: Str, grid: Grid, ratings: [Rating], choice: Choice) -> Board
     }
   }
 
-  recommended = room.fastest(roomy.filter(setting => not choice.rules_out(setting)))
+  recommended = room.fastest(roomy, choice)
+  prove every column in 1..speeds.size - 1 {
+    every row in 1..feeds.size - 1 {
+      if gives_advice
+          and qualifies(grid.axes, ratings, column, row)
+          and may_advise(choice, speeds[column], feeds[row]) {
+        recommended is some(best)
+          and best.feed >= feeds[row]
+          and (if best.feed == feeds[row] { best.speed <= speeds[column] })
+      }
+    }
+  } by {
+    prove roomy.has(room.cross_at(grid.axes, column, row).center)
+  }
+
   found: List<Lead> = if gives_advice { leads.find(chart, recommended) } else { [] }
   prove every column in 1..speeds.size - 1 {
     every row in 1..feeds.size - 1 {
@@ -182,13 +196,17 @@ pub fn board_of(id: Str, grid: Grid, ratings: [Rating], choice: Choice) -> Board
       every row in 1..feeds.size - 1 {
         if leads.completes(lead, chart, room.cross_at(grid.axes, column, row)) {
           is_lead_to(lead, grid.axes, ratings, column, row)
-            and lead.target.feed == feeds[row]
+            and lead.target == Setting { speed: speeds[column], feed: feeds[row] }
+            and (if may_pursue(choice, grid.axes, ratings, column, row) {
+              lead.is_within_reach(choice)
+            })
             and (if lead.to_try.is_empty() { qualifies(grid.axes, ratings, column, row) })
         }
       }
     }
   } by {
     completing_means_leading(lead, chart, ratings, column, row)
+    pursuing_means_reaching(lead, choice, grid.axes, ratings, column, row)
   }
 
   Board {
@@ -202,7 +220,7 @@ pub fn board_of(id: Str, grid: Grid, ratings: [Rating], choice: Choice) -> Board
     is_not_yet_run: choice is :machine(machine)
       and recommended is some(best)
       and not has_run_clean(ratings, machine.id, id, best),
-    leads: found.filter(lead => lead.is_within_reach(choice)),
+    leads: leads.ranked(found, choice),
     has_more_out_of_reach: found.any(lead => not lead.is_within_reach(choice)),
   }
 }

@@ -80,10 +80,11 @@ pub fn only_foremen_change_machines(before: State, after: State, tx: Tx) -> Bool
 }
 
 pub fn machines_have_no_namesakes(before: State, after: State) -> Bool {
-  after.machines.all_changes(before.machines, (_, _, new_machine) => {
-    machine = new_machine else return true
-    after.machines.count_by(it => it.name, machine.plain_name()) == 1
-  })
+  after.machines.all_new_values(
+    before.machines,
+    machine => machine.plain_name(),
+    name => after.machines.count_by(it => it.name, name) == 1,
+  )
 }
 
 pub fn new_ratings_fit_their_machines(before: State, after: State) -> Bool {

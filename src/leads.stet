@@ -2,6 +2,7 @@
 import ../share/axes { Setting }
 import ../share/reach { Choice }
 import ./chart { Chart }
+import ./promises { may_precede }
 import ./room { Cross }
 
 // If every setting in `to_try` ran clean, `target` would have room for error.
@@ -11,8 +12,22 @@ pub fn Lead.is_within_reach(self, choice: Choice) -> Bool {
   not choice.rules_out(@target) and not @to_try.any(setting => choice.rules_out(setting))
 }
 
-// Returns the leads that would beat `best`. Those that take the fewest tries come first, then the
+// Keeps the leads that are within reach. Those that take the fewest tries come first, then the
 // fastest, and then the lowest spindle speed.
+pub fn ranked(found: [Lead], choice: Choice) -> List<Lead> {
+  claim every lead in result { found.has(lead) and lead.is_within_reach(choice) }
+  claim every lead in found {
+    if lead.is_within_reach(choice) { result.has(lead) }
+  }
+
+  claim every i in 1..result.size { may_precede(result[i - 1], result[i]) }
+
+  var kept = found.filter(lead => lead.is_within_reach(choice))
+  kept.sort_by(lead => (lead.to_try.size, -lead.target.feed.units, lead.target.speed))
+  kept
+}
+
+// Returns the leads that would beat `best`, whether or not a machine can reach them.
 pub fn find(chart: Chart, best: Setting?) -> List<Lead> {
   // Nobody is sent to a square that has been rated, or after a feed that's no faster.
   claim every lead in result {
@@ -53,7 +68,6 @@ pub fn find(chart: Chart, best: Setting?) -> List<Lead> {
     if lead_at(chart, cross) is some(lead) { found.push(lead) }
   }
 
-  found.sort_by(lead => (lead.to_try.size, -lead.target.feed.units, lead.target.speed))
   found
 }
 

@@ -1,5 +1,5 @@
 // How a foreman adds, changes and retires machines. Each export takes `Staff`, so a machinist is
-// refused.
+// refused. Each mutation claims to leave all but the machines alone, so none can touch a rating.
 import calls { Edit, Seen }
 import unicode
 import server/backend { Staff, Tx }
@@ -15,6 +15,8 @@ pub data MachineSetup { name: MachineName, lowest_speed: Text, top_speed: Text, 
 
 // Returns the new machine's id.
 export mutation add(_: Staff, edit db: State, edit tx: Tx, setup: MachineSetup) -> Text {
+  claim identical(db, State { ..old db, machines: db.machines })
+
   (id, machine) = (tx.new_id(), machine_from(setup))
   check_no_namesake(db, id, machine)
   db.machines.insert(id, machine)
@@ -39,6 +41,8 @@ export mutation update(
   id: Text,
   change: Edit<MachineSetup>,
 ) -> MachineSetup {
+  claim identical(db, State { ..old db, machines: db.machines })
+
   previous = access.machine(db, id)
   typed = machine_from(change.over(setup_of(previous)))
   machine = Machine { ..typed, is_retired: previous.is_retired }
@@ -48,11 +52,15 @@ export mutation update(
 }
 
 export mutation set_retired(_: Staff, edit db: State, id: Text, is_retired: Bool) {
+  claim identical(db, State { ..old db, machines: db.machines })
+
   db.machines.put(id, Machine { ..access.machine(db, id), is_retired })
 }
 
 // This is for a machine that was added by mistake.
 export mutation delete(_: Staff, edit db: State, seen: Seen<ShownMachine>) {
+  claim identical(db, State { ..old db, machines: db.machines })
+
   id = seen.value.id
   machine = db.machines.get(id) else return
   seen.check_unchanged(machines.shown(id, machine))

@@ -1,5 +1,6 @@
 // Which squares have room for error, and which of those to recommend.
 import ../share/axes { Axes, Setting }
+import ../share/reach { Choice }
 import ./chart { Chart }
 
 // A square that isn't on an edge, and its four neighbors.
@@ -73,14 +74,17 @@ pub fn with_room(chart: Chart) -> List<Setting> {
   crosses(chart.axes).filter(cross => is_all_clean(chart, cross)).map(cross => cross.center)
 }
 
-// Returns the setting with the fastest feed. Among equals, the lowest spindle speed runs coolest.
-pub fn fastest(settings: [Setting]) -> Setting? {
-  claim (result is none) == settings.is_empty()
-  claim if result is some(best) {
-    settings.has(best) and every other in settings {
-      other.feed < best.feed or (other.feed == best.feed and other.speed >= best.speed)
+// Returns the setting within reach that has the fastest feed. Among equals, the lowest spindle
+// speed runs coolest.
+pub fn fastest(settings: [Setting], choice: Choice) -> Setting? {
+  claim if result is some(best) { settings.has(best) and not choice.rules_out(best) }
+  claim every other in settings {
+    if not choice.rules_out(other) {
+      result is some(best)
+        and (other.feed < best.feed or (other.feed == best.feed and other.speed >= best.speed))
     }
   }
 
-  settings.max_by(setting => (setting.feed.units, -setting.speed))
+  within_reach = settings.filter(setting => not choice.rules_out(setting))
+  within_reach.max_by(setting => (setting.feed.units, -setting.speed))
 }

@@ -33,6 +33,19 @@ proof fn completing_means_leading(
   open_means_promising(chart, ratings, column, row)
 }
 
+proof fn pursuing_means_reaching(
+  lead: Lead,
+  choice: Choice,
+  sides: axes.Axes,
+  ratings: [Rating],
+  column: Int,
+  row: Int,
+) {
+  require is_lead_to(lead, sides, ratings, column, row)
+
+  claim if may_pursue(choice, sides, ratings, column, row) { lead.is_within_reach(choice) }
+}
+
 proof fn clean_tries_qualify_the_target(
   lead: Lead,
   sides: axes.Axes,
