@@ -109,8 +109,11 @@ fn set_up_users(name: Str) -> Customer {
   tool = "{name}'s end mill"
   id = clerk.send(Server.setup.add(Setup { ..end_mill, tool }))
   (grid, setting) = (GridName { id, tool, metal: "Brass" }, Setting { speed: 2000, feed: 10 })
-  _ = clerk.send(Server.machine_setup.add(MachineSetup { ..knee_mill, name: "{name}'s mill" }))
-  _ = user.send(Server.ratings.add(Seen.of(grid), setting, :clean, "{name}'s note"))
+  mill = MachineSetup { ..knee_mill, name: "{name}'s mill" }
+  mistake = clerk.send(Server.machine_setup.saved(clerk.send(Server.machine_setup.add(mill))))
+  clerk.send(Server.machine_setup.delete(Seen.of(mistake.machine)))
+  mill_id = clerk.send(Server.machine_setup.add(mill))
+  _ = user.send(Server.ratings.add(Seen.of(grid), setting, :clean, "{name}'s note", mill_id))
   _ = user.send(Server.ratings.at_square(id, setting))
   Customer {
     people: [user],

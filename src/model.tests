@@ -1,14 +1,15 @@
 // Takes generated steps on both the server and two plain lists. They have to agree on which steps
-// are allowed, and on what each grid then holds.
+// are allowed, and on what each grid then holds. The shop may also have one machine.
 import calls { Edit, Seen }
 import server/scenarios { TestClient, kill, start }
 import ../share/axes { Setting, Speed }
 import ../share/verdicts { Verdict }
 import ./board { GridName }
 import ./grids
+import ./machine_setup { MachineSetup }
 import ./ratings
 import ./setup { Setup }
-import ./shop { Shop, end_mill, in_shop }
+import ./shop { Shop, end_mill, in_shop, vmc }
 
 type Alloy = brass | steel
 type Who = ann | dale
@@ -23,11 +24,37 @@ type Step =
   | delete(Pick)
   | rate(Who, Pick, Verdict, is_outer: Bool)
   | withdraw(Who, Pick)
+  | machine(MachineStep)
   | restart
 
+// A slow machine can't reach an outer rating. Ann's ratings name the last machine that was added,
+// even once it's deleted, and Dale's name none.
+type MachineStep = add | set_slow(Bool) | set_retired(Bool) | delete
+
 data ModelGrid { id: Text, metal: Text, is_narrow: Bool = false, is_retired: Bool = false }
-data ModelRating { id: Text, grid_id: Text, who: Who, speed: Speed, verdict: Verdict, stands: Bool }
-data Model { grids: List<ModelGrid>, ratings: List<ModelRating> = [] }
+
+data ModelRating {
+  id: Text,
+  grid_id: Text,
+  who: Who,
+  speed: Speed,
+  verdict: Verdict,
+  stands: Bool,
+  machine_id: Text?,
+}
+
+data ModelMachine {
+  id: Text,
+  is_slow: Bool = false,
+  is_retired: Bool = false,
+  is_deleted: Bool = false,
+}
+
+data Model {
+  grids: List<ModelGrid>,
+  ratings: List<ModelRating> = [],
+  machine: ModelMachine? = none,
+}
 
 table metal_of(alloy: Alloy) -> Str {
   :brass => "Brass"
@@ -113,12 +140,23 @@ fn Model.take_step(edit self, shop: Shop, step: Step) {
     :rate(who, at, verdict, is_outer) if at < @grids.size => {
       grid = copy @grids[at]
       speed: Speed = if is_outer { 5000 } else { 2000 }
-      is_allowed = not grid.is_retired and not (is_outer and grid.is_narrow)
-      rating = Server.ratings.add(grid.seen(), Setting { speed, feed: 10 }, verdict, "")
+      named: ModelMachine? = if who is :ann { @machine } else { none }
+      is_unfit = named is some(machine)
+        and (machine.is_deleted or machine.is_retired or (machine.is_slow and is_outer))
+      is_allowed = not grid.is_retired and not (is_outer and grid.is_narrow) and not is_unfit
+      rating = Server.ratings.add(grid.seen(), Setting { speed, feed: 10 }, verdict, "", named?.id)
       var id = ""
       expect is_accepted(() => { id = client(shop, who).send(rating) }) == is_allowed
       if is_allowed {
-        @ratings.push(ModelRating { id, grid_id: grid.id, who, speed, verdict, stands: true })
+        @ratings.push(ModelRating {
+          id,
+          grid_id: grid.id,
+          who,
+          speed,
+          verdict,
+          stands: true,
+          machine_id: named?.id,
+        })
       }
     }
     :withdraw(who, at) if at < @ratings.size => {
@@ -127,6 +165,7 @@ fn Model.take_step(edit self, shop: Shop, step: Step) {
         == is_allowed
       if is_allowed { @ratings[at].stands = false }
     }
+    :machine(change) => @change_machine(shop, change)
     :restart => {
       kill()
       start([])
@@ -135,13 +174,52 @@ fn Model.take_step(edit self, shop: Shop, step: Step) {
   }
 }
 
+fn Model.change_machine(edit self, shop: Shop, step: MachineStep) {
+  if @machine?.is_deleted != false {
+    if step is :add { @machine = ModelMachine { id: shop.add_machine(vmc) } }
+    return
+  }
+
+  var machine = @machine else panic("it was just found")
+  match step {
+    :add => {
+      expect not is_accepted(() => { _ = shop.add_machine(vmc) })
+    }
+    :set_slow(is_slow) => {
+      shop.change_machine(machine.id, MachineSetup {
+        ..vmc,
+        top_speed: if is_slow { "4999" } else { "5000" },
+      })
+
+      machine.is_slow = is_slow
+    }
+    :set_retired(is_retired) => {
+      shop.dale.send(Server.machine_setup.set_retired(machine.id, is_retired))
+      machine.is_retired = is_retired
+    }
+    :delete => {
+      machine.is_deleted = not @ratings.any(it => it.machine_id == machine.id)
+      expect is_accepted(() => shop.delete_machine(machine.id)) == machine.is_deleted
+    }
+  }
+
+  @machine = machine
+}
+
 fn Model.compare(self, shop: Shop) {
+  expect shop.all_machines().size == if @machine?.is_deleted == false { 1 } else { 0 }
   listed = shop.bo.send(Server.grids.list()).grids
   expect listed.map(it => it.name.id).sorted() == @grids.map(it => it.id).sorted()
   for grid in @grids {
     board = shop.bo.send(Server.grids.one(grid.id))
     expect board.name.metal == grid.metal and board.is_retired == grid.is_retired
     expect board.speeds.size == if grid.is_narrow { 3 } else { 5 }
+    if @machine is some(machine) {
+      picked = shop.bo.send(Server.grids.one(grid.id, machine.id))
+      expect picked.rows == board.rows
+      expect picked.choice.is_gone() == (machine.is_retired or machine.is_deleted)
+    }
+
     unplaced = @counting_on(grid).filter(it => grid.is_narrow and it.speed == 5000)
     expect shop.bo.send(Server.ratings.without_square(grid.id)).map(it => it.id).sorted()
       == unplaced.map(it => it.id).sorted()
@@ -180,6 +258,18 @@ test "they agree after a rated grid is replaced" (inner: Verdict, outer: Verdict
     :replace(0),
   ]
   expect_agreement(opening + steps)
+}
+
+test "they agree while a machine changes between ratings" (
+  rounds: [(MachineStep, Verdict, Bool, Step); 5],
+) with scenarios {
+  set_time_limit(5m)
+  var steps: List<Step> = [:machine(:add)]
+  for (change, verdict, is_outer, other) in rounds {
+    steps += [:machine(change), :rate(:ann, 0, verdict, is_outer: is_outer), other]
+  }
+
+  expect_agreement(steps)
 }
 
 test "they agree on swapping back to an older grid" with scenarios {
