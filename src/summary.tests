@@ -1,6 +1,7 @@
 import calls { Seen }
 import test_tabs { css, wait }
 import server/scenarios
+import ./machine_setup { MachineSetup }
 import ./setup { Setup }
 import ./shop { end_mill, in_shop }
 import ./state { Metal, SetupNotes, Tool }
@@ -79,10 +80,18 @@ test "no name pushes the feed and the speed off the printed chart" with scenario
       _ = shop.ann.send(Server.ratings.add(Seen.of(board.name), square.setting, :clean, ""))
     }
 
-    tab = shop.bo.open_tab("/wall-chart")
+    fastest = MachineSetup {
+      name: "W".repeat(200),
+      lowest_speed: "1",
+      top_speed: "200000",
+      top_feed: "10000",
+    }
+
+    query = if each(false, true) { "?machine={shop.add_machine(fastest)}" } else { "" }
+    tab = shop.bo.open_tab("/wall-chart{query}")
     tab.set_printing(true)
     tab.resize(720, 960)  // Letter paper, less its margins
     expect tab.texts(css("tbody strong")) == ["9999.999 in/min", "193,000 RPM"]
-    expect tab.bounding_boxes(css("tbody td")).all(cell => cell.x + cell.width <= 720.0)
+    expect tab.bounding_boxes(css("h1, tbody td")).all(cell => cell.x + cell.width <= 720.0)
   })
 }

@@ -1,6 +1,6 @@
 #!/usr/bin/env python3
 """Starts the built server, rates every square of the largest grid from eight threads at once, and
-checks what it recommends, and what its replacement inherits."""
+checks what it recommends to the shop and to one machine, and what its replacement inherits."""
 import concurrent.futures
 import http.cookiejar
 import json
@@ -34,10 +34,10 @@ def wait_for_server():
     raise SystemExit("The server didn't start.")
 
 
-def rate(grid, square):
+def rate(grid, square, machine_id):
     # The two fastest feeds are rough, so the third fastest is the last clean one.
     verdict = "rough" if square["setting"]["feed"] >= 9_999 else "clean"
-    call("ratings/add", seen=grid, setting=square["setting"], verdict=verdict, note="語" * 300)
+    call("ratings/add", seen=grid, setting=square["setting"], verdict=verdict, note="語" * 300, machine_id=machine_id)
 
 
 def check_largest_grid():
@@ -50,14 +50,22 @@ def check_largest_grid():
         "feeds": "9,986 to 10,000 by 1",
     }
     grid_id = call("setup/add", setup=setup)
+    machine = {"name": "語" * 1_000, "lowest_speed": "1", "top_speed": "200000", "top_feed": "10000"}
+    machine_id = call("machine_setup/add", setup=machine)
     board = call("grids/one", id=grid_id)
     squares = [square for row in board["rows"] for square in row["squares"]]
     with concurrent.futures.ThreadPoolExecutor(8) as pool:
-        list(pool.map(lambda square: rate(board["name"], square), squares))
+        list(pool.map(lambda square: rate(board["name"], square, machine_id), squares))
 
     board = call("grids/one", id=grid_id)
     assert [square["standing_ratings"] for row in board["rows"] for square in row["squares"]] == [1] * 225
     assert board["recommended"] == {"speed": 187_000, "feed": 9_997}, board["recommended"]
+
+    narrower = machine | {"lowest_speed": "190,001", "top_feed": "9,995.999"}
+    call("machine_setup/update", id=machine_id, change={"was": machine, "now": narrower})
+    for advice in [call("grids/one", id=grid_id, machine_id=machine_id), *call("grids/list", machine_id=machine_id)["grids"]]:
+        assert advice["recommended"] == {"speed": 191_000, "feed": 9_995}, advice["recommended"]
+        assert not advice["is_not_yet_run"]
 
     saved = call("setup/saved", id=grid_id)["setup"]
     call("setup/update", id=grid_id, is_confirmed=True, change={"was": saved, "now": saved | {"notes": "話" * 1_000}})
