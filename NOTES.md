@@ -55,11 +55,11 @@ Machines:
 - Leads are listed by the fewest tries, then the fastest feed, then the lowest spindle speed. The first one's squares are marked “Try first”.
 - An untried square beside a damaging one can still be pointed out, with a warning.
 - People can change their own name, and their earlier ratings then show the new one. Names are compared as tools are, and someone who has left keeps theirs. A foreman can still invite two people under one name.
-- Machines' names are compared as tools are, and they're listed by name. Each of a machine's limits is one number, typed and limited like a grid's.
+- Machines' names are compared as tools are, and have no limit of their own on length. Machines are listed by name. Each of a machine's limits is one number, typed and limited like a grid's.
 - The picked machine is in the address, and belongs to one browser tab. Back and Forward keep the latest choice. An address that's opened without one is for the whole shop.
 - The picker, and the rating form's machine, show only while there's a machine to offer or the picked one is gone. In a shop with no machines, only foremen have the link to Machines, so that they can add the first.
 - A square that's out of reach keeps its “Room for error” mark, which is one of the shop's colors. While the picked machine is retired or deleted, no square has that mark.
 - A machine's limits are given as why there's no recommendation if a square out of reach has room for error, or if only edge squares are within reach, or none.
 - They're given as why there's no lead if they rule out a lead or a faster square with room, or every faster square off the edge. Adding faster feeds is only suggested for a machine that can feed faster than the grid's top row.
 - If the machine in a rating form is retired or deleted, the form keeps it, and the rating is refused until the machinist names another or none.
-- A grid that's too wide for the screen opens scrolled across to the square that its link names, or else to the recommendation, the first lead or a rated square. It scrolls again when another machine is picked, but not when a rating arrives.
+- A grid that's too wide for the screen opens scrolled across to the square that its link names, or else to the recommendation, the first lead or a rated square. It scrolls again when another machine is picked or the picked one is changed, but not when a rating arrives.

@@ -2,9 +2,12 @@
 
 A machine shop's record of which cutting settings work. A foreman sets up a grid of spindle speeds and feed rates for each tool and metal, and machinists rate the settings that they try as clean, rough or damaging. The app colors the grid, recommends the fastest feed whose square and four neighbors are all clean, and points out the untried squares that could justify going faster. There's also a logbook of every rating, and a wall chart of recommendations to print.
 
+A foreman also lists the shop's machines, each with its spindle speeds and its top feed. Anyone can pick one on the list of grids, a grid's screen or the wall chart, and is then only advised within its reach. A rating may name the machine that it ran on.
+
 A standing rough or damaging rating counts on every grid for its tool and metal, whether older or newer, retired or in use. A clean rating counts only on the grid where it was given. NOTES.md has the rest of the rules.
 
-The app has two limits that a shop should know:
+The app has three limits that a shop should know:
+- **A clean run on a rigid machine also counts for a light one.** A rating counts for every machine, whichever it names, and the app knows only a machine's speeds and feed. So it marks a recommendation “Not yet run on this machine” until that square has a standing clean rating that names the machine.
 - **A bad rating only colors its exact speed and feed.** If a grid lacks either, the app doesn't guess which squares the rating bears on. So a grid with feeds of 10, 15 and 30 can recommend 15 although 20 has done damage. The grid's screen lists such ratings, but its card and the wall chart don't.
 - **It can't tell a corrected typo from a new setup.** Before it saves any change to the notes of a grid with a standing clean rating, it asks the foreman. If they agree, the old ratings still count, and the recommendation stands beside the new notes. For a different setup, retire the grid and start a fresh one.
 
@@ -21,28 +24,33 @@ The server also starts with no settings, but people get in only by invitation, s
     stet accept           # records the saved types, after they change
 
 ## What's proved
-For any grid and any ratings, in what the server works out for the page (src/board.stet):
+For any grid, any ratings and any picked machine, in what the server works out for the page (src/board.stet). For the whole shop, every square is within reach.
 - Every square of the grid is there, once and in its place, under that grid's tool and metal.
-- Each square has its worst standing rating and the number of them, or is untried if it has none.
-- On a grid in use, a square is marked “Room for error” just if it isn't on an edge, and it and its four neighbors are clean.
-- A recommended square has that room. If any square does, one is recommended, and no other has a faster feed, or the same feed at a lower spindle speed.
-- The leads are just the squares off the edge that are faster than any recommended one, and that with their four neighbors include a clean square and nothing worse. Each asks for just the untried ones of those five, and there's always at least one. They're in order of fewest tries, fastest feed and lowest spindle speed.
-- If a lead's tries all run clean, the grid then recommends at least that lead's feed, which is a faster recommendation or a first one. That supposes that meanwhile nobody changes the grid, withdraws a rating or reports anything worse than clean.
-- A retired grid recommends nothing, marks no room and points nothing out.
+- Each square has its worst standing rating and the number of them, or is untried if it has none, whatever is picked.
+- On a grid in use, a square is marked “Room for error” just if it isn't on an edge, and it and its four neighbors are clean, whether or not they're within reach.
+- A recommended square has that room, and is within reach. If any square is both, one is recommended, and no other such square has a faster feed, or the same feed at a lower spindle speed.
+- The leads are just the squares off the edge that are faster than any recommended one, and that with their four neighbors include a clean square and nothing worse, so long as the square and its tries are within reach. The tries are just the untried ones of those five, and there's always at least one. They're in order of fewest tries, fastest feed and lowest spindle speed.
+- If a lead's tries all run clean, the grid then recommends at least that lead's feed, which is a faster recommendation or a first one. That supposes that meanwhile nobody changes the grid or the machine, withdraws a rating or reports anything worse than clean.
+- A machine's recommendation is marked as not yet run just if that square has no standing clean rating, on that grid, that names the machine.
+- The exception is a retired grid, or any grid while the picked machine is retired or deleted. It recommends nothing, marks no room and points nothing out.
 
 For any saved data, in the queries behind a grid's screen, the cards and the wall chart (src/grids.stet, src/warnings.stet, src/summary.stet):
 - They work from all of that grid's saved ratings, the standing rough and damaging ones of every other grid for its tool and metal, and no others.
 - No grid recommends a setting, or asks anyone to try it, while a rough or damaging rating of it stands on any grid for that tool and metal.
 - A recommended square and its four neighbors each ran clean on that very grid, and none has such a rating against it.
-- Every saved grid can be fetched, and is listed once, with the same colors, recommendation and first lead.
+- They use the picked machine's saved name and limits, and never recommend or point out a setting beyond those.
+- Every saved grid can be fetched, and is listed once, with the same colors, recommendation, mark and first lead.
 
 For rating and withdrawing (src/ratings.stet):
-- A rating is accepted just if it's for a square of a grid in use, and names that grid's tool and metal. It's saved as it was sent.
+- A rating is accepted just if it's for a square of a grid in use, names that grid's tool and metal, and names either no machine or one in use that can reach the square. It's saved as it was sent.
 - A withdrawal is accepted just if it comes from the rating's author, and the rating then no longer stands.
 - Neither touches any other rating.
 
 For editing a grid (src/setup.stet):
 - The notes of a grid with a standing clean rating change only if the request says that the foreman has agreed. That the page asks them first is only tested.
+
+For adding, changing, retiring and deleting a machine (src/machine_setup.stet):
+- None of them changes a rating or a grid.
 
 For every mutation, including any that's added later (src/state.stet). These are also checked at each change:
 - Only the person who gave a rating can withdraw it, and a rating is never otherwise edited or erased.
@@ -50,38 +58,43 @@ For every mutation, including any that's added later (src/state.stet). These are
 - Only a foreman or an admin sets up or changes a grid.
 - A rated grid isn't deleted or given another tool or metal, and it keeps each square that a standing rating counts on, wherever that rating was given.
 - No change gives a tool and a metal a second grid in use.
+- Only a foreman or an admin adds, changes or deletes a machine, and no change gives one another's name, even a retired one's.
+- A new rating only names a machine that's in use and can reach its setting. A machine that any rating names isn't deleted.
 
 Where the proofs stop:
 - They end at what the server returns, and say nothing of what the page draws or sends.
 - They cover calls that return, and don't rule out a panic.
 - They rely on Stet's store and its indexes working as they say, and on sign-in naming the right person.
-- Which spellings count as the same tool or metal is only tested. Damage doesn't carry over from “End mill” to “Endmill”.
+- Which spellings count as the same tool, metal or machine is only tested. Damage doesn't carry over from “End mill” to “Endmill”.
 - The rules for mutations are about changes, and not about rows that another version saved.
 
 ## What's checked as it runs, and not proved
 - Only a foreman or an admin sets someone else's name.
 - Nobody changes their own name to one that someone else has. A look-alike from another alphabet isn't caught.
 - The limits on a grid's size, its speeds and feeds, and the length of names and notes.
-- At a start, that the saved data has no two grids in use for one tool and metal.
+- That a machine's limits are in those ranges, and its lowest speed isn't above its top speed.
+- At a start, that the saved data has no two grids in use for one tool and metal, and no two machines with one name.
 
 ## What's only tested
-- That a foreman's valid change to a grid is accepted, including putting one back in use, and is saved as it was sent. src/model.tests compares the server with two plain lists.
+- That a foreman's valid change to a grid or a machine is accepted, including putting one back in use, and is saved as it was sent. src/model.tests compares the server with two plain lists.
+- That the choice of machine lasts and goes with a link, which squares are drawn as out of reach, and when the screen gives a machine's limits as the reason for no recommendation or no lead.
+- How a wide grid opens and scrolls on a phone, which is tested in Chromium alone.
 - That no lead or try is listed twice, and the order of the cards.
 - Reading typed speeds and feeds, a square's list of ratings, the list of those that have no square, the logbook, and everything that the page draws.
 - That every query and mutation refuses a visitor, apart from those for joining, signing in and choosing a password.
-- That only foremen and admins see email addresses. No table is private, since the whole shop shares the grids and the ratings.
+- That only foremen and admins see email addresses. No table is private, since the whole shop shares the grids, the machines and the ratings.
 - Who may invite and disable people, and give out roles.
 - Calls that cross, lost replies, screens that are out of date, and a power cut.
 
-The list of grids and the logbook read every rating each time. With 200 grids and 50,000 ratings, each took 40 ms or less when measured by hand. The list also reads a bad rating again for each other grid of its tool and metal. With two ratings in five bad, it took 45 ms with four grids to each tool and metal, and 2 s with all 200 for the same one.
+The list of grids and the logbook read every rating each time. With 200 grids and 50,000 ratings, each took 40 ms or less when measured by hand, with or without a machine picked. The list also reads a bad rating again for each other grid of its tool and metal. With two ratings in five bad, it took 45 ms with four grids to each tool and metal, and 2 s with all 200 for the same one.
 
 ## Reading the code
 - src/state.stet has the saved data and names its rules, which are spelled out in src/conditions.stet. src/warnings.stet finds the rough and damaging ratings that count on a grid from others.
 - src/chart.stet, src/room.stet and src/leads.stet turn ratings into colors, a recommendation and squares to try. src/promises.stet words the brief's rules for the proofs, and src/proofs/ has their lemmas.
-- src/grids.stet, src/ratings.stet, src/setup.stet and src/logbook.stet are what the page calls.
-- site/ is the page, which starts in site/src/app.stet, and share/ is used by both sides.
+- src/grids.stet, src/ratings.stet, src/setup.stet, src/machines.stet, src/machine_setup.stet and src/logbook.stet are what the page calls.
+- site/ is the page, which starts in site/src/app.stet, and share/ is used by both sides. share/reach.stet says what a machine can run, and site/src/picking.stet keeps the picked one in the address.
 
-The logbook and the wall chart use Stet's data table. The colored grid and its preview don't, since that part and its `grid` are for records with fixed columns, and these are plots with two axes. Speeds and feeds are typed as text and not in a MultiSelect, so that “10 to 40 by 5” works. Tools and metals use the browser's own suggestions and not a combobox, since any name is allowed. People is the starter's list.
+The logbook, the wall chart and the list of machines use Stet's data table. The colored grid and its preview don't, since that part and its `grid` are for records with fixed columns, and these are plots with two axes. Speeds and feeds are typed as text and not in a MultiSelect, so that “10 to 40 by 5” works. Tools and metals use the browser's own suggestions and not a combobox, since any name is allowed. A machine is picked in a plain select, and not a combobox or a menu, since a shop has few and their names need no markup. People is the starter's list.
 
 ## Putting it online
 Stet's pages are experimental, and `stet doc KNOWN.pages` lists their known bugs.
@@ -92,6 +105,8 @@ For a hosting service, run `stet release --verify --target x86_64-linux-gnu` and
 - DATA is the folder that it saves in, which has to be on a disk that lasts. After the first start, set DATA_THERE=1, so that it won't start empty if that disk is missing. Back it up with `out/backup --from FOLDER --to NEW_FOLDER`, and never with cp.
 - ADMIN_EMAIL and ADMIN_PASSWORD add an admin. Use an address that's yours, since its mail can reset the password. If no admin can sign in, a new address adds another.
 - SMTP is the mail relay's HOST:PORT, and SMTP_LOGIN is user:password@HOST if it needs a login. MAIL_FROM is the sender's address, and SITE_URL is where a mail's links lead.
+
+Upgrading from a version without machines changes no saved data, and the ratings so far name no machine. Once a machine has been added, that version refuses to start on the data, so take a backup first if you may go back.
 
 Earlier versions counted a rating only on its own grid. Upgrading from one changes no saved data, but a grid may lose its recommendation to an older grid's bad rating, so print the wall chart again.
 
