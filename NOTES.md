@@ -1,7 +1,7 @@
 # Notes
 
 ## Open questions
-None.
+- May a trimmed grid put a rough or damaging square out of sight? Trimming leaves out all that's beyond a machine's limits, but picking a machine must never hide such a rating. For now the grid is trimmed, and those squares are listed under it.
 
 ## Rules that always hold
 Who may do what:
@@ -39,6 +39,8 @@ Machines:
 - A machine's recommendation is marked “Not yet run on this machine” unless that square has a standing clean rating, on that grid, that names the machine.
 - Picking, changing, retiring or deleting a machine never changes a rating, hides a rough or damaging one, or excuses a recommended square from having four clean neighbors. Those neighbors may be out of reach.
 - While the picked machine is retired or deleted, the screens say so and give no advice.
+- A grid's screen draws every square within the picked machine's reach, under its own speed and feed.
+- The recommendation and the leads are the same, whether the grid is trimmed or whole.
 
 ## Other rules that you'd notice
 - Speeds are in RPM, and feeds in inches per minute.
@@ -55,11 +57,15 @@ Machines:
 - Leads are listed by the fewest tries, then the fastest feed, then the lowest spindle speed. The first one's squares are marked “Try first”.
 - An untried square beside a damaging one can still be pointed out, with a warning.
 - People can change their own name, and their earlier ratings then show the new one. Names are compared as tools are, and someone who has left keeps theirs. A foreman can still invite two people under one name.
-- Machines' names are compared as tools are, and have no limit of their own on length. Machines are listed by name. Each of a machine's limits is one number, typed and limited like a grid's.
+- Machines' names are compared as tools are, and have up to 80 characters. A longer one that's already saved stays until the machine is renamed, and its limits can still be changed. Machines are listed by name. Each of a machine's limits is one number, typed and limited like a grid's.
 - The picked machine is in the address, and belongs to one browser tab. Back and Forward keep the latest choice. An address that's opened without one is for the whole shop.
 - The picker, and the rating form's machine, show only while there's a machine to offer or the picked one is gone. In a shop with no machines, only foremen have the link to Machines, so that they can add the first.
+- With a machine picked, a grid's screen opens trimmed, even for a retired grid: it leaves out each speed and feed beyond the machine's limits, and a line says how many. If that leaves no square, the screen says so. The arrow keys stop at the last square that's drawn.
+- “Show whole grid” lasts until “Trim to this machine”, another choice of machine, a reload or leaving the screen. It outlasts a change to the limits or to the grid. If nothing is out of reach, there's no line and no button.
+- The whole grid is also shown while the selected square is out of reach, and “Trim to this machine” then closes that square. Closing it, or selecting one within reach, trims the grid again unless “Show whole grid” was pressed.
+- The rough and damaging squares that trimming leaves out are listed under the grid, from the worst and then the slowest feed. Each opens its square.
 - A square that's out of reach keeps its “Room for error” mark, which is one of the shop's colors. While the picked machine is retired or deleted, no square has that mark.
 - A machine's limits are given as why there's no recommendation if a square out of reach has room for error, or if only edge squares are within reach, or none.
 - They're given as why there's no lead if they rule out a lead or a faster square with room, or every faster square off the edge. Adding faster feeds is only suggested for a machine that can feed faster than the grid's top row.
 - If the machine in a rating form is retired or deleted, the form keeps it, and the rating is refused until the machinist names another or none.
-- A grid that's too wide for the screen opens scrolled across to the square that its link names, or else to the recommendation, the first lead or a rated square. It scrolls again when another machine is picked or the picked one is changed, but not when a rating arrives.
+- A grid that's too wide for the screen opens scrolled across to the square that its link names, or else to the recommendation, the first lead or a rated square. It scrolls again when another machine is picked, the picked one is changed, or the grid is trimmed or shown whole, but not when a rating arrives.
