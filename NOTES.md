@@ -1,7 +1,7 @@
 # Notes
 
 ## Open questions
-- May a trimmed grid put a rough or damaging square out of sight? Trimming leaves out all that's beyond a machine's limits, but picking a machine must never hide such a rating. For now the grid is trimmed, and those squares are listed under it.
+- May a trimmed grid put a rough or damaging square out of sight? Trimming leaves out all that's beyond a machine's limits, but picking a machine must never hide such a rating. For now the grid is trimmed, and those squares are listed on its screen.
 
 ## Rules that always hold
 Who may do what:
@@ -63,7 +63,7 @@ Machines:
 - With a machine picked, a grid's screen opens trimmed, even for a retired grid: it leaves out each speed and feed beyond the machine's limits, and a line says how many. If that leaves no square, the screen says so. The arrow keys stop at the last square that's drawn.
 - “Show whole grid” lasts until “Trim to this machine”, another choice of machine, a reload or leaving the screen. It outlasts a change to the limits or to the grid. If nothing is out of reach, there's no line and no button.
 - The whole grid is also shown while the selected square is out of reach, and “Trim to this machine” then closes that square. Closing it, or selecting one within reach, trims the grid again unless “Show whole grid” was pressed.
-- The rough and damaging squares that trimming leaves out are listed under the grid, from the worst and then the slowest feed. Each opens its square.
+- The rough and damaging squares that trimming leaves out are listed on the grid's screen, from the worst, then the slowest feed and the lowest speed. Each opens its square.
 - A square that's out of reach keeps its “Room for error” mark, which is one of the shop's colors. While the picked machine is retired or deleted, no square has that mark.
 - A machine's limits are given as why there's no recommendation if a square out of reach has room for error, or if only edge squares are within reach, or none.
 - They're given as why there's no lead if they rule out a lead or a faster square with room, or every faster square off the edge. Adding faster feeds is only suggested for a machine that can feed faster than the grid's top row.

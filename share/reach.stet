@@ -5,8 +5,11 @@ pub data Limits { lowest_speed: Speed, top_speed: Speed, top_feed: Feed }
   where lowest_speed <= top_speed
 
 pub fn Limits.reaches(self, setting: Setting) -> Bool {
-  @lowest_speed <= setting.speed <= @top_speed and setting.feed <= @top_feed
+  @allows_speed(setting.speed) and @allows_feed(setting.feed)
 }
+
+pub fn Limits.allows_speed(self, speed: Speed) -> Bool { @lowest_speed <= speed <= @top_speed }
+pub fn Limits.allows_feed(self, feed: Feed) -> Bool { feed <= @top_feed }
 
 pub data ShownMachine { key id: Text, name: Text, limits: Limits, is_retired: Bool }
 

@@ -26,8 +26,8 @@ fn open_on_phone(shop: Shop, query: Str = "") -> BrowserTab {
 // The square and its two labels are on the screen and in line, and nothing covers them.
 fn is_in_view(tab: BrowserTab, speed: Int, feed: Int) -> Bool {
   square = tab.bounding_box(css("#square-{speed}-{feed * 1000}"))
-  feed_label = tab.bounding_boxes(css(".matrix tbody th"))[15 - feed / 5]
-  speed_label = tab.bounding_boxes(css(".matrix tfoot th"))[speed / 1000 - 1]
+  feed_label = tab.bounding_box(css(".matrix tbody th", text: "{feed}"))
+  speed_label = tab.bounding_box(css(".matrix tfoot th", text: speed.with_commas()))
   0.0 <= feed_label.x
     and feed_label.x + feed_label.width <= square.x
     and square.x + square.width <= 390.0
@@ -42,9 +42,14 @@ test "a wide grid opens at its recommendation, with both labels in view" with sc
   set_time_limit(120s)
   in_shop_with(largest, shop => {
     rate_five_clean(shop, 12_000, 60)
-    query = if each(false, true) { "?machine={shop.add_machine(router)}" } else { "" }
+    (query, slowest) = if each(false, true) {
+      ("?machine={shop.add_machine(router)}", 4000)
+    } else {
+      ("", 1000)
+    }
+
     tab = open_on_phone(shop, query)
-    expect is_in_view(tab, 12_000, 60) and not is_in_view(tab, 1000, 60)
+    expect is_in_view(tab, 12_000, 60) and not is_in_view(tab, slowest, 60)
     expect tab.bounding_box(css(".more-columns")).height > 10.0
     expect not tab.overflows_horizontally(css("html"))
     tab.reload()

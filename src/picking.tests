@@ -82,6 +82,7 @@ test "the latest choice outlasts Back, Forward and an edit of the grid" with sce
     expect advice_on(tab) == [shops_best, mark]
     tab.click("Edit grid")
     tab.click("Save grid")
+    tab.click("Show whole grid")
     tab.click("10 in/min at 1,000 RPM: untried, out of reach")
     tab.reload()
     expect advice_on(tab) == [shops_best, mark] and tab.count(css(".panel")) == 1
@@ -172,6 +173,7 @@ test "a square out of reach is marked, and keeps its color and its ratings"
     whole_shop = picture_on(tab)
     expect tab.count(css(".out-of-reach")) == 0
     tab.type("Advice for", "Knee mill")
+    tab.click("Show whole grid")
     expect picture_on(tab) == whole_shop and tab.texts(css(".matrix .count")) == ["2"]
     expect tab.count(css(".square.out-of-reach")) == 13
     tab.click("30 in/min at 4,000 RPM: rough, out of reach")
@@ -241,6 +243,7 @@ test "the top bar still fits on a tablet, and the rating form on a phone"
     expect not tab.bounding_box("People").overlaps(tab.bounding_box("Your account"))
 
     tab.resize(390, 800)
+    tab.click("Show whole grid")
     tab.click("40 in/min at 4,000 RPM: clean, with room for error, out of reach")
     wait(1s)
     save = tab.bounding_box("Save rating")

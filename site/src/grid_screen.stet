@@ -15,6 +15,8 @@ import ./rating_list { RatingList }
 import ./recommendation { Recommendation }
 import ./square_panel { SquarePanel }
 import ./squares { square_at, square_id }
+import ./trim_views { TrimBar, TroubleLeftOut, trim_button_id }
+import ./trimming { trim, trouble_left_out }
 import ./words { grid_title }
 import ../../src/setup
 
@@ -31,11 +33,35 @@ view GridScreen(
   live is_foreman = await Server.account.is_foreman()
   live picked = find_square(@board, @speed, @feed)
 
+  var wants_whole = false
+  live in_reach = trim(@board)
+  live speeds_beyond = @board.speeds.size - @in_reach.speeds.size
+  live feeds_beyond = @board.rows.size - @in_reach.rows.size
+  live can_trim = @speeds_beyond > 0 or @feeds_beyond > 0
+  live is_picked_beyond = @picked is some(square) and @board.choice.rules_out(square.setting)
+  live is_trimmed = @can_trim and not @wants_whole and not @is_picked_beyond
+
+  // Only the plot gets this. The rest needs the whole board, since a neighbor may be out of reach.
+  live drawn = if @is_trimmed { @in_reach } else { @board }
+  live has_squares = not @drawn.speeds.is_empty() and not @drawn.rows.is_empty()
+  live trouble: List<Square> = if @is_trimmed { trouble_left_out(@board) } else { [] }
+
+  task trim_for_each_machine {
+    restart on machine
+    @wants_whole = false
+  }
+
+  fn toggle_trim() {
+    @wants_whole = @is_trimmed
+    if @is_picked_beyond { (@speed, @feed) = (none, none) }
+  }
+
   fn pick(setting: Setting) { (@speed, @feed) = (setting.speed, setting.feed) }
 
   fn close_panel(setting: Setting) {
     (@speed, @feed) = (none, none)
-    Window.focus(square_id(setting))
+    is_left_out = @is_trimmed and @board.choice.rules_out(setting)
+    Window.focus(if is_left_out { trim_button_id } else { square_id(setting) })
   }
 
   <title>{grid_title(@board.name)}</title>
@@ -56,7 +82,25 @@ view GridScreen(
     <div class="workbench">
       <Recommendation board={@board}/>
       <div class="plot">
-        <Matrix board={@board} selected={@picked?.setting} on.select={pick(value)}/>
+        if @can_trim {
+          <TrimBar
+            speeds={@speeds_beyond}
+            feeds={@feeds_beyond}
+            trouble={@trouble.size}
+            is_trimmed={@is_trimmed}
+            on.toggle={toggle_trim()}
+          />
+        }
+        if @has_squares {
+          <Matrix
+            board={@drawn}
+            is_trimmed={@is_trimmed}
+            selected={@picked?.setting}
+            on.select={pick(value)}
+          />
+        } else {
+          <p class="empty">"No square is within this machine's reach."</p>
+        }
       </div>
       <div class="details">
         if @picked is some(square) {
@@ -68,14 +112,15 @@ view GridScreen(
             machine_id={machine}
             on.close={close_panel(square.setting)}
           />
-        } else if @board.is_retired {
+        } else if @has_squares and @board.is_retired {
           <p class="muted">"Pick a square to see who rated it."</p>
-        } else {
+        } else if @has_squares {
           <p class="muted">"Pick a square to rate it, or to see who has."</p>
         }
         if not @board.is_retired and not @board.choice.is_gone() {
           <LeadList board={@board} on.select={pick(value)}/>
         }
+        <TroubleLeftOut squares={@trouble} on.select={pick(value)}/>
         if not @without_square.is_empty() {
           <section class="off-grid">
             <h2><Icon name={icons.triangle_alert}/>"Trouble at other settings"</h2>

@@ -13,7 +13,8 @@ const columns_that_fit = 5
 // Showing this many to its left puts a square near the middle of a phone.
 const columns_before = 3
 
-pub view Matrix(board: Board, selected: Setting?, on.select: Setting) {
+// The board has at least one square.
+pub view Matrix(board: Board, is_trimmed: Bool, selected: Setting?, on.select: Setting) {
   // Tab stops at just one square, and the arrow keys move among them.
   live tab_stop = selected else board.recommended else board.rows[0].squares[0].setting
 
@@ -22,7 +23,7 @@ pub view Matrix(board: Board, selected: Setting?, on.select: Setting) {
   // A new rating doesn't restart this, since the squares would move under someone's finger.
   task scroll_across {
     run while board.speeds.size > columns_that_fit
-    restart on board.choice
+    restart on board.choice, is_trimmed
 
     setting = selected else first_of_interest(board) else return
     column = board.speeds.count(speed => speed < setting.speed)
@@ -79,7 +80,7 @@ pub view Matrix(board: Board, selected: Setting?, on.select: Setting) {
       </tfoot>
     </table>
     <p class="axis-title speeds">"Spindle speed (RPM) →"</p>
-    <Legend has_machine={board.choice is :machine(_)}/>
+    <Legend has_hatching={board.choice is :machine(_) and not is_trimmed}/>
   </figure>
 }
 
@@ -131,7 +132,7 @@ fn describe(board: Board, square: Square) -> Text {
   "{setting_text(square.setting)}: {square.verdict?.name else "untried"}{remark}{reach}"
 }
 
-view Legend(has_machine: Bool) {
+view Legend(has_hatching: Bool) {
   <figcaption>
     <span><span class="swatch is-recommended"><Icon name={icons.star}/></span>"Recommended"</span>
     <span>
@@ -147,7 +148,7 @@ view Legend(has_machine: Bool) {
       <span class="swatch is-lead"><Icon name={icons.flask_conical}/></span>"Worth trying"
     </span>
     <span><span class="swatch is-untried"></span>"Untried"</span>
-    if has_machine {
+    if has_hatching {
       <span><span class="swatch is-untried out-of-reach"></span>"Out of reach"</span>
     }
     <p>"Each square shows its worst standing rating. A number says how many it has."</p>
