@@ -100,3 +100,38 @@ test "a grid that fits doesn't say that it scrolls" with scenarios, test_tabs {
     expect not tab.overflows_horizontally(css(".matrix tbody"))
   })
 }
+
+test "a grid that's trimmed to fit has its top row in view, and doesn't scroll"
+    with scenarios, test_tabs {
+  set_time_limit(120s)
+  in_shop_with(largest, shop => {
+    rate_five_clean(shop, 2000, 20)
+    tab = open_on_phone(shop, "?machine={shop.add_machine(knee_mill)}")
+    expect tab.count(css(".matrix tfoot th")) == 3 and tab.count(css(".matrix tbody tr")) == 8
+    expect [1000, 2000, 3000].all(speed => is_in_view(tab, speed, 40))
+    expect tab.is_visible("12 speeds and 7 feeds are left out.")
+    expect not tab.overflows_horizontally(css("html"))
+    expect not tab.overflows_horizontally(css(".matrix tbody"))
+    expect tab.bounding_boxes(css(".more-columns")).all(box => box.height == 0.0)
+
+    tab.click("Show whole grid")
+    expect tab.bounding_box(css(".more-columns")).height > 10.0
+    expect not tab.overflows_horizontally(css("html"))
+  })
+}
+
+test "showing the whole grid, or trimming it, scrolls to the recommendation"
+    with scenarios, test_tabs {
+  set_time_limit(120s)
+  in_shop_with(largest, shop => {
+    rate_five_clean(shop, 10_000, 65)
+    fast_spindle = MachineSetup { ..router, lowest_speed: each("4,000", "9,000") }
+    tab = open_on_phone(shop, "?machine={shop.add_machine(fast_spindle)}")
+    for button in ["Show whole grid", "Trim to this machine"] {
+      tab.scroll_by(css(".square.is-recommended"), -1000.0, 0.0)
+      tab.click(button)
+      wait(1s)
+      expect is_in_view(tab, 10_000, 65)
+    }
+  })
+}

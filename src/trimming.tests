@@ -1,8 +1,10 @@
 // A grid's screen, trimmed to the picked machine.
+import calls { Edit }
 import test_tabs { BrowserTab, css, wait }
 import server/scenarios
 import ./machine_setup { MachineSetup }
-import ./shop { Shop, in_shop_with_machines, knee_mill, picture_on }
+import ./setup { Setup }
+import ./shop { Shop, in_shop_with_machines, knee_mill, picture_on, vmc }
 
 const mills_advice: List<Text> = [
   "20 in/min at 2,000 RPM",
@@ -141,5 +143,87 @@ test "trimming hides no rough or damaging rating" with scenarios, test_tabs {
     expect picture_on(tab) == ["r..cd", "..ccc", ".c.r.", "ccc..", "rc..."]
     expect tab.texts(css(".history .note")) == ["Snapped"]
     expect tab.count(css(".left-out, .trouble-count")) == 0
+  })
+}
+
+test "Tab reaches a trimmed grid, and the arrow keys stop at its last square"
+    with scenarios, test_tabs {
+  in_shop_with_machines((shop, ids) => {
+    tab = open_for(shop, ids.knee_mill)
+    tab.press_in(css("#square-2000-20000"), "right")
+    expect tab.is_focused("20 in/min at 3,000 RPM: clean")
+    tab.press("right")
+    expect tab.is_focused("20 in/min at 3,000 RPM: clean")
+    for _ in 0..3 { tab.press("up") }
+    expect tab.is_focused("40 in/min at 3,000 RPM: clean")
+
+    // With no recommendation, Tab stops at the first square that's drawn.
+    _ = shop.rate(shop.bo, 4000, 40, :rough)
+    tab.type("Advice for", "Router")
+    tab.press_in("Show whole grid", "tab")
+    expect tab.is_focused("50 in/min at 4,000 RPM: clean")
+    tab.press("left")
+    expect tab.is_focused("50 in/min at 4,000 RPM: clean")
+  })
+}
+
+test "a trimmed screen follows a change to the machine" with scenarios, test_tabs {
+  in_shop_with_machines((shop, ids) => {
+    tab = open_for(shop, ids.knee_mill)
+    shop.change_machine(ids.knee_mill, MachineSetup { ..knee_mill, top_speed: "4,000" })
+    wait(3s)
+    expect squares_on(tab) == (16, 0) and bar_on(tab)[0] == "1 speed and 1 feed are left out."
+    expect advice_on(tab) == ["40 in/min at 4,000 RPM"]
+
+    (too_slow, line) = each(
+      (MachineSetup { ..knee_mill, top_speed: "900" }, "5 speeds and 1 feed are left out."),
+      (MachineSetup { ..knee_mill, top_feed: "9.999" }, "2 speeds and 5 feeds are left out."),
+      (
+        MachineSetup { ..vmc, name: "Knee mill", lowest_speed: "2,001", top_speed: "2,999" },
+        "5 speeds are left out.",
+      ),
+    )
+    shop.change_machine(ids.knee_mill, too_slow)
+    wait(3s)
+    expect tab.count(css(".matrix")) == 0 and bar_on(tab) == [line, "Show whole grid"]
+    expect tab.is_visible("No square is within this machine's reach.")
+    tab.click("Show whole grid")
+    expect squares_on(tab) == (25, 25)
+
+    tab.click("Trim to this machine")
+    shop.retire_machine(ids.knee_mill)
+    wait(3s)
+    expect squares_on(tab) == (25, 0) and bar_on(tab).is_empty() and advice_on(tab).is_empty()
+  })
+}
+
+test "a trimmed screen follows a change to the grid, and its retirement" with scenarios, test_tabs {
+  in_shop_with_machines((shop, ids) => {
+    tab = open_for(shop, ids.vmc)
+    saved = shop.dale.send(Server.setup.saved(shop.grid_id)).setup
+    faster = Setup { ..saved, feeds: "10, 20, 30, 40, 50, 400, 400.001" }
+    _ = shop.dale.send(Server.setup.update(shop.grid_id, false, Edit.of(saved, faster)))
+    wait(3s)
+    expect labels_on(tab) == ("1,000 2,000 3,000 4,000 5,000", "400 50 40 30 20 10")
+    expect bar_on(tab) == ["1 feed is left out.", "Show whole grid"]
+
+    // Damage on the grid's replacement still counts here.
+    fresh = shop.replace_grid(faster)
+    _ = fresh.rate(shop.bo, 1000, 400.001, :damaging)
+    wait(3s)
+    expect tab.is_visible("Retired") and squares_on(tab) == (30, 0)
+    expect tab.texts(css(".left-out li > *")) == ["400.001 in/min at 1,000 RPM", "Damaging"]
+  })
+}
+
+test "a machine whose advice comes late still opens trimmed" with scenarios, test_tabs {
+  in_shop_with_machines((shop, ids) => {
+    tab = open_for(shop, ids.knee_mill)
+    tab.set_network(:late_request(5s), only: "grids/one")
+    tab.type("Advice for", "Router")
+    tab.click("Show whole grid")
+    expect squares_on(tab) == (25, 13)
+    wait(20s)
+    expect squares_on(tab) == (10, 0)
   })
 }
