@@ -10,6 +10,8 @@ import ./access
 import ./machines
 import ./state { Machine, MachineName, State }
 
+const max_name_length = 80
+
 // A machine as the foreman's form has it, with the limits as they were typed.
 pub data MachineSetup { name: MachineName, lowest_speed: Text, top_speed: Text, top_feed: Text }
 
@@ -18,6 +20,7 @@ export mutation add(_: Staff, edit db: State, edit tx: Tx, setup: MachineSetup) 
   claim identical(db, State { ..old db, machines: db.machines })
 
   (id, machine) = (tx.new_id(), machine_from(setup))
+  check_name_length(machine.name)
   check_no_namesake(db, id, machine)
   db.machines.insert(id, machine)
   id
@@ -44,8 +47,7 @@ export mutation update(
   claim identical(db, State { ..old db, machines: db.machines })
 
   previous = access.machine(db, id)
-  typed = machine_from(change.over(setup_of(previous)))
-  machine = Machine { ..typed, is_retired: previous.is_retired }
+  machine = edited(previous, change.over(setup_of(previous)))
   check_no_namesake(db, id, machine)
   db.machines.put(id, machine)
   setup_of(machine)
@@ -100,6 +102,19 @@ fn machine_from(setup: MachineSetup) -> Machine {
   }
 
   Machine { name, limits: Limits { lowest_speed, top_speed, top_feed } }
+}
+
+fn edited(previous: Machine, setup: MachineSetup) -> Machine {
+  typed = machine_from(setup)
+  if typed.name != previous.name { check_name_length(typed.name) }
+  Machine { ..typed, is_retired: previous.is_retired }
+}
+
+// This isn't part of MachineName, since earlier versions saved longer names, which keep working.
+fn check_name_length(name: Str) {
+  if name.char_count() > max_name_length {
+    fail calls.invalid("Name the machine, in up to {max_name_length} characters.", field: "name")
+  }
 }
 
 // A retired machine keeps its name, since old ratings still show it.

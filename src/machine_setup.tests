@@ -34,6 +34,31 @@ test "no two machines share a name, even if one is retired" with scenarios {
   })
 }
 
+test "a machine's name has up to 80 characters" with scenarios {
+  in_shop(shop => {
+    letter = each("W", "語")
+    id = shop.add_machine(router)
+    _ = shop.add_machine(MachineSetup { ..vmc, name: letter.repeat(80) })
+    before = shop.all_machines()
+    too_long = MachineSetup { ..router, name: letter.repeat(81) }
+    why = "Name the machine, in up to 80 characters."
+    expect shop.add_machine(too_long) fails e and e.message == why
+    expect shop.change_machine(id, too_long) fails e and e.message == why
+    expect before.size == 2 and shop.all_machines() == before
+  })
+}
+
+test "a machine that was saved with a longer name keeps it when its limits change" {
+  earlier = machine_from(MachineSetup { ..knee_mill, name: "W".repeat(200) })
+  setup = setup_of(earlier)
+  slower = edited(earlier, MachineSetup { ..setup, top_feed: "30" })
+  expect slower.name == "W".repeat(200) and slower.limits.top_feed == 30
+
+  expect edited(earlier, MachineSetup { ..setup, name: "W".repeat(81) }) fails e
+    and e.message.contains("80 characters")
+  expect edited(earlier, knee_mill).name == "Knee mill"
+}
+
 test "limits are refused as a grid's numbers are, or if they're upside down" with scenarios {
   in_shop(shop => {
     for (lowest_speed, top_speed, top_feed, why) in [
@@ -102,6 +127,9 @@ test "a foreman adds a machine, and a machinist can then look it up" with scenar
 test "a foreman changes, retires, puts back and deletes a machine" with scenarios, test_tabs {
   in_shop(shop => {
     tab = shop.dale.open_tab("/machines/{shop.add_machine(knee_mill)}/edit")
+    tab.type("Name", "W".repeat(81))
+    tab.click("Save machine")
+    expect tab.texts(css(".field-error")) == ["Name the machine, in up to 80 characters."]
     tab.type("Name", "Mill 2")
     tab.type("Top feed (in/min)", "29.999")
     tab.click("Save machine")

@@ -81,7 +81,7 @@ test "no name pushes the feed and the speed off the printed chart" with scenario
     }
 
     fastest = MachineSetup {
-      name: "W".repeat(200),
+      name: "W".repeat(80),
       lowest_speed: "1",
       top_speed: "200000",
       top_feed: "10000",

@@ -50,7 +50,7 @@ def check_largest_grid():
         "feeds": "9,986 to 10,000 by 1",
     }
     grid_id = call("setup/add", setup=setup)
-    machine = {"name": "語" * 1_000, "lowest_speed": "1", "top_speed": "200000", "top_feed": "10000"}
+    machine = {"name": "語" * 80, "lowest_speed": "1", "top_speed": "200000", "top_feed": "10000"}
     machine_id = call("machine_setup/add", setup=machine)
     board = call("grids/one", id=grid_id)
     squares = [square for row in board["rows"] for square in row["squares"]]
