@@ -1,9 +1,9 @@
 import calls { Seen }
-import test_tabs { css, wait }
+import test_tabs { BrowserTab, css, wait }
 import server/scenarios
 import ./machine_setup { MachineSetup }
 import ./setup { Setup }
-import ./shop { end_mill, in_shop }
+import ./shop { end_mill, in_shop, in_shop_with_machines }
 import ./state { Metal, SetupNotes, Tool }
 import ./grids
 import ./ratings
@@ -67,6 +67,27 @@ test "the wall chart has each recommendation, and drops one that's lost" with sc
   })
 }
 
+fn are_figures_level(tab: BrowserTab) -> Bool {
+  tab.bounding_boxes(css("tbody strong")) is [feed, speed] and (feed.y - speed.y).abs() < 0.5
+}
+
+test "a feed that's not yet run is level with its speed, on any screen and in print"
+    with scenarios, test_tabs {
+  set_time_limit(120s)
+  in_shop_with_machines((shop, ids) => {
+    tab = shop.ann.open_tab("/wall-chart?machine={ids.knee_mill}")
+    for (width, is_printing) in [
+      (1280, false), (768, false), (390, false), (320, false), (720, true),
+    ] {
+      tab.resize(width, 800)
+      tab.set_printing(is_printing)
+      expect tab.texts(css("tbody strong, tbody .not-yet-run"))
+        == ["20 in/min", "Not yet run on this machine", "2,000 RPM"]
+      expect are_figures_level(tab) and not tab.overflows_horizontally(css("html"))
+    }
+  })
+}
+
 test "no name pushes the feed and the speed off the printed chart" with scenarios, test_tabs {
   pasted = "1/2 in 4-flute carbide end mill, TiAlN coated, 0.030 in corner radius"
   (tool, metal, notes) = each(
@@ -93,5 +114,6 @@ test "no name pushes the feed and the speed off the printed chart" with scenario
     tab.resize(720, 960)  // Letter paper, less its margins
     expect tab.texts(css("tbody strong")) == ["9999.999 in/min", "193,000 RPM"]
     expect tab.bounding_boxes(css("h1, tbody td")).all(cell => cell.x + cell.width <= 720.0)
+    expect are_figures_level(tab)
   })
 }

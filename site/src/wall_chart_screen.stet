@@ -40,9 +40,9 @@ fn line_for(grid: Summary) -> Line? {
 fn columns() -> List<Column> {
   [
     data_table.column("metal", "Metal"),
-    data_table.column("tool", "Tool"),
-    data_table.column("feed", "Feed rate", width: 150, numeric: true),
-    data_table.column("speed", "Spindle speed", width: 150, numeric: true),
+    data_table.column("tool", "Tool", cell_class: "card-top"),
+    data_table.column("feed", "Feed rate", width: 150, numeric: true, cell_class: "card-top"),
+    data_table.column("speed", "Spindle speed", width: 150, numeric: true, cell_class: "card-top"),
     data_table.column("notes", "Setup", sortable: false),
   ]
 }
