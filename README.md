@@ -2,7 +2,7 @@
 
 A machine shop's record of which cutting settings work. A foreman sets up a grid of spindle speeds and feed rates for each tool and metal, and machinists rate the settings that they try as clean, rough or damaging. The app colors the grid, recommends the fastest feed whose square and four neighbors are all clean, and points out the untried squares that could justify going faster. There's also a logbook of every rating, and a wall chart of recommendations to print.
 
-A foreman also lists the shop's machines, each with its spindle speeds and its top feed. Anyone can pick one on the list of grids, a grid's screen or the wall chart, and is then only advised within its reach. A rating may name the machine that it ran on.
+A foreman also lists the shop's machines, each with its spindle speeds and its top feed. Anyone can pick one on the list of grids, a grid's screen or the wall chart, and is then only advised within its reach. A grid's screen is then trimmed to the part that the machine can run, and lists any rough or damaging squares that this leaves out. “Show whole grid” brings the rest back. A rating may name the machine that it ran on.
 
 A standing rough or damaging rating counts on every grid for its tool and metal, whether older or newer, retired or in use. A clean rating counts only on the grid where it was given. NOTES.md has the rest of the rules.
 
@@ -41,6 +41,12 @@ For any saved data, in the queries behind a grid's screen, the cards and the wal
 - They use the picked machine's saved name and limits, and never recommend or point out a setting beyond those.
 - Every saved grid can be fetched, and is listed once, with the same colors, recommendation, mark and first lead.
 
+For any machine, and any grid whose squares are in their places, in the part that the page works out for a trimmed screen (site/src/trimming.stet):
+- It has just the speeds and the feeds within the machine's limits, in their usual order. For the whole shop, or a retired or deleted machine, it's the whole grid.
+- It has just the squares within reach, unchanged, and each under its own speed and feed.
+- Its recommendation and its leads are the whole grid's.
+- Each rough or damaging square is either in it, or in the list of those left out.
+
 For rating and withdrawing (src/ratings.stet):
 - A rating is accepted just if it's for a square of a grid in use, names that grid's tool and metal, and names either no machine or one in use that can reach the square. It's saved as it was sent.
 - A withdrawal is accepted just if it comes from the rating's author, and the rating then no longer stands.
@@ -62,7 +68,7 @@ For every mutation, including any that's added later (src/state.stet). These are
 - A new rating only names a machine that's in use and can reach its setting. A machine that any rating names isn't deleted.
 
 Where the proofs stop:
-- They end at what the server returns, and say nothing of what the page draws or sends.
+- They end at what the server returns and how that's trimmed, and say nothing of what the page draws or sends.
 - They cover calls that return, and don't rule out a panic.
 - They rely on Stet's store and its indexes working as they say, and on sign-in naming the right person.
 - Which spellings count as the same tool, metal or machine is only tested. Damage doesn't carry over from “End mill” to “Endmill”.
@@ -72,13 +78,15 @@ Where the proofs stop:
 - Only a foreman or an admin sets someone else's name.
 - Nobody changes their own name to one that someone else has. A look-alike from another alphabet isn't caught.
 - The limits on a grid's size, its speeds and feeds, and the length of names and notes.
+- That a machine's new name has at most 80 characters. A longer one from an earlier version stays until it's changed.
 - That a machine's limits are in those ranges, and its lowest speed isn't above its top speed.
 - At a start, that the saved data has no two grids in use for one tool and metal, and no two machines with one name.
 
 ## What's only tested
 - That a foreman's valid change to a grid or a machine is accepted, including putting one back in use, and is saved as it was sent. src/model.tests compares the server with two plain lists.
 - That the choice of machine lasts and goes with a link, which squares are drawn as out of reach, and when the screen gives a machine's limits as the reason for no recommendation or no lead.
-- How a wide grid opens and scrolls on a phone, which is tested in Chromium alone.
+- When a grid's screen is trimmed or whole, that it draws the trimmed part and the list of what's left out, its counts, and the arrow keys.
+- How a wide grid opens and scrolls on a phone, and that the wall chart's feed and speed are level, which are tested in Chromium alone.
 - That no lead or try is listed twice, and the order of the cards.
 - Reading typed speeds and feeds, a square's list of ratings, the list of those that have no square, the logbook, and everything that the page draws.
 - That every query and mutation refuses a visitor, apart from those for joining, signing in and choosing a password.
@@ -92,9 +100,9 @@ The list of grids and the logbook read every rating each time. With 200 grids an
 - src/state.stet has the saved data and names its rules, which are spelled out in src/conditions.stet. src/warnings.stet finds the rough and damaging ratings that count on a grid from others.
 - src/chart.stet, src/room.stet and src/leads.stet turn ratings into colors, a recommendation and squares to try. src/promises.stet words the brief's rules for the proofs, and src/proofs/ has their lemmas.
 - src/grids.stet, src/ratings.stet, src/setup.stet, src/machines.stet, src/machine_setup.stet and src/logbook.stet are what the page calls.
-- site/ is the page, which starts in site/src/app.stet, and share/ is used by both sides. share/reach.stet says what a machine can run, and site/src/picking.stet keeps the picked one in the address.
+- site/ is the page, which starts in site/src/app.stet, and share/ is used by both sides. share/reach.stet says what a machine can run, site/src/picking.stet keeps the picked one in the address, and site/src/trimming.stet trims a grid to it.
 
-The logbook, the wall chart and the list of machines use Stet's data table. The colored grid and its preview don't, since that part and its `grid` are for records with fixed columns, and these are plots with two axes. Speeds and feeds are typed as text and not in a MultiSelect, so that “10 to 40 by 5” works. Tools and metals use the browser's own suggestions and not a combobox, since any name is allowed. A machine is picked in a plain select, and not a combobox or a menu, since a shop has few and their names need no markup. People is the starter's list.
+The logbook, the wall chart and the list of machines use Stet's data table. The colored grid and its preview don't, since that part and its `grid` are for records with fixed columns, and these are plots with two axes. Speeds and feeds are typed as text and not in a MultiSelect, so that “10 to 40 by 5” works. Tools and metals use the browser's own suggestions and not a combobox, since any name is allowed. A machine is picked in a plain select, and not a combobox or a menu, since a shop has few and their names need no markup. People is the starter's list, and the squares that trimming leaves out are a plain list of buttons too.
 
 ## Putting it online
 Stet's pages are experimental, and `stet doc KNOWN.pages` lists their known bugs.
