@@ -24,27 +24,32 @@ The server also starts with no settings, but people get in only by invitation, s
     stet accept           # records the saved types, after they change
 
 ## What's proved
-For any grid, any ratings and any picked machine, in what the server works out for the page (src/board.stet). For the whole shop, every square is within reach.
+The proofs are about what the app works out and saves. What the page draws, and what its forms send, is only tested.
+
+A rating *stands* until it's withdrawn. A square is *within reach* if the picked machine can run its speed and feed, and for the whole shop every square is. A *lead* is a square that could become the recommendation, and its *tries* are the untried squares that would have to run clean first.
+
+For any grid, ratings and picked machine (src/board.stet):
 - Every square of the grid is there, once and in its place, under that grid's tool and metal.
-- Each square has its worst standing rating and the number of them, or is untried if it has none, whatever is picked.
-- On a grid in use, a square is marked “Room for error” just if it isn't on an edge, and it and its four neighbors are clean, whether or not they're within reach.
+- Each square has its worst standing rating and a count of its standing ratings, or is untried if it has none, whatever is picked.
+- A retired grid recommends nothing, marks no room and has no leads. The same goes for any grid while the picked machine is retired or deleted. The rest of this list is about the other cases.
+- A square is marked “Room for error” just if it isn't on an edge, and it and its four neighbors are clean, whether or not they're within reach.
 - A recommended square has that room, and is within reach. If any square is both, one is recommended, and no other such square has a faster feed, or the same feed at a lower spindle speed.
-- The leads are just the squares off the edge that are faster than any recommended one, and that with their four neighbors include a clean square and nothing worse, so long as the square and its tries are within reach. The tries are just the untried ones of those five, and there's always at least one. They're in order of fewest tries, fastest feed and lowest spindle speed.
+- A square is a lead just if it's off the edge, its feed beats any recommended one, it and its four neighbors include a clean square and nothing worse, and it and its tries are within reach.
+- A lead's tries are just the untried ones of those five squares, and there's always at least one. Leads are in order of fewest tries, fastest feed and lowest spindle speed.
 - If a lead's tries all run clean, the grid then recommends at least that lead's feed, which is a faster recommendation or a first one. That supposes that meanwhile nobody changes the grid or the machine, withdraws a rating or reports anything worse than clean.
 - A machine's recommendation is marked as not yet run just if that square has no standing clean rating, on that grid, that names the machine.
-- The exception is a retired grid, or any grid while the picked machine is retired or deleted. It recommends nothing, marks no room and points nothing out.
 
 For any saved data, in the queries behind a grid's screen, the cards and the wall chart (src/grids.stet, src/warnings.stet, src/summary.stet):
 - They work from all of that grid's saved ratings, the standing rough and damaging ones of every other grid for its tool and metal, and no others.
-- No grid recommends a setting, or asks anyone to try it, while a rough or damaging rating of it stands on any grid for that tool and metal.
+- No grid recommends a setting, or asks anyone to try it, while a rough or damaging rating of that exact speed and feed stands on any grid for that tool and metal.
 - A recommended square and its four neighbors each ran clean on that very grid, and none has such a rating against it.
 - They use the picked machine's saved name and limits, and never recommend or point out a setting beyond those.
 - Every saved grid can be fetched, and is listed once, with the same colors, recommendation, mark and first lead.
 
-For any machine, and any grid whose squares are in their places, in the part that the page works out for a trimmed screen (site/src/trimming.stet):
+For a grid that's trimmed to any machine, before it's drawn (site/src/trimming.stet):
 - It has just the speeds and the feeds within the machine's limits, in their usual order. For the whole shop, or a retired or deleted machine, it's the whole grid.
-- It has just the squares within reach, unchanged, and each under its own speed and feed.
-- Its recommendation and its leads are the whole grid's.
+- It has just the squares within reach, unchanged, each in its own speed's column and its own feed's row. That the labels on the screen stay in line with those columns isn't proved, and they can slip (REVIEWS.md).
+- Trimming doesn't change the machine's recommendation or its leads.
 - Each rough or damaging square is either in it, or in the list of those left out.
 
 For rating and withdrawing (src/ratings.stet):
@@ -53,30 +58,30 @@ For rating and withdrawing (src/ratings.stet):
 - Neither touches any other rating.
 
 For editing a grid (src/setup.stet):
-- The notes of a grid with a standing clean rating change only if the request says that the foreman has agreed. That the page asks them first is only tested.
+- The notes of a grid with a standing clean rating change only if the request says that the foreman has agreed. That the page asks them first is only tested. A clean rating that arrives after the change counts under the new notes, whichever ones its author saw.
 
 For adding, changing, retiring and deleting a machine (src/machine_setup.stet):
 - None of them changes a rating or a grid.
 
-For every mutation, including any that's added later (src/state.stet). These are also checked at each change:
+For every request that changes the data, including any that's added later (src/state.stet). These are also checked at each change:
 - Only the person who gave a rating can withdraw it, and a rating is never otherwise edited or erased.
 - Nobody rates from someone else's account or backdates a rating, and a new rating is for a square of a grid in use.
 - Only a foreman or an admin sets up or changes a grid.
 - A rated grid isn't deleted or given another tool or metal, and it keeps each square that a standing rating counts on, wherever that rating was given.
 - No change gives a tool and a metal a second grid in use.
-- Only a foreman or an admin adds, changes or deletes a machine, and no change gives one another's name, even a retired one's.
+- Only a foreman or an admin adds, changes or deletes a machine.
+- No change gives two machines the same name, even if one is retired.
 - A new rating only names a machine that's in use and can reach its setting. A machine that any rating names isn't deleted.
 
 Where the proofs stop:
-- They end at what the server returns and how that's trimmed, and say nothing of what the page draws or sends.
 - They cover calls that return, and don't rule out a panic.
 - They rely on Stet's store and its indexes working as they say, and on sign-in naming the right person.
 - Which spellings count as the same tool, metal or machine is only tested. Damage doesn't carry over from “End mill” to “Endmill”.
-- The rules for mutations are about changes, and not about rows that another version saved.
+- The rules in the last list are about changes, and not about data that another version saved.
 
 ## What's checked as it runs, and not proved
 - Only a foreman or an admin sets someone else's name.
-- Nobody changes their own name to one that someone else has. A look-alike from another alphabet isn't caught.
+- Nobody changes their own name to one that someone else has. A look-alike from another alphabet isn't caught, and nor is an added Braille blank (REVIEWS.md).
 - The limits on a grid's size, its speeds and feeds, and the length of names and notes.
 - That a machine's new name has at most 80 characters. A longer one from an earlier version stays until it's changed.
 - That a machine's limits are in those ranges, and its lowest speed isn't above its top speed.
