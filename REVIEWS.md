@@ -36,3 +36,48 @@ I saw each of these. The first six follow from rules or gaps that README.md or N
 - **A disabled machinist's mistaken rating stands,** since they can't sign in and nobody else may withdraw it.
 - **The wall chart joins the lines of the setup notes.** "Depth 1" and "1/2 stepover" on two lines read "Depth 1 1/2 stepover" there. In print, a long tool name also squeezes that column until its words break.
 - **Back doesn't keep the latest machine across an opened link.** With the router picked, I opened a knee mill link in the same tab, and Back returned to the router. The screen did name it.
+
+## 2027-01-09, second review, of a58054a
+The code hasn't changed since the review above, so I looked elsewhere, and didn't try its bugs again.
+
+### What I tried
+All of it was on the built server, and the page was in Chromium alone.
+- Accounts: inviting an address twice, or a member's, a disabled invitee's link, changing a password, restarts with other admin settings, and two people on one browser.
+- The logbook's search and odd page numbers, searching with curly quotes and dashes, sorting the tables, and huge or odd typed speeds.
+- Moving on during a slow, offline or refused save, a double click, withdrawing while the list changes, two foremen editing one field, and a restart under an open page. Nothing was doubled, or lost without a notice.
+- Printing in dark mode, high contrast, turning a phone, and widths from 360 to 1280.
+- A second server on the same data and a damaged journal were both refused. A journal cut in half started with what was left, and said so in the log. With 10,000 ratings on one square, a search took 30 ms, and the square opened in about 2 s.
+
+### Bugs, worst first
+**1. A new ADMIN_EMAIL doesn't add an admin, so a shop that's locked out can't get one that way.**
+- Input: start with ADMIN_EMAIL=admin@example.com and a password, and leave that account's name as "Admin". Stop, and start on the same data with ADMIN_EMAIL=new@example.com. Sign in as that.
+- Right: "If no admin can sign in, a new address adds another" (README.md).
+- Seen: the log said "the admin can't be added, and the server starts without them: nobody takes someone else's name". The sign-in got "Those details don't match an account." It worked once the first admin had signed in and changed their name, which is what a locked-out admin can't do.
+
+**2. The wall chart can print old advice under the current time, with no warning on the sheet.**
+- Input: in the ticket's shop, Ann has the list of grids open, and her device goes offline. At 8:20 Bo rates 4000/40 damaging. At 8:22 Ann clicks Wall chart, and prints it.
+- Right: the sheet gives the time when its advice was last known to be good, or says that it's out of date. By 8:22 the recommendation was 2000/20, and the time is how a reader tells whether a sheet allows for a rating.
+- Seen: "Recommended settings as of Jan 9, 2027, 8:22 AM", with 40 in/min at 4,000 RPM. The screen did say "This page couldn't be brought up to date", but the print layout leaves that out. Going Back to the chart from the logbook while offline did the same, even when the damage had been rated while that tab was still online.
+
+**3. After a reload or Back, a half-filled rating for one metal is saved for another.**
+- Input: on a grid for a drill in Brass that has no ratings, Ann selects 2000/20, chooses Clean and types "brass run". The foreman changes the grid's metal to Titanium. Ann reloads, or comes Back from the logbook, and presses Save rating.
+- Right: she's stopped and told, as she is without the reload: "That wasn't saved, because this has changed since you opened it." A clean run in brass says nothing about titanium.
+- Seen: the form came back filled in, with no notice, and "brass run" was saved as a clean run in Titanium. The only sign was the new metal in the heading. It also happens with no note.
+
+**4. In high contrast, the rating form doesn't show which rating is chosen.**
+- Input: with forced colors on, as in Windows' contrast themes (I used Chromium's emulation), select a square, click Damaging, and then click the note.
+- Right: the chosen one is marked, so that a machinist can check it before saving.
+- Seen: Clean, Rough and Damaging had the same border and background, just as before the click.
+
+**5. Five-digit speed labels run together in a window 900 to about 950 wide.**
+- Input: a grid with speeds 10000 to 28000 by 2000, in a window 930 wide.
+- Right: each label can be read apart from the next, as at 899 or 1024.
+- Seen: they overlapped, and read "10,00012,00014,00016,000…".
+
+### For the owner to decide
+I saw each of these.
+- **Disabling an admin leaves their invitations working.** An admin invited a spare address as an admin, and was then disabled. The link still set a password, and that account was an admin. People does list it.
+- **A foreman can rate under a machinist's name,** by the gap that NOTES.md gives. Dale invited a second address as "Ann" and rated a square damaging. The logbook named it "Ann", like the real Ann's, who can't withdraw it.
+- **A printed grid doesn't say which machine it's for.** With the knee mill picked, it has that machine's recommendation and "Not yet run on this machine", but no name. The wall chart does name it.
+- **"Put back in use" drops what was typed above it.** On a retired router's form I lowered the top speed to 12,000 and pressed it. The router came back at 24,000, with no notice.
+- **The logbook's search doesn't look at speeds or ratings.** "2000", "2,000" and "damaging" each gave "No results", although rows showed 2,000 RPM and Damaging.
