@@ -1,8 +1,5 @@
 # Notes
 
-## Open questions
-- May a trimmed grid put a rough or damaging square out of sight? Trimming leaves out all that's beyond a machine's limits, but picking a machine must never hide such a rating. For now the grid is trimmed, and those squares are listed on its screen.
-
 ## Rules that always hold
 Who may do what:
 - A visitor sees nothing but the sign-in form. People get in by invitation, since nobody could take back a stranger's rating.
@@ -37,7 +34,8 @@ Machines:
 - A setting is within a machine's reach if its speed and its feed are within the machine's limits, ends included.
 - With a machine picked, nothing beyond its reach is recommended or pointed out, whether as a lead's target or as one of its tries. A lead has to beat that machine's recommendation.
 - A machine's recommendation is marked “Not yet run on this machine” unless that square has a standing clean rating, on that grid, that names the machine.
-- Picking, changing, retiring or deleting a machine never changes a rating, hides a rough or damaging one, or excuses a recommended square from having four clean neighbors. Those neighbors may be out of reach.
+- Picking, changing, retiring or deleting a machine never changes a rating, or excuses a recommended square from having four clean neighbors. Those neighbors may be out of reach.
+- Nor does it hide a rough or damaging rating. A trimmed grid may put such a square out of sight, so long as its screen counts and lists those squares.
 - While the picked machine is retired or deleted, the screens say so and give no advice.
 - A grid's screen draws every square within the picked machine's reach, under its own speed and feed.
 - The recommendation and the leads are the same, whether the grid is trimmed or whole.
