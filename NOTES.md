@@ -40,6 +40,10 @@ Machines:
 - A grid's screen draws every square within the picked machine's reach, under its own speed and feed.
 - The recommendation and the leads are the same, whether the grid is trimmed or whole.
 
+The wall chart:
+- It never gives a time at which its advice had already changed. If the page knows of no time at which the advice was current, it gives none.
+- While it can't be brought up to date, it says that it may be out of date, on the screen and in print.
+
 ## Other rules that you'd notice
 - Speeds are in RPM, and feeds in inches per minute.
 - A grid has 3 to 15 speeds and 3 to 15 feeds. A speed is a whole number up to 200,000, and a feed has up to three decimals and goes up to 10,000.
@@ -67,3 +71,4 @@ Machines:
 - They're given as why there's no lead if they rule out a lead or a faster square with room, or every faster square off the edge. Adding faster feeds is only suggested for a machine that can feed faster than the grid's top row.
 - If the machine in a rating form is retired or deleted, the form keeps it, and the rating is refused until the machinist names another or none.
 - A grid that's too wide for the screen opens scrolled across to the square that its link names, or else to the recommendation, the first lead or a rated square. It scrolls again when another machine is picked, the picked one is changed, or the grid is trimmed or shown whole, but not when a rating arrives.
+- The wall chart's time is by the server's clock. It's when the chart was opened, last changed or caught up after an outage. A sheet that's printed before the server has given that time has the warning instead.

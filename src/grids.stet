@@ -2,7 +2,7 @@
 part proofs/grids
 
 import text_search
-import server/backend { User }
+import server/backend { Now, User }
 import ../share/axes { Setting }
 import ../share/reach { Choice }
 import ./access
@@ -54,6 +54,14 @@ export query list(_: User, db: State, machine_id: Text? = none) -> Listing {
   grids =
     summaries.sorted_by(it => (text_search.fold(it.name.metal), text_search.fold(it.name.tool)))
   Listing { choice, grids }
+}
+
+pub data DatedListing { listing: Listing, as_of: Moment }
+
+// `now` is read just before the data, so no change comes between the advice and its time. Don't
+// show this as a live query: it would run every 2 seconds, as any does that takes `now`.
+export query dated_list(user: User, db: State, now: Now, machine_id: Text? = none) -> DatedListing {
+  DatedListing { listing: list(user, db, machine_id), as_of: now }
 }
 
 export query one(_: User, db: State, id: Text, machine_id: Text? = none) -> Board {

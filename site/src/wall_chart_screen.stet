@@ -1,12 +1,12 @@
 // Every recommendation on one sheet, to print and hang by the machines.
 import fields
 import icons { Icon }
-import locale
 import extra/data_table { Column }
 import ../../share/axes { Feed, Speed }
 import ../../src/grids
 import ../../src/machines
 import ../../src/summary { Summary }
+import ./chart_time { ChartTime }
 import ./layout { Shell }
 import ./machine_picker { MachinePicker, NotYetRun }
 import ./picking { link }
@@ -55,13 +55,6 @@ view WallChartScreen(machine: Text? = none) at "/wall-chart" in Shell {
   live waiting = @all_grids.count(grid => not grid.is_retired) - @lines.size
   live table = data_table.table(@lines, line => line.id, columns(), is_paged: false)
   live qualifier = if @listing.choice is :whole_shop { "yet" } else { "for this machine" }
-  var shown_at = Clock.now()
-
-  // Paper doesn't follow new ratings, so the sheet says how old it is.
-  task stamp {
-    restart on @listing
-    @shown_at = Clock.now()
-  }
 
   <title>"Wall chart"</title>
   <main class="flow">
@@ -73,9 +66,7 @@ view WallChartScreen(machine: Text? = none) at "/wall-chart" in Shell {
         } else {
           <h1>"Wall chart"</h1>
         }
-        <p>
-          "Recommended settings as of {locale.date_time(@shown_at)}. A new rating can change them."
-        </p>
+        <ChartTime listing={@listing} machine_id={machine}/>
       </hgroup>
       <button class="primary print" on.click={Window.print()}>
         <Icon name={icons.printer}/>"Print"

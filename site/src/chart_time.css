@@ -1,0 +1,1 @@
+@media screen { .print-only { display: none } }
