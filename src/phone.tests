@@ -135,3 +135,28 @@ test "showing the whole grid, or trimming it, scrolls to the recommendation"
     }
   })
 }
+
+// ## Squares and their speeds
+
+// Whether the square is straight above the label of its speed, even if both are out of sight.
+fn is_in_line(tab: BrowserTab, square: Str, speed: Int) -> Bool {
+  label = tab.bounding_box(css(".matrix tfoot th", text: speed.with_commas()))
+  (tab.bounding_box(css(square)).x - label.x).abs() < 2.0
+}
+
+test "finding a speed's label doesn't slide the labels away from their squares"
+    with scenarios, test_tabs {
+  set_time_limit(120s)
+  in_shop_with(largest, shop => {
+    rate_five_clean(shop, 2000, 60)
+    _ = shop.rate(shop.bo, 7000, 60, :damaging)
+    (width, height) = each((1024, 768), (390, 800))
+    tab = shop.ann.open_tab("/")
+    tab.resize(width, height)
+    tab.click("End mill in Brass")
+    tab.visit("/grids/{shop.grid_id}#:~:text=15%2C000")
+    wait(2s)
+    expect is_in_line(tab, ".square.is-recommended", 2000)
+    expect is_in_line(tab, ".square.is-damaging", 7000)
+  })
+}
