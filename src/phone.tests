@@ -160,3 +160,62 @@ test "finding a speed's label doesn't slide the labels away from their squares"
     expect is_in_line(tab, ".square.is-damaging", 7000)
   })
 }
+
+type Column = Int where 1 <= it <= 15
+type Width = Int where 320 <= it <= 1400
+
+type Nudge =
+  | wheel(pixels: i16)
+  | find_label(Column)
+  | point_at_label(Column)
+  | focus_square(Column)
+  | resize(Width)
+  | trim_or_show_whole
+
+// Each square's id has its speed and feed, so this doesn't depend on the order that they're in.
+fn expect_all_in_line(tab: BrowserTab) {
+  speeds = tab.texts(css(".matrix tfoot th")).map(it => it.replace(",", ""))
+  for index, label in tab.bounding_boxes(css(".matrix tfoot th")) {
+    squares = tab.bounding_boxes(css(".square[id^='square-{speeds[index]}-']"))
+    expect squares.size == 3 and squares.all(square => (square.x - label.x).abs() < 2.0)
+  }
+
+  for feed in [10, 20, 30] {
+    label = tab.bounding_box(css(".matrix tbody th", text: "{feed}"))
+    squares = tab.bounding_boxes(css(".square[id$='-{feed * 1000}']"))
+    expect squares.all(square => (square.y - label.y).abs() < 2.0)
+  }
+}
+
+test "whatever scrolls a grid, each square is in line with its own speed and feed" (
+  nudges: [Nudge; 3],
+) with scenarios, test_tabs {
+  set_time_limit(120s)
+  in_shop_with(Setup { ..largest, feeds: "10 20 30" }, shop => {
+    machine = shop.add_machine(router)
+    address = "/grids/{shop.grid_id}?machine={machine}"
+    tab = shop.ann.open_tab(address)
+    tab.resize(390, 800)
+    for nudge in nudges {
+      slowest = 16 - tab.count(css(".matrix tfoot th"))
+      match nudge {
+        :wheel(pixels) => tab.scroll_by(css(".matrix tbody"), F64(pixels), 0.0)
+        :find_label(column) => tab.visit("{address}#:~:text={column}%2C000")
+        :point_at_label(column) => {
+          tab.hover(css(".matrix tfoot th", text: "{max(column, slowest)},000"))
+        }
+        :focus_square(column) => tab.focus(css("#square-{max(column, slowest)}000-20000"))
+        :resize(width) => tab.resize(width, 800)
+        :trim_or_show_whole => {
+          tab.click(if slowest == 1 { "Trim to this machine" } else { "Show whole grid" })
+        }
+      }
+
+      wait(1s)
+      expect_all_in_line(tab)
+    }
+
+    tab.set_printing(true)
+    expect_all_in_line(tab)
+  })
+}
