@@ -25,6 +25,7 @@ Grids:
 - No grid recommends a setting, or asks anyone to try it, while a rough or damaging rating of it stands on any grid for that tool and metal.
 - A recommended square and its four neighbors each ran clean on that very grid, and none has such a rating against it. So it's never on an edge, or beside an untried square.
 - No square with that much room has a faster feed than the recommended one. If any square has that room, one is recommended. With a machine picked, this is about the squares within its reach.
+- On a grid's screen, every square is in line with its own speed and feed, whatever scrolls the squares or the labels.
 - A square that's pointed out is untried. If it and the rest of its lead ran clean, a faster feed would be recommended, or a first one.
 
 Machines:
@@ -70,5 +71,5 @@ The wall chart:
 - A machine's limits are given as why there's no recommendation if a square out of reach has room for error, or if only edge squares are within reach, or none.
 - They're given as why there's no lead if they rule out a lead or a faster square with room, or every faster square off the edge. Adding faster feeds is only suggested for a machine that can feed faster than the grid's top row.
 - If the machine in a rating form is retired or deleted, the form keeps it, and the rating is refused until the machinist names another or none.
-- A grid that's too wide for the screen opens scrolled across to the square that its link names, or else to the recommendation, the first lead or a rated square. It scrolls again when another machine is picked, the picked one is changed, or the grid is trimmed or shown whole, but not when a rating arrives.
+- A grid that's too wide for the screen opens scrolled across to the square that its link names, or else to the recommendation, the first lead or a rated square. It scrolls again when another machine is picked, the picked one is changed, or the grid is trimmed or shown whole, but not when a rating arrives. It can't be scrolled across until the page's script has loaded.
 - The wall chart's time is by the server's clock. It's when the chart was opened, last changed or caught up after an outage. A sheet that's printed before the server has given that time has the warning instead.

@@ -167,7 +167,7 @@ type Width = Int where 320 <= it <= 1400
 type Nudge =
   | wheel(pixels: i16)
   | find_label(Column)
-  | point_at_label(Column)
+  | point_at_square(Column)
   | focus_square(Column)
   | resize(Width)
   | trim_or_show_whole
@@ -201,9 +201,7 @@ test "whatever scrolls a grid, each square is in line with its own speed and fee
       match nudge {
         :wheel(pixels) => tab.scroll_by(css(".matrix tbody"), F64(pixels), 0.0)
         :find_label(column) => tab.visit("{address}#:~:text={column}%2C000")
-        :point_at_label(column) => {
-          tab.hover(css(".matrix tfoot th", text: "{max(column, slowest)},000"))
-        }
+        :point_at_square(column) => tab.hover(css("#square-{max(column, slowest)}000-20000"))
         :focus_square(column) => tab.focus(css("#square-{max(column, slowest)}000-20000"))
         :resize(width) => tab.resize(width, 800)
         :trim_or_show_whole => {

@@ -12,6 +12,7 @@ table, tbody, tfoot { display: block }
 table { --gap: 3px; margin: 0; overflow: visible }
 tbody { overflow-x: auto; padding-top: 6px; scroll-padding-inline-start: 3rem; isolation: isolate }
 tfoot { position: sticky; bottom: 0; overflow: hidden; background: var(--background) }
+.is-locked :is(tbody, tfoot) { overflow: clip }
 tr { display: flex; min-width: var(--least-width); padding: 0 3px var(--gap) 0 }
 tr > :not(:first-child) { flex: 1; min-width: 0; margin-inline-start: var(--gap) }
 tr, tr:hover { background: none }
@@ -19,6 +20,9 @@ th, td { height: auto; padding: 0; border: 0; background: none }
 th { color: var(--foreground); font-size: 0.85rem; font-weight: 600; font-variant-numeric: tabular-nums; text-align: center }
 tr > :first-child { position: sticky; left: 0; z-index: 2; display: grid; align-items: center; width: 2.75rem; padding-inline-end: 0.4rem; background: var(--background); text-align: end }
 tfoot th { padding-block: 0.25rem 3px }
+
+/* A last label that spilled over would let the labels scroll further than the squares. */
+tfoot tr { overflow-x: clip }
 
 .square, .swatch { display: grid; place-items: center; border-radius: 5px; background: var(--fill); color: var(--ink) }
 .square { position: relative; width: 100%; height: 3.25rem; padding: 0; scroll-margin-bottom: 2rem; cursor: pointer }

@@ -20,9 +20,19 @@ pub view Matrix(board: Board, is_trimmed: Bool, selected: Setting?, on.select: S
 
   live column_width = if board.speeds.any(speed => speed >= 100_000) { 52 } else { 40 }
 
+  // The server draws the grid before the script has come, when nothing would keep the squares and
+  // their labels together. So neither can scroll until this has run.
+  var can_scroll = false
+  var scrolled_to = 0
+
+  task allow_scrolling {
+    await next_draw()
+    @can_scroll = true
+  }
+
   // A new rating doesn't restart this, since the squares would move under someone's finger.
   task scroll_across {
-    run while board.speeds.size > columns_that_fit
+    run while @can_scroll and board.speeds.size > columns_that_fit
     restart on board.choice, is_trimmed
 
     setting = selected else first_of_interest(board) else return
@@ -30,8 +40,14 @@ pub view Matrix(board: Board, is_trimmed: Bool, selected: Setting?, on.select: S
     Window.scroll("squares", (column - columns_before) * @column_width, 0)
   }
 
-  fn scroll_labels(left: F64) {
-    Window.scroll("speed-labels", left.round().to_int() else panic("a scroll is finite"), 0)
+  // The labels have no scroll bar, but the browser scrolls them too, as when it finds text there.
+  fn bring_along(other_id: Str, left: F64) {
+    position = left.round().to_int() else panic("a scroll is finite")
+
+    // The one that's brought along reports it too, and answering that would stop a swipe.
+    if position == @scrolled_to { return }
+    @scrolled_to = position
+    Window.scroll(other_id, position, 0)
   }
 
   fn move_from(setting: Setting, direction: Direction) {
@@ -41,6 +57,7 @@ pub view Matrix(board: Board, is_trimmed: Bool, selected: Setting?, on.select: S
   <figure
     class="matrix"
     class.tall={board.rows.size > 10}
+    class.is-locked={not @can_scroll}
     class.broad={board.speeds.size > 10}
     style.--least-width="{board.speeds.size * @column_width + 32}px"
   >
@@ -49,7 +66,7 @@ pub view Matrix(board: Board, is_trimmed: Bool, selected: Setting?, on.select: S
       <p class="more-columns" aria-hidden="true">"← Scroll for more speeds →"</p>
     </div>
     <table role="grid" aria-label="Ratings by feed rate and spindle speed">
-      <tbody id="squares" on.scroll={scroll_labels(event.left)}>
+      <tbody id="squares" on.scroll={bring_along("speed-labels", event.left)}>
         for row in board.rows key row.feed.units {
           <tr>
             <th scope="row">{rate_text(row.feed)}</th>
@@ -72,7 +89,7 @@ pub view Matrix(board: Board, is_trimmed: Bool, selected: Setting?, on.select: S
           </tr>
         }
       </tbody>
-      <tfoot id="speed-labels">
+      <tfoot id="speed-labels" on.scroll={bring_along("squares", event.left)}>
         <tr>
           <td></td>
           for speed in board.speeds { <th scope="col">{speed.with_commas()}</th> }
