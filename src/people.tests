@@ -1,6 +1,7 @@
+import calls { Edit }
 import test_tabs { open_tab }
-import server/scenarios { TestClient, anonymous, checkpoint }
-import ./account { mailed_code, signed_in }
+import server/scenarios { TestClient, anonymous, checkpoint, start }
+import ./account { UserName, mailed_code, signed_in }
 import ./main { play }
 import ./people
 import ./reset
@@ -107,5 +108,33 @@ test "an admin can disable another, even the first, but not themselves" with sce
     ann.send(Server.people.set_disabled(id_of(ann, "admin"), true))
     expect first.send(Server.people.list()) fails e and e.kind is :signed_out
     expect ann.send(Server.people.set_disabled(ann_id, true)) fails e and e.kind is :forbidden
+  })
+}
+
+// ## A new ADMIN_EMAIL
+
+fn rename(who: TestClient, name: UserName) {
+  _ = who.send(Server.account.rename(Edit.of(who.send(Server.account.my_name()), name)))
+}
+
+test "a new ADMIN_EMAIL adds an admin while the first is still named Admin" with scenarios {
+  play(() => {
+    (first, (ann, _)) = (signed_in("admin"), invited("ann"))
+    start(["ADMIN_EMAIL=new@example.com"])
+    second = signed_in("new")
+    expect second.send(Server.account.my_name()) == "Admin 2"
+    second.send(Server.people.set_disabled(id_of(second, "admin"), true))
+    expect first.send(Server.people.list()) fails e and e.kind is :signed_out
+
+    everyone = second.send(Server.people.list())
+    start(["ADMIN_EMAIL=new@example.com"])
+    expect second.send(Server.people.list()) == everyone
+
+    rename(ann, "admin 3")
+    start(["ADMIN_EMAIL=third@example.com"])
+    expect signed_in("third").send(Server.account.my_name()) == "Admin 4"
+    for taken in [UserName("Admin"), "Admin 2"] {
+      expect rename(ann, taken) fails e and e.message.contains("Someone else here has that name")
+    }
   })
 }
