@@ -138,3 +138,56 @@ test "a new ADMIN_EMAIL adds an admin while the first is still named Admin" with
     }
   })
 }
+
+type AdminNumber = Int where 1 <= it <= 4
+type Spelling = plain | capitals | spaced | near_miss
+
+// Someone who is invited under an admin's name, or nearly. Two may get the same one.
+data Namesake { number: AdminNumber, spelling: Spelling, is_disabled: Bool }
+
+fn admin_name(number: Int) -> Text {
+  if number == 1 { "Admin" } else { "Admin {number}" }
+}
+
+fn Namesake.name(self) -> Text {
+  usual = admin_name(@number)
+  match @spelling {
+    :plain => usual
+    :capitals => usual.upper_ascii()
+    :spaced => " {usual.replace(" ", "\u{a0} ")}\u{200b}"
+    :near_miss => "Admin 0{@number}"
+  }
+}
+
+test "whatever names people have, a new admin gets the first free one, and nobody else changes" (
+  namesakes: [Namesake; 3],
+  is_first_renamed: Bool,
+) with scenarios {
+  play(() => {
+    first = signed_in("admin")
+    var taken: List<Int> = [1]
+    if is_first_renamed {
+      rename(first, "Dale")
+      taken = []
+    }
+
+    for index, namesake in namesakes {
+      first.send(Server.people.invite(namesake.name(), "{index}@example.com", :machinist))
+      if namesake.is_disabled {
+        first.send(Server.people.set_disabled(id_of(first, "{index}"), true))
+      }
+
+      if namesake.spelling is not :near_miss { taken.push(namesake.number) }
+    }
+
+    before = first.send(Server.people.list())
+    start(["ADMIN_EMAIL=new@example.com"])
+    after = first.send(Server.people.list())
+    expect after.filter(it => it.email != "new@example.com") == before
+
+    free = [1, 2, 3, 4, 5].filter(number => not taken.has(number))
+    expect after.filter(it => it.email == "new@example.com").map(it => (it.name, it.role))
+      == [(admin_name(free[0]), :admin)]
+    expect signed_in("new").send(Server.account.is_admin())
+  })
+}
