@@ -6,6 +6,7 @@ Who may do what:
 - A machinist sees every grid, machine and rating, rates squares, and withdraws their own ratings.
 - A foreman also sets up, changes and retires grids and machines, and invites and disables machinists. Only foremen and admins see email addresses.
 - An admin is a foreman who also gives out roles.
+- A new ADMIN_EMAIL adds an admin, whatever names people have, and changes no other account. Their name is the first of “Admin”, “Admin 2”, “Admin 3” and so on that nobody has.
 
 Ratings:
 - Nobody rates from someone else's account, changes their own name to someone else's, or backdates a rating.

@@ -22,8 +22,21 @@ pub fn add_first_admin() {
     "ADMIN_PASSWORD",
     database,
     Role.admin.rank(),
-    (draft, admin) => { draft.state.names.insert(admin.id, "Admin") },
+    (draft, admin) => {
+      draft.state.names.insert(admin.id, new_admin_name(draft.state, admin.id))
+    },
   )
+}
+
+// The store's rules would refuse an admin who took someone else's name.
+fn new_admin_name(db: State, admin_id: Str) -> UserName {
+  var name: UserName = "Admin", number = 1
+  while not db.is_name_free(admin_id, name) {
+    number += 1
+    name = "Admin {number}"
+  }
+
+  name
 }
 
 pub data Person {
