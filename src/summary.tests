@@ -1,9 +1,9 @@
-import calls { Seen }
-import test_tabs { BrowserTab, css, wait }
+import calls { Edit, Seen }
+import test_tabs { BoundingBox, BrowserTab, css, wait }
 import server/scenarios
 import ./machine_setup { MachineSetup }
 import ./setup { Setup }
-import ./shop { end_mill, in_shop, in_shop_with_machines }
+import ./shop { Shop, end_mill, in_shop, in_shop_with_machines }
 import ./state { Metal, SetupNotes, Tool }
 import ./grids
 import ./ratings
@@ -115,5 +115,35 @@ test "no name pushes the feed and the speed off the printed chart" with scenario
     expect tab.texts(css("tbody strong")) == ["9999.999 in/min", "193,000 RPM"]
     expect tab.bounding_boxes(css("h1, tbody td")).all(cell => cell.x + cell.width <= 720.0)
     expect are_figures_level(tab)
+  })
+}
+
+// ## The lines of the setup notes
+
+// Changes the grid's notes, and returns where the tab then draws them.
+fn box_of_notes(shop: Shop, tab: BrowserTab, notes: SetupNotes) -> BoundingBox {
+  saved = shop.dale.send(Server.setup.saved(shop.grid_id)).setup
+  change = Edit.of(saved, Setup { ..saved, notes })
+  _ = shop.dale.send(Server.setup.update(shop.grid_id, true, change))
+  wait(2s)
+  tab.bounding_box(css(".setup-notes, .notes"))
+}
+
+// A desk, a phone, and letter paper less its margins. Each has its width, and whether it's printed.
+const media = [(1280, false), (390, false), (720, true)]
+
+test "the wall chart doesn't join two lines of notes into a deeper cut" with scenarios, test_tabs {
+  set_time_limit(120s)
+  in_shop_with_machines((shop, _) => {
+    tab = shop.ann.open_tab("/wall-chart")
+    for (width, is_printing) in media {
+      tab.resize(width, 800)
+      tab.set_printing(is_printing)
+      one_line = box_of_notes(shop, tab, "1/2 stepover")
+      two_lines = box_of_notes(shop, tab, "Depth 1\n1/2 stepover")
+      expect (two_lines.width - one_line.width).abs() < 1.0
+      expect two_lines.height >= 2.0 * one_line.height
+      expect tab.texts(css("tbody strong")) == ["40 in/min", "4,000 RPM"] and are_figures_level(tab)
+    }
   })
 }
