@@ -147,3 +147,22 @@ test "the wall chart doesn't join two lines of notes into a deeper cut" with sce
     }
   })
 }
+
+test "wherever notes are shown, they take as many lines as were typed" with scenarios, test_tabs {
+  set_time_limit(120s)
+  (is_chart, line_end) = (each(true, false), each("\n", "\r\n"))
+  in_shop_with_machines((shop, _) => {
+    tab = shop.ann.open_tab(if is_chart { "/wall-chart" } else { "/grids/{shop.grid_id}" })
+    for (width, is_printing) in media {
+      tab.resize(width, 800)
+      tab.set_printing(is_printing)
+      first_line = box_of_notes(shop, tab, "Dry").height
+      each_further = box_of_notes(shop, tab, "Dry{line_end}Dry").height - first_line
+      expect each_further >= first_line
+      for notes in ["1\n2\n3", "Dry\n\n \n1/2", "Dry\n".repeat(30) + "Dry"] {
+        height = box_of_notes(shop, tab, notes.replace("\n", line_end)).height
+        expect ((height - first_line) / each_further).round() == F64(notes.lines().size - 1)
+      }
+    }
+  })
+}
