@@ -74,3 +74,4 @@ The wall chart:
 - If the machine in a rating form is retired or deleted, the form keeps it, and the rating is refused until the machinist names another or none.
 - A grid that's too wide for the screen opens scrolled across to the square that its link names, or else to the recommendation, the first lead or a rated square. It scrolls again when another machine is picked, the picked one is changed, or the grid is trimmed or shown whole, but not when a rating arrives. It can't be scrolled across until the page's script has loaded.
 - The wall chart's time is by the server's clock. It's when the chart was opened, last changed or caught up after an outage. A sheet that's printed before the server has given that time has the warning instead.
+- Each line of a grid's notes starts a new line, on its screen and on the wall chart.

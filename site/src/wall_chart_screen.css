@@ -1,8 +1,9 @@
 strong { font-size: 1.05rem; white-space: nowrap }
-.name, .setup-notes { white-space: normal; overflow-wrap: anywhere }
+.name, .setup-notes { overflow-wrap: anywhere }
+.setup-notes { white-space: pre-line }
 
 /* Long notes would otherwise squeeze a name until its words broke. */
-.name { display: inline-block; min-width: 6rem }
+.name { display: inline-block; min-width: 6rem; white-space: normal }
 
 /* The mark hangs under the feed, which stays level with the speed. */
 main :global(tr:has(.not-yet-run) td) { vertical-align: top }
