@@ -1,9 +1,11 @@
 // A rating that's half filled in when its page is reloaded, or left and come Back to.
+import calls { Edit }
 import test_tabs { BrowserTab, css, wait }
 import server/scenarios
 import ../share/verdicts { Verdict }
 import ./machine_setup { MachineSetup }
-import ./shop { Shop, in_shop_with_machines, knee_mill }
+import ./setup { Setup }
+import ./shop { Shop, in_shop_with, in_shop_with_machines, knee_mill, three_by_three, vmc }
 
 const machine_field = "Machine (optional)"
 const note_field = "Note (optional)"
@@ -86,5 +88,137 @@ test "a half-filled rating comes back whole if nothing has changed" with scenari
     expect tab.value(note_field) == "good chips"
     tab.click("Save rating")
     expect anns_ratings(shop) == [(:clean, "VMC", "good chips")]
+  })
+}
+
+test "Back doesn't move a half-filled rating to a machine that was picked on another screen"
+    with scenarios, test_tabs {
+  set_time_limit(120s)
+  in_shop_with_machines((shop, ids) => {
+    tab = open_square(shop, "?machine={ids.vmc}")
+    tab.click("Clean")
+    tab.click("Grids")
+    tab.type("Advice for", "Knee mill")
+    tab.back()
+    wait(2s)
+    tab.click("Save rating")
+    expect anns_ratings(shop) == [(:clean, "VMC", "")] and tab.is_visible(mark)
+  })
+}
+
+fn change_metal(shop: Shop) {
+  change = Edit.of(shop.setup, Setup { ..shop.setup, metal: "Titanium" })
+  _ = shop.dale.send(Server.setup.update(shop.grid_id, false, change))
+}
+
+test "a half-filled rating isn't saved for another metal until the machinist has been told"
+    with scenarios, test_tabs {
+  set_time_limit(120s)
+  trip: Trip? = each(none, some(Trip.reload), some(Trip.logbook_and_back))
+  in_shop_with(three_by_three, shop => {
+    tab = open_square(shop)
+    tab.click("Clean")
+    change_metal(shop)
+    wait(2s)
+    if trip is some(taken) { take_trip(tab, taken) }
+    tab.click("Save rating")
+    expect anns_ratings(shop).is_empty()
+    expect tab.has_text(css(".form-error"), "this has changed since you opened it")
+
+    wait(1s)
+    tab.click("Save rating")
+    expect anns_ratings(shop) == [(:clean, none, "")]
+  })
+}
+
+// ## Whatever happens before it's saved
+
+table Named  | label: Str {
+  no_machine | "None"
+  mill       | "Knee mill"
+  center     | "VMC"
+}
+
+type Step =
+  | name(Named)
+  | pick(Named)
+  | type_note
+  | retire(Named)
+  | delete(Named)
+  | change_metal
+  | reload
+  | leave_and_back(picking: Named?)
+
+// What the machinist means to save, and what has become of the shop.
+data Meant {
+  machine: Named,
+  has_chosen_machine: Bool = false,
+  note: Text = "",
+  picked: Named,
+  gone: List<Named> = [],
+  has_metal_changed: Bool = false,
+}
+
+// Returns false if that machine is picked already, or isn't on offer.
+fn Meant.pick(edit self, tab: BrowserTab, named: Named) -> Bool {
+  if named == @picked or @gone.has(named) { return false }
+  tab.type("Advice for", if named is :no_machine { "Whole shop" } else { named.label })
+  @picked = named
+  true
+}
+
+// `ids` has each machine's id, in the order of `Named`.
+fn Meant.take_step(edit self, shop: Shop, tab: BrowserTab, ids: [Text], step: Step) {
+  match step {
+    :name(named) if named != @machine and not @gone.has(named) => {
+      tab.type(machine_field, named.label)
+      (@machine, @has_chosen_machine) = (named, true)
+    }
+    :pick(named) => if @pick(tab, named) and not @has_chosen_machine { @machine = named }
+    :type_note => {
+      @note = "good chips"
+      tab.type(note_field, @note)
+    }
+    :retire(named) | :delete(named) if named != :no_machine and not @gone.has(named) => {
+      id = ids[Int(named)]
+      if step is :retire(_) { shop.retire_machine(id) } else { shop.delete_machine(id) }
+      @gone.push(named)
+    }
+    :change_metal if not @has_metal_changed => {
+      change_metal(shop)
+      @has_metal_changed = true
+    }
+    :reload => tab.reload()
+    :leave_and_back(picking) => {
+      tab.click("Grids")
+      if picking is some(named) { _ = @pick(tab, named) }
+      tab.back()
+    }
+    else => {}
+  }
+
+  wait(2s)
+}
+
+test "a half-filled rating is saved for what it was meant for, or not at all" (
+  picked: Named,
+  steps: [Step; 5],
+) with scenarios, test_tabs {
+  set_time_limit(120s)
+  in_shop_with(three_by_three, shop => {
+    ids = ["", shop.add_machine(knee_mill), shop.add_machine(vmc)]
+    query = if picked is :no_machine { "" } else { "&machine={ids[Int(picked)]}" }
+    tab = shop.ann.open_tab("/grids/{shop.grid_id}?speed=2000&feed=20{query}")
+    tab.click("Clean")
+    var meant = Meant { machine: picked, picked }
+    for step in steps { meant.take_step(shop, tab, ids, step) }
+
+    tab.click("Save rating")
+    if meant.has_metal_changed or meant.gone.has(meant.machine) {
+      expect anns_ratings(shop).is_empty() and tab.count(css(".field-error, .form-error")) == 1
+    } else {
+      machine: Text? = if meant.machine is :no_machine { none } else { meant.machine.label }
+      expect anns_ratings(shop) == [(:clean, machine, meant.note)]
+    }
   })
 }
