@@ -13,6 +13,7 @@ Ratings:
 - Only the person who gave a rating can withdraw it. A foreman or an admin can't, even once that person has left.
 - A rating is never edited or erased. A withdrawn one stays on record, and no longer counts.
 - A new rating is for a square of a grid that's in use. If it names a machine, then when it arrives that machine is in use, and the setting is within its reach.
+- A reload or Back never changes what a half-filled rating is saved for: its square, its machine, or its grid's tool and metal.
 - A rating counts for every machine, whichever it names.
 - A standing rough or damaging rating counts on every grid for its tool and metal that has its exact speed and feed, whether that grid is older or newer, retired or in use. A clean rating counts only on the grid where it was given.
 - A grid that has been rated is never deleted or given another tool or metal. Each of its speeds and feeds stays for as long as a standing rating counts on one of its squares, wherever that rating was given.
@@ -71,7 +72,10 @@ The wall chart:
 - A square that's out of reach keeps its “Room for error” mark, which is one of the shop's colors. While the picked machine is retired or deleted, no square has that mark.
 - A machine's limits are given as why there's no recommendation if a square out of reach has room for error, or if only edge squares are within reach, or none.
 - They're given as why there's no lead if they rule out a lead or a faster square with room, or every faster square off the edge. Adding faster feeds is only suggested for a machine that can feed faster than the grid's top row.
-- If the machine in a rating form is retired or deleted, the form keeps it, and the rating is refused until the machinist names another or none.
+- If the machine in a rating form is retired or deleted, the form keeps it, even through a reload or Back, and the rating is refused until the machinist names another or none.
+- A rating form's machine follows the picker on its own screen, until the machinist chooses one. Once the rating is begun, a pick on another screen doesn't change it.
+- If a grid's tool or metal changes under a rating form, the next press saves nothing and names the new ones, even after a reload or Back. The machinist may then press again.
+- A half-filled rating stays on the device for its author, even through a sign-out, and is back with a notice when they next open its square. It goes when it's saved or discarded, when they close the square or select another, or after six months unopened. If its square is removed or its grid retired, it's shown to read.
 - A grid that's too wide for the screen opens scrolled across to the square that its link names, or else to the recommendation, the first lead or a rated square. It scrolls again when another machine is picked, the picked one is changed, or the grid is trimmed or shown whole, but not when a rating arrives. It can't be scrolled across until the page's script has loaded.
 - The wall chart's time is by the server's clock. It's when the chart was opened, last changed or caught up after an outage. A sheet that's printed before the server has given that time has the warning instead.
 - Each line of a grid's notes starts a new line, on its screen and on the wall chart.

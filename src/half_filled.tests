@@ -123,11 +123,89 @@ test "a half-filled rating isn't saved for another metal until the machinist has
     if trip is some(taken) { take_trip(tab, taken) }
     tab.click("Save rating")
     expect anns_ratings(shop).is_empty()
-    expect tab.has_text(css(".form-error"), "this has changed since you opened it")
+    expect tab.texts(css(".form-error")) == [
+      "That wasn't saved, because this has changed since you opened it. It's now 1/2 end mill in Titanium.",
+    ]
 
     wait(1s)
     tab.click("Save rating")
     expect anns_ratings(shop) == [(:clean, none, "")]
+  })
+}
+
+test "a machinist is told of a new metal that came before they began, or overtook their rating"
+    with scenarios, test_tabs {
+  set_time_limit(120s)
+  in_shop_with(three_by_three, shop => {
+    tab = open_square(shop)
+    if each(false, true) {
+      tab.click("Clean")
+      tab.set_network(:late_request(1s), only: "/_calls/ratings/add")
+      tab.click("Save rating")
+      change_metal(shop)
+      wait(3s)
+      expect tab.has_text(css(".form-error"), "this has changed since you saw it")
+    } else {
+      change_metal(shop)
+      wait(2s)
+      tab.click("Clean")
+    }
+
+    tab.click("Save rating")
+    expect anns_ratings(shop).is_empty() and tab.has_text(css(".form-error"), "in Titanium")
+    wait(1s)
+    tab.click("Save rating")
+    expect anns_ratings(shop) == [(:clean, none, "")]
+  })
+}
+
+test "a rating doesn't come back once it's saved or its square is closed"
+    with scenarios, test_tabs {
+  set_time_limit(120s)
+  in_shop_with_machines((shop, ids) => {
+    tab = open_square(shop, "?machine={ids.knee_mill}")
+    tab.click("Clean")
+    tab.type(machine_field, "VMC")
+    if each(false, true) { take_trip(tab, :reload) }
+    tab.click(each("Save rating", "Close", css("#square-1000-10000")))
+    wait(1s)
+    tab.click(css("#square-2000-20000"))
+    for _ in 0..2 {
+      expect not tab.is_checked("Clean") and tab.value(machine_field) == ids.knee_mill
+      take_trip(tab, :reload)
+    }
+  })
+}
+
+test "a rating whose reply was lost isn't offered again after a reload" with scenarios, test_tabs {
+  set_time_limit(120s)
+  in_shop_with(three_by_three, shop => {
+    tab = open_square(shop)
+    tab.click("Rough")
+    tab.set_network(:lost_reply(1), only: "/_calls/ratings/add")
+    tab.click("Save rating")
+    take_trip(tab, :reload)
+    tab.click("Save rating")
+    expect anns_ratings(shop) == [(:rough, none, "")]
+  })
+}
+
+test "a half-filled rating can still be read once its square or its grid has gone"
+    with scenarios, test_tabs {
+  set_time_limit(120s)
+  in_shop_with(three_by_three, shop => {
+    tab = open_square(shop)
+    tab.click("Rough")
+    tab.type(note_field, "squeal")
+    if each(false, true) {
+      shop.dale.send(Server.setup.set_retired(shop.grid_id, true))
+    } else {
+      change = Edit.of(shop.setup, Setup { ..shop.setup, feeds: "10, 25, 30" })
+      _ = shop.dale.send(Server.setup.update(shop.grid_id, false, change))
+    }
+
+    take_trip(tab, :reload)
+    expect not tab.is_visible("Save rating") and tab.has_text(css(".details"), "squeal")
   })
 }
 
@@ -147,6 +225,7 @@ type Step =
   | delete(Named)
   | change_metal
   | reload
+  | press_save_in_vain
   | leave_and_back(picking: Named?)
 
 // What the machinist means to save, and what has become of the shop.
@@ -189,6 +268,8 @@ fn Meant.take_step(edit self, shop: Shop, tab: BrowserTab, ids: [Text], step: St
       @has_metal_changed = true
     }
     :reload => tab.reload()
+    :press_save_in_vain if @gone.has(@machine) and not @has_metal_changed =>
+      tab.click("Save rating")
     :leave_and_back(picking) => {
       tab.click("Grids")
       if picking is some(named) { _ = @pick(tab, named) }

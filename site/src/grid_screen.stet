@@ -1,4 +1,5 @@
 // One tool in one metal.
+import drafts
 import icons { Icon }
 import ../../share/axes { Feed, Setting, Speed }
 import ../../src/account
@@ -11,6 +12,7 @@ import ./lead_list { LeadList }
 import ./machine_picker { MachinePicker }
 import ./matrix { Matrix }
 import ./picking { link }
+import ./rating_form
 import ./rating_list { RatingList }
 import ./recommendation { Recommendation }
 import ./square_panel { SquarePanel }
@@ -53,13 +55,16 @@ view GridScreen(
 
   fn toggle_trim() {
     @wants_whole = @is_trimmed
-    if @is_picked_beyond { (@speed, @feed) = (none, none) }
+    if @is_picked_beyond { pick(none) }
   }
 
-  fn pick(setting: Setting) { (@speed, @feed) = (setting.speed, setting.feed) }
+  fn pick(setting: Setting?) {
+    if setting != @picked?.setting { rating_form.discard_draft() }
+    (@speed, @feed) = (setting?.speed, setting?.feed)
+  }
 
   fn close_panel(setting: Setting) {
-    (@speed, @feed) = (none, none)
+    pick(none)
     is_left_out = @is_trimmed and @board.choice.rules_out(setting)
     Window.focus(if is_left_out { trim_button_id } else { square_id(setting) })
   }
@@ -109,7 +114,6 @@ view GridScreen(
             board={@board}
             square={square}
             all_machines={@all_machines}
-            machine_id={machine}
             on.close={close_panel(square.setting)}
           />
         } else if @has_squares and @board.is_retired {
@@ -117,6 +121,9 @@ view GridScreen(
         } else if @has_squares {
           <p class="muted">"Pick a square to rate it, or to see who has."</p>
         }
+
+        // A half-filled rating has no form to come back to, if its square or its grid has gone.
+        if @speed is not none and (@picked is none or @board.is_retired) { <drafts.UnsavedDrafts/> }
         if not @board.is_retired and not @board.choice.is_gone() {
           <LeadList board={@board} on.select={pick(value)}/>
         }

@@ -5,6 +5,9 @@ import router
 // It's none for the whole shop.
 var machine_id = router.query("machine")
 
+// It's empty for the whole shop.
+pub fn picked_id() -> Text { @machine_id else "" }
+
 pub fn pick(id: Str) {
   @machine_id = if id.is_empty() { none } else { some(Text(id)) }
 }

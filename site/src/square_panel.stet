@@ -1,26 +1,15 @@
 // The square that has been picked: where it stands, a form to rate it, and its ratings so far.
-import calls
 import icons { Icon }
-import widgets/toasts
 import ../../share/axes { Setting }
 import ../../share/reach { ShownMachine }
-import ../../share/verdicts { Verdict }
-import ../../src/board { Board, GridName, Square }
+import ../../src/board { Board, Square }
 import ../../src/ratings
-import ./layout { Field }
-import ./machine_field { MachineField }
+import ./rating_form { RatingForm }
 import ./rating_list { RatingList }
 import ./squares { is_beside_damage, lead_through, neighbors }
-import ./verdict_views { VerdictIcon, paint }
 import ./words { setting_text }
 
-pub view SquarePanel(
-  board: Board,
-  square: Square,
-  all_machines: List<ShownMachine>,
-  machine_id: Text?,
-  on.close,
-) {
+pub view SquarePanel(board: Board, square: Square, all_machines: List<ShownMachine>, on.close) {
   live history = Server.ratings.at_square(board.name.id, square.setting)
 
   <section class="card panel" aria-label="Selected square" on.keydown.escape={on.close()}>
@@ -33,10 +22,10 @@ pub view SquarePanel(
     if not board.is_retired {
       <Standing board={board} square={square}/>
       <RatingForm
+        key={board.name.id}
         grid={board.name}
         setting={square.setting}
         all_machines={all_machines}
-        machine_id={machine_id}
       />
     } else if square.verdict is none {
       <p class="muted">"It has no standing rating."</p>
@@ -91,44 +80,4 @@ view Untried(board: Board, setting: Setting) {
   if is_beside_damage(board, setting) {
     <p class="danger">"Take care: a setting next to this one has done damage."</p>
   }
-}
-
-view RatingForm(
-  grid: GridName,
-  setting: Setting,
-  all_machines: List<ShownMachine>,
-  machine_id: Text?,
-) {
-  live decision = calls.deciding_on(grid)
-
-  <form
-    on.submit={
-      _ = await Server.ratings.add(@decision.seen, setting, form)
-      form.reset()
-      toasts.show("Rated {setting_text(setting)}.", kind: :success)
-    }
-  >
-    <fieldset name="verdict">
-      <legend>"How did it cut?"</legend>
-      <div class="choices">
-        for verdict in Verdict.all key verdict {
-          <label class="choice {paint(verdict)}">
-            <input
-              type="radio"
-              name="verdict"
-              value={verdict.name}
-              aria-label={verdict.label}
-              required
-            />
-            <VerdictIcon verdict={verdict}/>
-            <b>{verdict.label}</b>
-            <small>{verdict.meaning}</small>
-          </label>
-        }
-      </div>
-    </fieldset>
-    <MachineField all_machines={all_machines} picked={machine_id else ""}/>
-    <Field label="Note (optional)" name="note" autocomplete="off"/>
-    <button class="primary">"Save rating"</button>
-  </form>
 }
