@@ -1,6 +1,6 @@
 # The Forgiving Cutting Speed
 
-A machine shop's record of which cutting settings work. A foreman sets up a grid of spindle speeds and feed rates for each tool and metal, and machinists rate the settings that they try as clean, rough or damaging. The app colors the grid, recommends the fastest feed whose square and four neighbors are all clean, and points out the untried squares that could justify going faster. There's also a logbook of every rating, and a wall chart of recommendations to print.
+A machine shop's record of which cutting settings work. A foreman sets up a grid of spindle speeds and feed rates for each tool and metal, and machinists rate the settings that they try as clean, rough or damaging. The app colors the grid, recommends the fastest feed whose square and four neighbors are all clean, and points out the untried squares that could justify going faster. There's also a logbook of every rating, and a wall chart of recommendations to print. The chart says when its advice was known to be current, and warns if it can't be brought up to date.
 
 A foreman also lists the shop's machines, each with its spindle speeds and its top feed. Anyone can pick one on the list of grids, a grid's screen or the wall chart, and is then only advised within its reach. A grid's screen is then trimmed to the part that the machine can run, and lists any rough or damaging squares that this leaves out. “Show whole grid” brings the rest back. A rating may name the machine that it ran on.
 
@@ -48,7 +48,7 @@ For any saved data, in the queries behind a grid's screen, the cards and the wal
 
 For a grid that's trimmed to any machine, before it's drawn (site/src/trimming.stet):
 - It has just the speeds and the feeds within the machine's limits, in their usual order. For the whole shop, or a retired or deleted machine, it's the whole grid.
-- It has just the squares within reach, unchanged, each in its own speed's column and its own feed's row. That the labels on the screen stay in line with those columns isn't proved, and they can slip (REVIEWS.md).
+- It has just the squares within reach, unchanged, each in its own speed's column and its own feed's row. That the labels on the screen stay in line with those columns is only tested.
 - Trimming doesn't change the machine's recommendation or its leads.
 - Each rough or damaging square is either in it, or in the list of those left out.
 
@@ -91,7 +91,10 @@ Where the proofs stop:
 - That a foreman's valid change to a grid or a machine is accepted, including putting one back in use, and is saved as it was sent. src/model.tests compares the server with two plain lists.
 - That the choice of machine lasts and goes with a link, which squares are drawn as out of reach, and when the screen gives a machine's limits as the reason for no recommendation or no lead.
 - When a grid's screen is trimmed or whole, that it draws the trimmed part and the list of what's left out, its counts, and the arrow keys.
-- How a wide grid opens and scrolls on a phone, and that the wall chart's feed and speed are level, which are tested in Chromium alone.
+- How a wide grid opens and scrolls, that its squares stay in line with their labels, that the wall chart's feed and speed are level, and that notes keep their lines. These are tested in Chromium alone.
+- That the wall chart's time is one at which its advice was current, and that it warns when it's cut off. src/wall_chart.tests draws runs of ratings, outages and moves between screens.
+- That a reload or Back keeps a half-filled rating's machine, tool and metal. src/half_filled.tests draws what can happen before it's saved.
+- That a new ADMIN_EMAIL adds an admin under the first free name, and changes nobody else.
 - That no lead or try is listed twice, and the order of the cards.
 - Reading typed speeds and feeds, a square's list of ratings, the list of those that have no square, the logbook, and everything that the page draws.
 - That every query and mutation refuses a visitor, apart from those for joining, signing in and choosing a password.
@@ -99,13 +102,13 @@ Where the proofs stop:
 - Who may invite and disable people, and give out roles.
 - Calls that cross, lost replies, screens that are out of date, and a power cut.
 
-The list of grids and the logbook read every rating each time. With 200 grids and 50,000 ratings, each took 40 ms or less when measured by hand, with or without a machine picked. The list also reads a bad rating again for each other grid of its tool and metal. With two ratings in five bad, it took 45 ms with four grids to each tool and metal, and 2 s with all 200 for the same one.
+The list of grids and the logbook read every rating each time. With 200 grids and 50,000 ratings, each took 40 ms or less when measured by hand, with or without a machine picked. The list also reads a bad rating again for each other grid of its tool and metal. With two ratings in five bad, it took 45 ms with four grids to each tool and metal, and 2 s with all 200 for the same one. The wall chart reads the list a second time to date it, when it opens or changes.
 
 ## Reading the code
 - src/state.stet has the saved data and names its rules, which are spelled out in src/conditions.stet. src/warnings.stet finds the rough and damaging ratings that count on a grid from others.
 - src/chart.stet, src/room.stet and src/leads.stet turn ratings into colors, a recommendation and squares to try. src/promises.stet words the brief's rules for the proofs, and src/proofs/ has their lemmas.
 - src/grids.stet, src/ratings.stet, src/setup.stet, src/machines.stet, src/machine_setup.stet and src/logbook.stet are what the page calls.
-- site/ is the page, which starts in site/src/app.stet, and share/ is used by both sides. share/reach.stet says what a machine can run, site/src/picking.stet keeps the picked one in the address, and site/src/trimming.stet trims a grid to it.
+- site/ is the page, which starts in site/src/app.stet, and share/ is used by both sides. share/reach.stet says what a machine can run, site/src/picking.stet keeps the picked one in the address, and site/src/trimming.stet trims a grid to it. site/src/chart_time.stet dates the wall chart, and site/src/rating_form.stet keeps a half-filled rating.
 
 The logbook, the wall chart and the list of machines use Stet's data table. The colored grid and its preview don't, since that part and its `grid` are for records with fixed columns, and these are plots with two axes. Speeds and feeds are typed as text and not in a MultiSelect, so that “10 to 40 by 5” works. Tools and metals use the browser's own suggestions and not a combobox, since any name is allowed. A machine is picked in a plain select, and not a combobox or a menu, since a shop has few and their names need no markup. People is the starter's list, and the squares that trimming leaves out are a plain list of buttons too.
 
@@ -116,7 +119,7 @@ For a hosting service, run `stet release --verify --target x86_64-linux-gnu` and
 - HOST=0.0.0.0 serves other machines, and PORT is 8080 by default. HOSTS lists the names that people call it by, separated by commas, such as notes.example.com or a router's nas.lan or nas.fritz.box. The server refuses any other, apart from an address or a local name such as localhost.
 - STET_BEHIND_PROXY=https says that a proxy in front of it handles TLS. With no proxy, as on a local network, set it to `none`. Passwords and cookies then travel unencrypted.
 - DATA is the folder that it saves in, which has to be on a disk that lasts. After the first start, set DATA_THERE=1, so that it won't start empty if that disk is missing. Back it up with `out/backup --from FOLDER --to NEW_FOLDER`, and never with cp.
-- ADMIN_EMAIL and ADMIN_PASSWORD add an admin. Use an address that's yours, since its mail can reset the password. If no admin can sign in, a new address adds another.
+- ADMIN_EMAIL and ADMIN_PASSWORD add an admin. Use an address that's yours, since its mail can reset the password. If no admin can sign in, a new address adds another. They're named “Admin”, or if that's taken “Admin 2”, and so on.
 - SMTP is the mail relay's HOST:PORT, and SMTP_LOGIN is user:password@HOST if it needs a login. MAIL_FROM is the sender's address, and SITE_URL is where a mail's links lead.
 
 Upgrading from a version without machines changes no saved data, and the ratings so far name no machine. Once a machine has been added, that version refuses to start on the data, so take a backup first if you may go back.

@@ -67,6 +67,9 @@ def check_largest_grid():
         assert advice["recommended"] == {"speed": 191_000, "feed": 9_995}, advice["recommended"]
         assert not advice["is_not_yet_run"]
 
+    # The wall chart only gives a time if these two agree.
+    assert call("grids/dated_list", machine_id=machine_id)["listing"] == call("grids/list", machine_id=machine_id)
+
     saved = call("setup/saved", id=grid_id)["setup"]
     call("setup/update", id=grid_id, is_confirmed=True, change={"was": saved, "now": saved | {"notes": "話" * 1_000}})
     call("setup/set_retired", id=grid_id, is_retired=True)
