@@ -1,5 +1,4 @@
 // A rating that's half filled in when its page is reloaded, or left and come Back to.
-import calls { Edit }
 import test_tabs { BrowserTab, css, wait }
 import server/scenarios
 import ../share/verdicts { Verdict }
@@ -10,6 +9,7 @@ import ./shop { Shop, in_shop_with, in_shop_with_machines, knee_mill, three_by_t
 const machine_field = "Machine (optional)"
 const note_field = "Note (optional)"
 const mark = "Not yet run on this machine"
+const in_titanium = Setup { ..three_by_three, metal: "Titanium" }
 
 type Trip = reload | logbook_and_back
 
@@ -106,11 +106,6 @@ test "Back doesn't move a half-filled rating to a machine that was picked on ano
   })
 }
 
-fn change_metal(shop: Shop) {
-  change = Edit.of(shop.setup, Setup { ..shop.setup, metal: "Titanium" })
-  _ = shop.dale.send(Server.setup.update(shop.grid_id, false, change))
-}
-
 test "a half-filled rating isn't saved for another metal until the machinist has been told"
     with scenarios, test_tabs {
   set_time_limit(120s)
@@ -118,7 +113,7 @@ test "a half-filled rating isn't saved for another metal until the machinist has
   in_shop_with(three_by_three, shop => {
     tab = open_square(shop)
     tab.click("Clean")
-    change_metal(shop)
+    shop.change_grid(in_titanium)
     wait(2s)
     if trip is some(taken) { take_trip(tab, taken) }
     tab.click("Save rating")
@@ -142,11 +137,11 @@ test "a machinist is told of a new metal that came before they began, or overtoo
       tab.click("Clean")
       tab.set_network(:late_request(1s), only: "/_calls/ratings/add")
       tab.click("Save rating")
-      change_metal(shop)
+      shop.change_grid(in_titanium)
       wait(3s)
       expect tab.has_text(css(".form-error"), "this has changed since you saw it")
     } else {
-      change_metal(shop)
+      shop.change_grid(in_titanium)
       wait(2s)
       tab.click("Clean")
     }
@@ -200,8 +195,7 @@ test "a half-filled rating can still be read once its square or its grid has gon
     if each(false, true) {
       shop.dale.send(Server.setup.set_retired(shop.grid_id, true))
     } else {
-      change = Edit.of(shop.setup, Setup { ..shop.setup, feeds: "10, 25, 30" })
-      _ = shop.dale.send(Server.setup.update(shop.grid_id, false, change))
+      shop.change_grid(Setup { ..shop.setup, feeds: "10, 25, 30" })
     }
 
     take_trip(tab, :reload)
@@ -264,7 +258,7 @@ fn Meant.take_step(edit self, shop: Shop, tab: BrowserTab, ids: [Text], step: St
       @gone.push(named)
     }
     :change_metal if not @has_metal_changed => {
-      change_metal(shop)
+      shop.change_grid(in_titanium)
       @has_metal_changed = true
     }
     :reload => tab.reload()

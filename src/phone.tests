@@ -1,18 +1,11 @@
 // The largest grid on a phone. These tests need Chromium.
 import test_tabs { BrowserTab, css, wait }
 import server/scenarios
-import ../share/axes { Feed }
 import ./machine_setup { MachineSetup }
 import ./setup { Setup }
 import ./shop { Shop, end_mill, in_shop, in_shop_with, knee_mill, router }
 
 const largest = Setup { ..end_mill, speeds: "1000 to 15000 by 1000", feeds: "5 to 75 by 5" }
-
-fn rate_five_clean(shop: Shop, speed: Int, feed: Int) {
-  for (across, up) in [(0, 0), (-1000, 0), (1000, 0), (0, -5), (0, 5)] {
-    _ = shop.rate(shop.ann, speed + across, Feed(feed + up), :clean)
-  }
-}
 
 // A foreman's screen has the most above the grid.
 fn open_on_phone(shop: Shop, query: Str = "") -> BrowserTab {
@@ -41,7 +34,7 @@ fn is_in_view(tab: BrowserTab, speed: Int, feed: Int) -> Bool {
 test "a wide grid opens at its recommendation, with both labels in view" with scenarios, test_tabs {
   set_time_limit(120s)
   in_shop_with(largest, shop => {
-    rate_five_clean(shop, 12_000, 60)
+    shop.rate_five_clean(shop.ann, 12_000, 60)
     (query, slowest) = if each(false, true) {
       ("?machine={shop.add_machine(router)}", 4000)
     } else {
@@ -61,11 +54,11 @@ test "a wide grid opens at its recommendation, with both labels in view" with sc
 test "the labels follow a scroll, which a new rating doesn't undo" with scenarios, test_tabs {
   set_time_limit(120s)
   in_shop_with(largest, shop => {
-    rate_five_clean(shop, 12_000, 60)
+    shop.rate_five_clean(shop.ann, 12_000, 60)
     tab = open_on_phone(shop)
     tab.scroll_by(css(".square.is-recommended"), -1000.0, 0.0)
     tab.scroll_by(css(".recommendation"), 0.0, 150.0)
-    rate_five_clean(shop, 13_000, 70)
+    shop.rate_five_clean(shop.ann, 13_000, 70)
     wait(2s)
     expect is_in_view(tab, 1000, 30)
   })
@@ -74,8 +67,8 @@ test "the labels follow a scroll, which a new rating doesn't undo" with scenario
 test "picking a machine scrolls to its recommendation" with scenarios, test_tabs {
   set_time_limit(120s)
   in_shop_with(largest, shop => {
-    rate_five_clean(shop, 12_000, 65)
-    rate_five_clean(shop, 2000, 60)
+    shop.rate_five_clean(shop.ann, 12_000, 65)
+    shop.rate_five_clean(shop.ann, 2000, 60)
     _ = shop.add_machine(MachineSetup { ..knee_mill, top_feed: "75" })
     tab = open_on_phone(shop)
     tab.type("Advice for", "Knee mill")
@@ -105,7 +98,7 @@ test "a grid that's trimmed to fit has its top row in view, and doesn't scroll"
     with scenarios, test_tabs {
   set_time_limit(120s)
   in_shop_with(largest, shop => {
-    rate_five_clean(shop, 2000, 20)
+    shop.rate_five_clean(shop.ann, 2000, 20)
     tab = open_on_phone(shop, "?machine={shop.add_machine(knee_mill)}")
     expect tab.count(css(".matrix tfoot th")) == 3 and tab.count(css(".matrix tbody tr")) == 8
     expect [1000, 2000, 3000].all(speed => is_in_view(tab, speed, 40))
@@ -124,7 +117,7 @@ test "showing the whole grid, or trimming it, scrolls to the recommendation"
     with scenarios, test_tabs {
   set_time_limit(120s)
   in_shop_with(largest, shop => {
-    rate_five_clean(shop, 10_000, 65)
+    shop.rate_five_clean(shop.ann, 10_000, 65)
     fast_spindle = MachineSetup { ..router, lowest_speed: each("4,000", "9,000") }
     tab = open_on_phone(shop, "?machine={shop.add_machine(fast_spindle)}")
     for button in ["Show whole grid", "Trim to this machine"] {
@@ -148,7 +141,7 @@ test "finding a speed's label doesn't slide the labels away from their squares"
     with scenarios, test_tabs {
   set_time_limit(120s)
   in_shop_with(largest, shop => {
-    rate_five_clean(shop, 2000, 60)
+    shop.rate_five_clean(shop.ann, 2000, 60)
     _ = shop.rate(shop.bo, 7000, 60, :damaging)
     (width, height) = each((1024, 768), (390, 800))
     tab = shop.ann.open_tab("/")

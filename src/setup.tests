@@ -79,10 +79,6 @@ test "a machinist can't set up a grid" with scenarios, test_tabs {
 
 // ## Changing a grid
 
-fn change_to(shop: Shop, setup: Setup, is_confirmed: Bool = false) {
-  _ = shop.dale.send(Server.setup.update(shop.grid_id, is_confirmed, Edit.of(end_mill, setup)))
-}
-
 test "ratings keep their speed and feed when the grid changes around them"
     with scenarios, test_tabs {
   in_shop(shop => {
@@ -102,12 +98,12 @@ test "ratings keep their speed and feed when the grid changes around them"
 test "a speed or a feed can only go once its ratings are withdrawn" with scenarios {
   in_shop(shop => {
     id = shop.rate(shop.ann, 2000, 7.5, :damaging)
-    expect change_to(shop, Setup { ..end_mill, speeds: "1000, 3000, 4000" }) fails e
+    expect shop.change_grid(Setup { ..end_mill, speeds: "1000, 3000, 4000" }) fails e
       and e.message == "Keep 2,000 RPM, since it has a standing rating."
-    expect change_to(shop, Setup { ..end_mill, feeds: "5, 10, 15" }) fails e
+    expect shop.change_grid(Setup { ..end_mill, feeds: "5, 10, 15" }) fails e
       and e.message == "Keep 7.5 in/min, since it has a standing rating."
     shop.ann.send(Server.ratings.withdraw(id))
-    change_to(shop, Setup { ..end_mill, feeds: "5, 10, 15" })
+    shop.change_grid(Setup { ..end_mill, feeds: "5, 10, 15" })
     expect shop.rate(shop.bo, 2000, 7.5, :clean) fails e
       and e.message.contains("aren't on this grid")
   })
@@ -117,7 +113,7 @@ test "a rated grid keeps its tool and metal" with scenarios {
   in_shop(shop => {
     _ = shop.rate(shop.ann, 2000, 10, :clean)
     for renamed in [Setup { ..end_mill, metal: "Titanium" }, Setup { ..end_mill, tool: "Drill" }] {
-      expect change_to(shop, renamed) fails e
+      expect shop.change_grid(renamed) fails e
         and e.message == "This grid has been rated, so its tool and metal can't change."
     }
   })
@@ -125,7 +121,7 @@ test "a rated grid keeps its tool and metal" with scenarios {
 
 test "a rating meant for brass isn't saved once the grid is for titanium" with scenarios {
   in_shop(shop => {
-    change_to(shop, Setup { ..end_mill, metal: "Titanium" })
+    shop.change_grid(Setup { ..end_mill, metal: "Titanium" })
     expect shop.rate(shop.ann, 2000, 10, :clean) fails e and e.message.contains("changed since")
     expect shop.ratings_at(2000, 10).is_empty()
   })
@@ -135,7 +131,7 @@ test "an edit can't make a twin, undo another edit, or come from a machinist"
     with scenarios, test_tabs {
   in_shop(shop => {
     _ = shop.dale.send(Server.setup.add(Setup { ..end_mill, metal: "Bronze" }))
-    expect change_to(shop, Setup { ..end_mill, metal: "bronze" }) fails e
+    expect shop.change_grid(Setup { ..end_mill, metal: "bronze" }) fails e
       and e.message.contains("already a grid")
 
     dry = Edit.of(end_mill, Setup { ..end_mill, notes: "Dry" })
@@ -143,7 +139,7 @@ test "an edit can't make a twin, undo another edit, or come from a machinist"
     expect shop.ann.send(Server.setup.update(shop.grid_id, true, dry)) fails e
       and e.kind is :forbidden
 
-    change_to(shop, Setup { ..end_mill, notes: "Mist" })
+    shop.change_grid(Setup { ..end_mill, notes: "Mist" })
     expect shop.dale.send(Server.setup.update(shop.grid_id, true, dry)) fails _
     expect shop.ann.send(Server.grids.one(shop.grid_id)).notes == "Mist"
   })
@@ -157,7 +153,7 @@ fn saved_notes(shop: Shop) -> Text { shop.ann.send(Server.grids.one(shop.grid_id
 
 test "the page asks before new notes inherit clean ratings" with scenarios, test_tabs {
   in_shop_with(three_by_three, shop => {
-    shop.rate_five_clean(shop.ann)
+    shop.rate_five_clean(shop.ann, 2000, 20)
     tab = shop.dale.open_tab("/grids/{shop.grid_id}/edit")
     tab.type("Setup notes", "Dry")
     tab.click("Save grid")
@@ -184,7 +180,7 @@ test "it asks nothing about a new feed, or the notes of a grid with no clean rat
     tab.click("Save grid")
     expect tab.texts(css("hgroup .notes")) == ["Dry"]
 
-    shop.rate_five_clean(shop.ann)
+    shop.rate_five_clean(shop.ann, 2000, 20)
     tab.click("Edit grid")
     tab.type("Feed rates (in/min)", "10, 20, 30, 40")
     tab.click("Save grid")
@@ -263,7 +259,7 @@ test "a retired grid keeps its colors, and gives no advice until it's back"
     expect not tab.is_visible("Save rating")
     expect shop.rate(shop.bo, 2000, 10, :rough) fails e and e.message.contains("has been retired")
 
-    change_to(shop, Setup { ..end_mill, notes: "Editing leaves it retired." }, is_confirmed: true)
+    shop.change_grid(Setup { ..end_mill, notes: "Editing leaves it retired." }, is_confirmed: true)
     tab.click("Put back in use")
     expect tab.texts(css(".figures")) == ["10 in/min at 2,000 RPM"]
   })

@@ -50,6 +50,12 @@ pub fn in_shop_with(setup: Setup, scene: fn(Shop)) {
   })
 }
 
+// `is_confirmed` says that the foreman has agreed to new notes.
+pub fn Shop.change_grid(self, setup: Setup, is_confirmed: Bool = false) {
+  saved = @dale.send(Server.setup.saved(@grid_id))
+  _ = @dale.send(Server.setup.update(@grid_id, is_confirmed, Edit.of(saved.setup, setup)))
+}
+
 // Retires the grid and sets up another. Returns the same shop, acting on the new grid.
 pub fn Shop.replace_grid(self, setup: Setup) -> Shop {
   @dale.send(Server.setup.set_retired(@grid_id, true))
@@ -75,10 +81,21 @@ pub fn Shop.rate(
   )
 }
 
-// Rates the middle square of a three-by-three grid clean, and its four neighbors.
-pub fn Shop.rate_five_clean(self, who: TestClient, middle_feed: Feed = 20) {
-  for speed in [1000, 2000, 3000] { _ = @rate(who, speed, middle_feed, :clean) }
-  for feed in [Feed(10), 30] { _ = @rate(who, 2000, feed, :clean) }
+// Rates a square clean, and its four neighbors.
+pub fn Shop.rate_five_clean(
+  self,
+  who: TestClient,
+  speed: Speed,
+  feed: Feed,
+  machine_id: Text? = none,
+) {
+  board = @board_for(none)
+  column = board.speeds.find(speed) else panic("the grid has that speed")
+  row = board.rows.find_where(it => it.feed == feed) else panic("the grid has that feed")
+  for (across, down) in [(0, 0), (-1, 0), (1, 0), (0, 1), (0, -1)] {
+    setting = board.rows[row + down].squares[column + across].setting
+    _ = @rate(who, setting.speed, setting.feed, :clean, machine_id: machine_id)
+  }
 }
 
 pub fn Shop.ratings_at(self, speed: Speed, feed: Feed) -> List<ShownRating> {
@@ -189,18 +206,8 @@ pub fn in_shop_with_machines(scene: fn(Shop, MachineIds)) {
       router: shop.add_machine(router),
     }
 
-    for middle in [2, 4] {
-      for (across, up) in [(0, 0), (-1, 0), (1, 0), (0, -1), (0, 1)] {
-        _ = shop.rate(
-          shop.bo,
-          (middle + across) * 1000,
-          Feed((middle + up) * 10),
-          :clean,
-          machine_id: ids.vmc,
-        )
-      }
-    }
-
+    shop.rate_five_clean(shop.bo, 2000, 20, ids.vmc)
+    shop.rate_five_clean(shop.bo, 4000, 40, ids.vmc)
     scene(shop, ids)
   })
 }

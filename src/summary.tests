@@ -1,4 +1,4 @@
-import calls { Edit, Seen }
+import calls { Seen }
 import test_tabs { BoundingBox, BrowserTab, css, wait }
 import server/scenarios
 import ./machine_setup { MachineSetup }
@@ -122,9 +122,7 @@ test "no name pushes the feed and the speed off the printed chart" with scenario
 
 // Changes the grid's notes, and returns where the tab then draws them.
 fn box_of_notes(shop: Shop, tab: BrowserTab, notes: SetupNotes) -> BoundingBox {
-  saved = shop.dale.send(Server.setup.saved(shop.grid_id)).setup
-  change = Edit.of(saved, Setup { ..saved, notes })
-  _ = shop.dale.send(Server.setup.update(shop.grid_id, true, change))
+  shop.change_grid(Setup { ..shop.setup, notes }, is_confirmed: true)
   wait(2s)
   tab.bounding_box(css(".setup-notes, .notes"))
 }

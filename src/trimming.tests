@@ -1,5 +1,4 @@
 // A grid's screen, trimmed to the picked machine.
-import calls { Edit }
 import test_tabs { BrowserTab, css, wait }
 import server/scenarios
 import ./machine_setup { MachineSetup }
@@ -200,9 +199,8 @@ test "a trimmed screen follows a change to the machine" with scenarios, test_tab
 test "a trimmed screen follows a change to the grid, and its retirement" with scenarios, test_tabs {
   in_shop_with_machines((shop, ids) => {
     tab = open_for(shop, ids.vmc)
-    saved = shop.dale.send(Server.setup.saved(shop.grid_id)).setup
-    faster = Setup { ..saved, feeds: "10, 20, 30, 40, 50, 400, 400.001" }
-    _ = shop.dale.send(Server.setup.update(shop.grid_id, false, Edit.of(saved, faster)))
+    faster = Setup { ..shop.setup, feeds: "10, 20, 30, 40, 50, 400, 400.001" }
+    shop.change_grid(faster)
     wait(3s)
     expect labels_on(tab) == ("1,000 2,000 3,000 4,000 5,000", "400 50 40 30 20 10")
     expect bar_on(tab) == ["1 feed is left out.", "Show whole grid"]

@@ -19,7 +19,7 @@ test "damage on a retired grid counts on its replacement" with scenarios, test_t
     expect picture_on(tab) == ["...", ".d.", "..."]
     expect fresh.bo.send(Server.grids.one(fresh.grid_id)).rows[1].squares[1].standing_ratings == 1
 
-    fresh.rate_five_clean(fresh.bo)
+    fresh.rate_five_clean(fresh.bo, 2000, 20)
     tab.reload()
     expect picture_on(tab) == [".c.", "cdc", ".c."] and tab.texts(css(".matrix .count")) == ["2"]
     expect gives_no_advice(tab)
@@ -34,7 +34,7 @@ test "damage on a retired grid counts on its replacement" with scenarios, test_t
 test "only rough and damaging ratings carry over, and only to that tool and metal"
     with scenarios, test_tabs {
   in_shop_with(three_by_three, first => {
-    first.rate_five_clean(first.ann)
+    first.rate_five_clean(first.ann, 2000, 20)
     _ = first.rate(first.ann, 3000, 30, :rough)
     fresh = first.replace_grid(Setup { ..three_by_three, tool: "1/2 END MILL" })
     tab = fresh.open_grid(fresh.dale)
@@ -65,7 +65,7 @@ test "a square lists damage from another grid, which only its author can withdra
   in_shop_with(three_by_three, first => {
     damage = first.rate(first.ann, 2000, 20, :damaging)
     fresh = first.replace_grid(three_by_three)
-    fresh.rate_five_clean(fresh.bo)
+    fresh.rate_five_clean(fresh.bo, 2000, 20)
     withdraw = "Withdraw your damaging rating of 20 in/min at 2,000 RPM"
     for other in [copy fresh.bo, copy fresh.dale] {
       theirs = fresh.open_grid(other)
@@ -113,7 +113,7 @@ test "a square keeps ratings from several grids in order, and links to where eac
 test "an old grid can be put back, and shows a newer grid's rough rating"
     with scenarios, test_tabs {
   in_shop_with(three_by_three, first => {
-    first.rate_five_clean(first.ann)
+    first.rate_five_clean(first.ann, 2000, 20)
     fresh = first.replace_grid(three_by_three)
     chatter = fresh.rate(fresh.bo, 2000, 30, :rough)
     tab = first.open_grid(first.dale)
@@ -139,7 +139,7 @@ test "damage between two feeds is listed, until the grid gains its square"
   in_shop_with(three_by_three, first => {
     damage = first.rate(first.ann, 2000, 20, :damaging)
     fresh = first.replace_grid(Setup { ..three_by_three, feeds: "10, 15, 30" })
-    fresh.rate_five_clean(fresh.bo, middle_feed: 15)
+    fresh.rate_five_clean(fresh.bo, 2000, 15)
     tab = fresh.open_grid(fresh.dale)
     expect tab.texts(css(".figures")) == ["15 in/min at 2,000 RPM"]
     expect tab.texts(css(".off-grid .setting, .off-grid .verdict, .off-grid .author"))
@@ -170,7 +170,7 @@ test "a rating with no square here is withdrawn from the list, on a retired grid
     _ = first.rate(first.ann, 2000, 20, :damaging)
     _ = first.rate(first.bo, 3000, 10, :rough)
     _ = first.rate(first.ann, 1000, 10, :rough)
-    first.rate_five_clean(first.bo)
+    first.rate_five_clean(first.bo, 2000, 20)
     fresh =
       first.replace_grid(Setup { ..three_by_three, speeds: "1000 2000 2500", feeds: "10 15 30" })
     fresh.dale.send(Server.setup.set_retired(fresh.grid_id, is_retired))
