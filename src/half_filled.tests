@@ -2,9 +2,12 @@
 import test_tabs { BrowserTab, css, wait }
 import server/scenarios
 import ../share/verdicts { Verdict }
+import ./board { at }
 import ./machine_setup { MachineSetup }
 import ./setup { Setup }
-import ./shop { Shop, in_shop_with, in_shop_with_machines, knee_mill, three_by_three, vmc }
+import ./shop {
+  Shop, in_shop_with, in_shop_with_machines, knee_mill, square_at, three_by_three, vmc,
+}
 
 const machine_field = "Machine (optional)"
 const note_field = "Note (optional)"
@@ -25,12 +28,6 @@ fn take_trip(tab: BrowserTab, trip: Trip) {
   wait(2s)
 }
 
-fn open_square(shop: Shop, query: Str = "") -> BrowserTab {
-  tab = shop.ann.open_tab("/grids/{shop.grid_id}{query}")
-  tab.click(css("#square-2000-20000"))
-  tab
-}
-
 // Each has its machine's name, and its note.
 fn anns_ratings(shop: Shop) -> List<(Verdict, Text?, Text)> {
   own = shop.ratings_at(2000, 20).filter(it => it.author == "ann")
@@ -41,7 +38,8 @@ test "a half-filled rating keeps its retired machine, and is refused" with scena
   set_time_limit(120s)
   (trip, note) = (each(Trip.reload, :logbook_and_back), each("", "good chips"))
   in_shop_with_machines((shop, ids) => {
-    tab = open_square(shop, "?machine={ids.knee_mill}")
+    tab = shop.open_grid(shop.ann, machine_id: ids.knee_mill)
+    tab.click(square_at(2000, 20))
     tab.click("Clean")
     tab.type(machine_field, "VMC")
     if note != "" { tab.type(note_field, note) }
@@ -64,7 +62,8 @@ test "a half-filled rating keeps its deleted machine, and is refused" with scena
   set_time_limit(120s)
   in_shop_with_machines((shop, _) => {
     lathe = shop.add_machine(MachineSetup { ..knee_mill, name: "Lathe" })
-    tab = open_square(shop)
+    tab = shop.open_grid(shop.ann)
+    tab.click(square_at(2000, 20))
     tab.click("Rough")
     tab.type(machine_field, "Lathe")
     shop.delete_machine(lathe)
@@ -79,7 +78,8 @@ test "a half-filled rating keeps its deleted machine, and is refused" with scena
 test "a half-filled rating comes back whole if nothing has changed" with scenarios, test_tabs {
   set_time_limit(120s)
   in_shop_with_machines((shop, ids) => {
-    tab = open_square(shop, "?machine={ids.knee_mill}")
+    tab = shop.open_grid(shop.ann, machine_id: ids.knee_mill)
+    tab.click(square_at(2000, 20))
     tab.click("Clean")
     tab.type(machine_field, "VMC")
     tab.type(note_field, "good chips")
@@ -95,7 +95,8 @@ test "Back doesn't move a half-filled rating to a machine that was picked on ano
     with scenarios, test_tabs {
   set_time_limit(120s)
   in_shop_with_machines((shop, ids) => {
-    tab = open_square(shop, "?machine={ids.vmc}")
+    tab = shop.open_grid(shop.ann, machine_id: ids.vmc)
+    tab.click(square_at(2000, 20))
     tab.click("Clean")
     tab.click("Grids")
     tab.type("Advice for", "Knee mill")
@@ -111,7 +112,8 @@ test "a half-filled rating isn't saved for another metal until the machinist has
   set_time_limit(120s)
   trip: Trip? = each(none, some(Trip.reload), some(Trip.logbook_and_back))
   in_shop_with(three_by_three, shop => {
-    tab = open_square(shop)
+    tab = shop.open_grid(shop.ann)
+    tab.click(square_at(2000, 20))
     tab.click("Clean")
     shop.change_grid(in_titanium)
     wait(2s)
@@ -132,7 +134,8 @@ test "a machinist is told of a new metal that came before they began, or overtoo
     with scenarios, test_tabs {
   set_time_limit(120s)
   in_shop_with(three_by_three, shop => {
-    tab = open_square(shop)
+    tab = shop.open_grid(shop.ann)
+    tab.click(square_at(2000, 20))
     if each(false, true) {
       tab.click("Clean")
       tab.set_network(:late_request(1s), only: "/_calls/ratings/add")
@@ -158,13 +161,14 @@ test "a rating doesn't come back once it's saved or its square is closed"
     with scenarios, test_tabs {
   set_time_limit(120s)
   in_shop_with_machines((shop, ids) => {
-    tab = open_square(shop, "?machine={ids.knee_mill}")
+    tab = shop.open_grid(shop.ann, machine_id: ids.knee_mill)
+    tab.click(square_at(2000, 20))
     tab.click("Clean")
     tab.type(machine_field, "VMC")
     if each(false, true) { take_trip(tab, :reload) }
-    tab.click(each("Save rating", "Close", css("#square-1000-10000")))
+    tab.click(each("Save rating", "Close", square_at(1000, 10)))
     wait(1s)
-    tab.click(css("#square-2000-20000"))
+    tab.click(square_at(2000, 20))
     for _ in 0..2 {
       expect not tab.is_checked("Clean") and tab.value(machine_field) == ids.knee_mill
       take_trip(tab, :reload)
@@ -175,7 +179,8 @@ test "a rating doesn't come back once it's saved or its square is closed"
 test "a rating whose reply was lost isn't offered again after a reload" with scenarios, test_tabs {
   set_time_limit(120s)
   in_shop_with(three_by_three, shop => {
-    tab = open_square(shop)
+    tab = shop.open_grid(shop.ann)
+    tab.click(square_at(2000, 20))
     tab.click("Rough")
     tab.set_network(:lost_reply(1), only: "/_calls/ratings/add")
     tab.click("Save rating")
@@ -189,7 +194,8 @@ test "a half-filled rating can still be read once its square or its grid has gon
     with scenarios, test_tabs {
   set_time_limit(120s)
   in_shop_with(three_by_three, shop => {
-    tab = open_square(shop)
+    tab = shop.open_grid(shop.ann)
+    tab.click(square_at(2000, 20))
     tab.click("Rough")
     tab.type(note_field, "squeal")
     if each(false, true) {
@@ -282,8 +288,8 @@ test "a half-filled rating is saved for what it was meant for, or not at all" (
   set_time_limit(120s)
   in_shop_with(three_by_three, shop => {
     ids = ["", shop.add_machine(knee_mill), shop.add_machine(vmc)]
-    query = if picked is :no_machine { "" } else { "&machine={ids[Int(picked)]}" }
-    tab = shop.ann.open_tab("/grids/{shop.grid_id}?speed=2000&feed=20{query}")
+    machine_id: Text? = if picked is :no_machine { none } else { ids[Int(picked)] }
+    tab = shop.open_grid(shop.ann, machine_id, selected: at(2000, 20))
     tab.click("Clean")
     var meant = Meant { machine: picked, picked }
     for step in steps { meant.take_step(shop, tab, ids, step) }

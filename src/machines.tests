@@ -2,6 +2,7 @@
 import test_tabs { css, wait }
 import extra/data_table { Query }
 import server/scenarios
+import ./board { at }
 import ./logbook
 import ./machine_setup { MachineSetup }
 import ./ratings
@@ -74,7 +75,7 @@ test "a form's machine that's retired or deleted isn't quietly dropped" with sce
   is_on_its_way = each(false, true)
   in_shop_with(five_by_five, shop => {
     mill = shop.add_machine(knee_mill)
-    tab = shop.ann.open_tab("/grids/{shop.grid_id}?speed=2000&feed=20")
+    tab = shop.open_grid(shop.ann, selected: at(2000, 20))
     tab.click("Damaging")
     tab.type("Machine (optional)", "Knee mill")
     tab.set_network(:late_request(5s), only: "/_calls/ratings/add")

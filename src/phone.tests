@@ -1,9 +1,10 @@
 // The largest grid on a phone. These tests need Chromium.
 import test_tabs { BrowserTab, css, wait }
 import server/scenarios
+import ../share/axes { Feed }
 import ./machine_setup { MachineSetup }
 import ./setup { Setup }
-import ./shop { Shop, end_mill, in_shop, in_shop_with, knee_mill, router }
+import ./shop { Shop, end_mill, in_shop, in_shop_with, knee_mill, router, square_at }
 
 const largest = Setup { ..end_mill, speeds: "1000 to 15000 by 1000", feeds: "5 to 75 by 5" }
 
@@ -18,7 +19,7 @@ fn open_on_phone(shop: Shop, query: Str = "") -> BrowserTab {
 
 // The square and its two labels are on the screen and in line, and nothing covers them.
 fn is_in_view(tab: BrowserTab, speed: Int, feed: Int) -> Bool {
-  square = tab.bounding_box(css("#square-{speed}-{feed * 1000}"))
+  square = tab.bounding_box(square_at(speed, Feed(feed)))
   feed_label = tab.bounding_box(css(".matrix tbody th", text: "{feed}"))
   speed_label = tab.bounding_box(css(".matrix tfoot th", text: speed.with_commas()))
   0.0 <= feed_label.x
@@ -147,7 +148,7 @@ test "finding a speed's label doesn't slide the labels away from their squares"
     tab = shop.ann.open_tab("/")
     tab.resize(width, height)
     tab.click("End mill in Brass")
-    tab.visit("/grids/{shop.grid_id}#:~:text=15%2C000")
+    tab.visit("{shop.address()}#:~:text=15%2C000")
     wait(2s)
     expect is_in_line(tab, ".square.is-recommended", 2000)
     expect is_in_line(tab, ".square.is-damaging", 7000)
@@ -185,8 +186,7 @@ test "whatever scrolls a grid, each square is in line with its own speed and fee
 ) with scenarios, test_tabs {
   set_time_limit(120s)
   in_shop_with(Setup { ..largest, feeds: "10 20 30" }, shop => {
-    machine = shop.add_machine(router)
-    address = "/grids/{shop.grid_id}?machine={machine}"
+    address = shop.address(machine_id: shop.add_machine(router))
     tab = shop.ann.open_tab(address)
     tab.resize(390, 800)
     for nudge in nudges {
@@ -194,8 +194,8 @@ test "whatever scrolls a grid, each square is in line with its own speed and fee
       match nudge {
         :wheel(pixels) => tab.scroll_by(css(".matrix tbody"), F64(pixels), 0.0)
         :find_label(column) => tab.visit("{address}#:~:text={column}%2C000")
-        :point_at_square(column) => tab.hover(css("#square-{max(column, slowest)}000-20000"))
-        :focus_square(column) => tab.focus(css("#square-{max(column, slowest)}000-20000"))
+        :point_at_square(column) => tab.hover(square_at(max(column, slowest) * 1000, 20))
+        :focus_square(column) => tab.focus(square_at(max(column, slowest) * 1000, 20))
         :resize(width) => tab.resize(width, 800)
         :trim_or_show_whole => {
           tab.click(if slowest == 1 { "Trim to this machine" } else { "Show whole grid" })

@@ -1,6 +1,7 @@
 // Picking a machine, and what the screens then show.
 import test_tabs { BrowserTab, css, wait }
 import server/scenarios
+import ./board { at }
 import ./machine_setup { MachineSetup }
 import ./shop { in_shop, in_shop_with_machines, knee_mill, picture_on }
 
@@ -8,8 +9,10 @@ const mills_best = "20 in/min at 2,000 RPM"
 const shops_best = "40 in/min at 4,000 RPM"
 const mark = "Not yet run on this machine"
 
-// Reads a grid's screen, or the list of grids.
-fn advice_on(tab: BrowserTab) -> List<Text> { tab.texts(css(".figures, .best, .not-yet-run")) }
+// Returns it with its mark, from a grid's screen or the list of grids.
+fn recommendation_on(tab: BrowserTab) -> List<Text> {
+  tab.texts(css(".figures, .best, .not-yet-run"))
+}
 
 fn wall_chart_on(tab: BrowserTab) -> List<Text> {
   tab.texts(css("h1, .limits, tbody strong, .not-yet-run"))
@@ -17,7 +20,7 @@ fn wall_chart_on(tab: BrowserTab) -> List<Text> {
 
 test "a shop with no machines has nothing to pick" with scenarios, test_tabs {
   in_shop(shop => {
-    for address in ["/", "/grids/{shop.grid_id}?speed=2000&feed=10", "/wall-chart"] {
+    for address in ["/", shop.address(selected: at(2000, 10)), "/wall-chart"] {
       tab = shop.ann.open_tab(address)
       expect tab.count(css(".machine-picker, .panel select")) == 0
     }
@@ -29,19 +32,19 @@ test "the choice lasts, goes with a link, and affects nobody else" with scenario
   in_shop_with_machines((shop, _) => {
     tab = shop.ann.open_tab("/")
     expect tab.texts(css("option")) == ["Whole shop", "Knee mill", "Router", "VMC"]
-    expect advice_on(tab) == [shops_best]
+    expect recommendation_on(tab) == [shops_best]
     tab.type("Advice for", "Knee mill")
-    expect advice_on(tab) == [mills_best, mark]
+    expect recommendation_on(tab) == [mills_best, mark]
     cards_link = tab.attribute("End mill in Brass", "href") else panic("a card has a link")
     tab.click("End mill in Brass")
-    expect advice_on(tab) == [mills_best, mark]
+    expect recommendation_on(tab) == [mills_best, mark]
     tab.reload()
-    expect advice_on(tab) == [mills_best, mark]
+    expect recommendation_on(tab) == [mills_best, mark]
     expect tab.count(css(".leads li")) == 2 and tab.count(css(".square.is-lead")) == 3
 
-    expect advice_on(shop.open_grid(shop.bo)) == [shops_best]
+    expect recommendation_on(shop.open_grid(shop.bo)) == [shops_best]
     for copied in [tab.address(), cards_link] {
-      expect advice_on(shop.bo.open_tab(copied)) == [mills_best, mark]
+      expect recommendation_on(shop.bo.open_tab(copied)) == [mills_best, mark]
     }
 
     tab.click("Logbook")
@@ -70,22 +73,22 @@ test "the latest choice outlasts Back, Forward and an edit of the grid" with sce
     tab = shop.dale.open_tab("/?search=end+mill")
     if each(false, true) { tab.type("Advice for", "VMC") }
     tab.click("End mill in Brass")
-    expect advice_on(tab) == [shops_best]
+    expect recommendation_on(tab) == [shops_best]
     tab.type("Advice for", "Knee mill")
     tab.back()
     wait(2s)
-    expect advice_on(tab) == [mills_best, mark]
+    expect recommendation_on(tab) == [mills_best, mark]
       and tab.value("Find a tool or a metal") == "end mill"
     tab.type("Advice for", "Router")
     tab.forward()
     wait(2s)
-    expect advice_on(tab) == [shops_best, mark]
+    expect recommendation_on(tab) == [shops_best, mark]
     tab.click("Edit grid")
     tab.click("Save grid")
     tab.click("Show whole grid")
     tab.click("10 in/min at 1,000 RPM: untried, out of reach")
     tab.reload()
-    expect advice_on(tab) == [shops_best, mark] and tab.count(css(".panel")) == 1
+    expect recommendation_on(tab) == [shops_best, mark] and tab.count(css(".panel")) == 1
   })
 }
 
@@ -94,9 +97,9 @@ test "the picker doesn't name a machine until its advice has come" with scenario
     tab = shop.open_grid(shop.ann)
     tab.set_network(:late_request(5s), only: "grids/one")
     tab.type("Advice for", "Knee mill")
-    expect tab.value("Advice for") == "" and advice_on(tab) == [shops_best]
+    expect tab.value("Advice for") == "" and recommendation_on(tab) == [shops_best]
     wait(20s)
-    expect tab.value("Advice for") == ids.knee_mill and advice_on(tab) == [mills_best, mark]
+    expect tab.value("Advice for") == ids.knee_mill and recommendation_on(tab) == [mills_best, mark]
   })
 }
 
@@ -104,7 +107,7 @@ test "a picked machine that's retired or deleted gets no advice" with scenarios,
   set_time_limit(120s)
   (is_deleted, news) = each((false, "Knee mill has been retired."), (true, "has been deleted."))
   in_shop_with_machines((shop, ids) => {
-    paths = ["/", "/grids/{shop.grid_id}", "/wall-chart"]
+    paths = ["/", shop.address(), "/wall-chart"]
     tabs = paths.map(path => shop.ann.open_tab("{path}?machine={ids.knee_mill}"))
     if is_deleted { shop.delete_machine(ids.knee_mill) } else { shop.retire_machine(ids.knee_mill) }
     wait(3s)
@@ -118,11 +121,11 @@ test "a picked machine that's retired or deleted gets no advice" with scenarios,
     expect picture_on(tabs[1]) == ["...c.", "..ccc", ".c.c.", "ccc..", ".c..."]
     if is_deleted {
       tabs[1].type("Advice for", "Whole shop")
-      expect advice_on(tabs[1]) == [shops_best]
+      expect recommendation_on(tabs[1]) == [shops_best]
     } else {
       shop.dale.send(Server.machine_setup.set_retired(ids.knee_mill, false))
       wait(3s)
-      for tab in tabs[..2] { expect advice_on(tab) == [mills_best, mark] }
+      for tab in tabs[..2] { expect recommendation_on(tab) == [mills_best, mark] }
     }
   })
 }
@@ -142,12 +145,12 @@ test "the whole shop can still be picked once the only machine is deleted"
 
 test "the rating form starts with the picked machine" with scenarios, test_tabs {
   in_shop_with_machines((shop, ids) => {
-    tab = shop.ann.open_tab("/grids/{shop.grid_id}?speed=3000&feed=30")
+    tab = shop.open_grid(shop.ann, selected: at(3000, 30))
     expect tab.value("Machine (optional)") == ""
     tab.click("Clean")
     tab.type("Advice for", "Knee mill")
     tab.click("Save rating")
-    expect advice_on(tab) == ["30 in/min at 3,000 RPM"]
+    expect recommendation_on(tab) == ["30 in/min at 3,000 RPM"]
 
     tab.click("Clean")
     tab.type("Machine (optional)", "None")
@@ -225,7 +228,7 @@ test "the limits are blamed just when they're in the way" with scenarios, test_t
   in_shop(shop => {
     shop.paint(shop.ann, picture)
     id = shop.add_machine(MachineSetup { ..knee_mill, top_speed, top_feed })
-    tab = shop.bo.open_tab("/grids/{shop.grid_id}?machine={id}")
+    tab = shop.open_grid(shop.bo, machine_id: id)
     expect tab.texts(css(".recommendation h2")) == [heading] and tab.has_text(css(".leads"), why)
   })
 }
@@ -236,7 +239,7 @@ test "the top bar still fits on a tablet, and the rating form on a phone"
     with scenarios, test_tabs {
   set_time_limit(120s)
   in_shop_with_machines((shop, ids) => {
-    tab = shop.dale.open_tab("/grids/{shop.grid_id}?machine={ids.knee_mill}")
+    tab = shop.open_grid(shop.dale, machine_id: ids.knee_mill)
     tab.resize(768, 1024)
     sign_out = tab.bounding_box("Sign out")
     expect sign_out.x + sign_out.width <= 768.0

@@ -2,7 +2,7 @@
 import calls { Edit, Seen }
 import test_tabs { BrowserTab, css }
 import server/scenarios { TestClient }
-import ../share/axes { Feed, Setting, Speed }
+import ../share/axes { Feed, Setting, Speed, rate_text }
 import ../share/reach { ShownMachine }
 import ../share/verdicts { Verdict }
 import ./account { joined }
@@ -102,7 +102,28 @@ pub fn Shop.ratings_at(self, speed: Speed, feed: Feed) -> List<ShownRating> {
   @ann.send(Server.ratings.at_square(@grid_id, Setting { speed, feed }))
 }
 
-pub fn Shop.open_grid(self, who: TestClient) -> BrowserTab { who.open_tab("/grids/{@grid_id}") }
+// Follows a link to the grid, which may pick a machine and select a square.
+pub fn Shop.open_grid(
+  self,
+  who: TestClient,
+  machine_id: Text? = none,
+  selected: Setting? = none,
+) -> BrowserTab {
+  who.open_tab(@address(machine_id, selected))
+}
+
+pub fn Shop.address(self, machine_id: Text? = none, selected: Setting? = none) -> Text {
+  var pairs = List<Text>()
+  if selected is some(setting) {
+    pairs.push("speed={setting.speed}&feed={rate_text(setting.feed)}")
+  }
+
+  if machine_id is some(id) { pairs.push("machine={id}") }
+  if pairs.is_empty() { "/grids/{@grid_id}" } else { "/grids/{@grid_id}?{pairs.join("&")}" }
+}
+
+// The target for a square's button, whatever its label says of it.
+pub fn square_at(speed: Speed, feed: Feed) -> Text { css("#square-{speed}-{feed.units}") }
 
 // In a picture of a grid, the fastest feed is on top. A square is c, r or d for its verdict, or a
 // dot if it's untried.

@@ -150,7 +150,7 @@ test "wherever notes are shown, they take as many lines as were typed" with scen
   set_time_limit(120s)
   (is_chart, line_end) = (each(true, false), each("\n", "\r\n"))
   in_shop_with_machines((shop, _) => {
-    tab = shop.ann.open_tab(if is_chart { "/wall-chart" } else { "/grids/{shop.grid_id}" })
+    tab = shop.ann.open_tab(if is_chart { "/wall-chart" } else { shop.address() })
     for (width, is_printing) in media {
       tab.resize(width, 800)
       tab.set_printing(is_printing)

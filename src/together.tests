@@ -1,26 +1,22 @@
 // What happens between people: calls that cross, screens that are out of date, and restarts.
 import calls { Edit, Seen }
-import test_tabs { BrowserTab, css, wait }
-import server/scenarios { TestClient, kill, power_loss, start }
-import ../share/axes { Setting }
+import test_tabs { css, wait }
+import server/scenarios { kill, power_loss, start }
 import ./account { signed_in }
+import ./board { at }
 import ./grids
 import ./people { invited }
 import ./ratings
 import ./setup { Setup }
-import ./shop { Shop, end_mill, in_shop, picture_on }
-
-// Opens the square at 10 in/min and 2,000 RPM, and picks a rating without saving it.
-fn about_to_rate(shop: Shop, who: TestClient, verdict: Str) -> BrowserTab {
-  tab = who.open_tab("/grids/{shop.grid_id}?speed=2000&feed=10")
-  tab.click(verdict)
-  tab
-}
+import ./shop { end_mill, in_shop, picture_on }
 
 test "two ratings that cross both count, and the worse one shows" with scenarios, test_tabs {
   (anns_delay, bos_delay) = each((3s, 5s), (5s, 3s), (4s, 4s))
   in_shop(shop => {
-    (ann, bo) = (about_to_rate(shop, shop.ann, "Clean"), about_to_rate(shop, shop.bo, "Damaging"))
+    ann = shop.open_grid(shop.ann, selected: at(2000, 10))
+    bo = shop.open_grid(shop.bo, selected: at(2000, 10))
+    ann.click("Clean")
+    bo.click("Damaging")
     ann.set_network(:late_request(anns_delay), only: "/_calls/ratings/add")
     bo.set_network(:late_request(bos_delay), only: "/_calls/ratings/add")
     ann.click("Save rating")
@@ -35,7 +31,8 @@ test "two ratings that cross both count, and the worse one shows" with scenarios
 
 test "a rating whose reply is lost is saved once" with scenarios, test_tabs {
   in_shop(shop => {
-    tab = about_to_rate(shop, shop.ann, "Rough")
+    tab = shop.open_grid(shop.ann, selected: at(2000, 10))
+    tab.click("Rough")
     tab.set_network(:lost_reply(1), only: "/_calls/ratings/add")
     tab.click("Save rating")
     wait(1m)
@@ -46,7 +43,8 @@ test "a rating whose reply is lost is saved once" with scenarios, test_tabs {
 test "a rating that's overtaken by the foreman is refused, with the reason"
     with scenarios, test_tabs {
   in_shop(shop => {
-    tab = about_to_rate(shop, shop.ann, "Damaging")
+    tab = shop.open_grid(shop.ann, selected: at(2000, 10))
+    tab.click("Damaging")
     tab.set_network(:late_request(5s), only: "/_calls/ratings/add")
     tab.click("Save rating")
     shop.dale.send(Server.setup.set_retired(shop.grid_id, true))
@@ -122,7 +120,8 @@ test "agreeing to new notes doesn't undo another foreman's edit" with scenarios,
 
 test "someone else's rating doesn't disturb one that's being written" with scenarios, test_tabs {
   in_shop(shop => {
-    tab = about_to_rate(shop, shop.ann, "Rough")
+    tab = shop.open_grid(shop.ann, selected: at(2000, 10))
+    tab.click("Rough")
     tab.type("Note (optional)", "Squeal")
     _ = shop.rate(shop.bo, 2000, 10, :clean)
     wait(2s)
@@ -143,7 +142,7 @@ test "ratings and withdrawals outlast a power cut, and a resent one isn't double
     start([])
     _ = shop.rate(same_call, 5000, 25, :rough)
     expect shop.ann.send(Server.grids.one(shop.grid_id)) == before
-    expect before.recommended == Setting { speed: 2000, feed: 10 }
+    expect before.recommended == at(2000, 10)
   })
 }
 

@@ -1,19 +1,16 @@
 // A grid's screen, trimmed to the picked machine.
 import test_tabs { BrowserTab, css, wait }
 import server/scenarios
+import ./board { at }
 import ./machine_setup { MachineSetup }
 import ./setup { Setup }
-import ./shop { Shop, in_shop_with_machines, knee_mill, picture_on, vmc }
+import ./shop { in_shop_with_machines, knee_mill, picture_on, square_at, vmc }
 
 const mills_advice: List<Text> = [
   "20 in/min at 2,000 RPM",
   "30 in/min at 3,000 RPM",
   "30 in/min at 2,000 RPM",
 ]
-
-fn open_for(shop: Shop, machine_id: Str, square: Str = "") -> BrowserTab {
-  shop.ann.open_tab("/grids/{shop.grid_id}?machine={machine_id}{square}")
-}
 
 // Returns how many squares are drawn, and how many of those are hatched.
 fn squares_on(tab: BrowserTab) -> (Int, Int) {
@@ -34,7 +31,7 @@ fn advice_on(tab: BrowserTab) -> List<Text> {
 
 test "each machine sees the part that it can run" with scenarios, test_tabs {
   in_shop_with_machines((shop, ids) => {
-    tab = open_for(shop, ids.knee_mill)
+    tab = shop.open_grid(shop.ann, machine_id: ids.knee_mill)
     expect squares_on(tab) == (12, 0) and not tab.is_visible("Out of reach")
     expect labels_on(tab) == ("1,000 2,000 3,000", "40 30 20 10")
     expect picture_on(tab) == ["..c", ".c.", "ccc", ".c."]
@@ -57,7 +54,7 @@ test "each machine sees the part that it can run" with scenarios, test_tabs {
 test "the whole grid has the same advice, and lasts until another machine is picked"
     with scenarios, test_tabs {
   in_shop_with_machines((shop, ids) => {
-    tab = open_for(shop, ids.knee_mill)
+    tab = shop.open_grid(shop.ann, machine_id: ids.knee_mill)
     tab.click("Show whole grid")
     expect squares_on(tab) == (25, 13) and tab.is_visible("Out of reach")
     expect bar_on(tab) == ["2 speeds and 1 feed are out of reach.", "Trim to this machine"]
@@ -80,9 +77,9 @@ test "the whole grid has the same advice, and lasts until another machine is pic
 
 test "a square in the last column that's drawn can be recommended" with scenarios, test_tabs {
   in_shop_with_machines((shop, ids) => {
-    tab = open_for(shop, ids.knee_mill)
-    for (square, verdict) in [("1000-10000", "Rough"), ("3000-30000", "Clean")] {
-      tab.click(css("#square-{square}"))
+    tab = shop.open_grid(shop.ann, machine_id: ids.knee_mill)
+    for (square, verdict) in [(square_at(1000, 10), "Rough"), (square_at(3000, 30), "Clean")] {
+      tab.click(square)
       tab.click(verdict)
       tab.click("Save rating")
     }
@@ -102,14 +99,14 @@ test "a square in the last column that's drawn can be recommended" with scenario
 test "a link to a square out of reach opens the whole grid" with scenarios, test_tabs {
   in_shop_with_machines((shop, ids) => {
     selected = css(".square[aria-pressed=true]")
-    tab = open_for(shop, ids.knee_mill, "&speed=4000&feed=40")
+    tab = shop.open_grid(shop.ann, machine_id: ids.knee_mill, selected: at(4000, 40))
     expect squares_on(tab) == (25, 13) and tab.attribute(selected, "id") == "square-4000-40000"
     expect tab.texts(css(".history .machine")) == ["on VMC"]
     tab.click(each("Trim to this machine", "Close"))
     expect squares_on(tab) == (12, 0) and tab.count(css(".panel")) == 0
     expect tab.is_focused("Show whole grid") and not tab.address().contains("speed")
 
-    tab.visit("/grids/{shop.grid_id}?machine={ids.knee_mill}&speed=2000&feed=20")
+    tab.visit(shop.address(machine_id: ids.knee_mill, selected: at(2000, 20)))
     expect squares_on(tab) == (12, 0) and tab.attribute(selected, "id") == "square-2000-20000"
     tab.click("Show whole grid")
     tab.click("Trim to this machine")
@@ -123,7 +120,7 @@ test "a link to a square out of reach opens the whole grid" with scenarios, test
 
 test "trimming hides no rough or damaging rating" with scenarios, test_tabs {
   in_shop_with_machines((shop, ids) => {
-    tab = open_for(shop, ids.knee_mill)
+    tab = shop.open_grid(shop.ann, machine_id: ids.knee_mill)
     expect tab.count(css(".left-out, .trouble-count")) == 0
     _ = shop.rate(shop.bo, 1000, 10, :rough)
     _ = shop.rate(shop.bo, 1000, 50, :rough)
@@ -148,8 +145,8 @@ test "trimming hides no rough or damaging rating" with scenarios, test_tabs {
 test "Tab reaches a trimmed grid, and the arrow keys stop at its last square"
     with scenarios, test_tabs {
   in_shop_with_machines((shop, ids) => {
-    tab = open_for(shop, ids.knee_mill)
-    tab.press_in(css("#square-2000-20000"), "right")
+    tab = shop.open_grid(shop.ann, machine_id: ids.knee_mill)
+    tab.press_in(square_at(2000, 20), "right")
     expect tab.is_focused("20 in/min at 3,000 RPM: clean")
     tab.press("right")
     expect tab.is_focused("20 in/min at 3,000 RPM: clean")
@@ -168,7 +165,7 @@ test "Tab reaches a trimmed grid, and the arrow keys stop at its last square"
 
 test "a trimmed screen follows a change to the machine" with scenarios, test_tabs {
   in_shop_with_machines((shop, ids) => {
-    tab = open_for(shop, ids.knee_mill)
+    tab = shop.open_grid(shop.ann, machine_id: ids.knee_mill)
     shop.change_machine(ids.knee_mill, MachineSetup { ..knee_mill, top_speed: "4,000" })
     wait(3s)
     expect squares_on(tab) == (16, 0) and bar_on(tab)[0] == "1 speed and 1 feed are left out."
@@ -198,7 +195,7 @@ test "a trimmed screen follows a change to the machine" with scenarios, test_tab
 
 test "a trimmed screen follows a change to the grid, and its retirement" with scenarios, test_tabs {
   in_shop_with_machines((shop, ids) => {
-    tab = open_for(shop, ids.vmc)
+    tab = shop.open_grid(shop.ann, machine_id: ids.vmc)
     faster = Setup { ..shop.setup, feeds: "10, 20, 30, 40, 50, 400, 400.001" }
     shop.change_grid(faster)
     wait(3s)
@@ -216,7 +213,7 @@ test "a trimmed screen follows a change to the grid, and its retirement" with sc
 
 test "a machine whose advice comes late still opens trimmed" with scenarios, test_tabs {
   in_shop_with_machines((shop, ids) => {
-    tab = open_for(shop, ids.knee_mill)
+    tab = shop.open_grid(shop.ann, machine_id: ids.knee_mill)
     tab.set_network(:late_request(5s), only: "grids/one")
     tab.type("Advice for", "Router")
     tab.click("Show whole grid")
