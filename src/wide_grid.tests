@@ -1,4 +1,4 @@
-// The largest grid on a phone. These tests need Chromium.
+// A grid that's too wide for its window, on a phone or at a desk. These tests need Chromium.
 import test_tabs { BrowserTab, css, wait }
 import server/scenarios
 import ../share/axes { Feed }
@@ -7,6 +7,8 @@ import ./setup { Setup }
 import ./shop { Shop, end_mill, in_shop, in_shop_with, knee_mill, router, square_at }
 
 const largest = Setup { ..end_mill, speeds: "1000 to 15000 by 1000", feeds: "5 to 75 by 5" }
+
+// ## On a phone
 
 // A foreman's screen has the most above the grid.
 fn open_on_phone(shop: Shop, query: Str = "") -> BrowserTab {
@@ -130,7 +132,7 @@ test "showing the whole grid, or trimming it, scrolls to the recommendation"
   })
 }
 
-// ## Squares and their speeds
+// ## Squares and their speeds, in any window
 
 // Whether the square is straight above the label of its speed, even if both are out of sight.
 fn is_in_line(tab: BrowserTab, square: Str, speed: Int) -> Bool {
