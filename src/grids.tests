@@ -3,7 +3,7 @@ import server/scenarios { anonymous }
 import ./account { joined }
 import ./main { play }
 import ./setup { Setup }
-import ./shop { end_mill, in_shop, picture_on }
+import ./shop { end_mill, in_shop, in_shop_with, picture_on }
 import ./ratings
 
 test "a new shop has no grids, and signing out clears every tab" with scenarios, test_tabs {
@@ -95,6 +95,20 @@ test "the page points out what to try, and a clean run there pays off" with scen
     tab.click("Clean")
     tab.click("Save rating")
     expect tab.texts(css(".figures")) == ["15 in/min at 2,000 RPM"]
+  })
+}
+
+test "a lead's gain is rounded down, and a tiny one is still shown" with scenarios, test_tabs {
+  tap = Setup { ..end_mill, tool: "Tap", speeds: "1000 2000 3000", feeds: "100 150 151 250 300" }
+  in_shop_with(tap, shop => {
+    shop.rate_five_clean(shop.ann, 2000, 150)
+    _ = shop.rate(shop.ann, 2000, 300, :clean)
+    tab = shop.open_grid(shop.bo)
+    expect tab.texts(css(".figures")) == ["150 in/min at 2,000 RPM"]
+    expect tab.texts(css(".leads h3")).map(it => Text(it.cut_text(" RPM").0))
+      == ["250 in/min at 2,000", "151 in/min at 2,000"]
+    expect tab.texts(css(".leads .badge")) == ["66% faster", "Under 1% faster"]
+    expect [1, 2].all(place => tab.count(css(".leads li:nth-child({place}) .tries button")) == 3)
   })
 }
 

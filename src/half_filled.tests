@@ -1,12 +1,15 @@
 // A rating that's half filled in when its page is reloaded, or left and come Back to.
-import test_tabs { BrowserTab, css, wait }
+import test_tabs { BrowserTab, css, open_tab, wait }
+import extra/data_table { Query }
 import server/scenarios
 import ../share/verdicts { Verdict }
+import ./account { sign_in_by_form }
 import ./board { at }
+import ./logbook
 import ./machine_setup { MachineSetup }
 import ./setup { Setup }
 import ./shop {
-  Shop, in_shop_with, in_shop_with_machines, knee_mill, square_at, three_by_three, vmc,
+  MachineIds, Shop, in_shop_with, in_shop_with_machines, knee_mill, square_at, three_by_three, vmc,
 }
 
 const machine_field = "Machine (optional)"
@@ -206,6 +209,116 @@ test "a half-filled rating can still be read once its square or its grid has gon
 
     take_trip(tab, :reload)
     expect not tab.is_visible("Save rating") and tab.has_text(css(".details"), "squeal")
+  })
+}
+
+// ## Where it's kept, and when it goes
+
+const notice = "You typed this earlier"
+
+// Returns whether the form says Rough, its machine's id and its note.
+fn entries_on(tab: BrowserTab) -> (Bool, Text, Text) {
+  (tab.is_checked("Rough"), tab.value(machine_field), tab.value(note_field))
+}
+
+fn half_fill(tab: BrowserTab) {
+  tab.click("Rough")
+  tab.type(machine_field, "VMC")
+  tab.type(note_field, "squeal")
+}
+
+fn expect_back(tab: BrowserTab, machine_id: Str) {
+  wait(1s)
+  expect entries_on(tab) == (true, machine_id, "squeal") and tab.has_text(css(".panel"), notice)
+}
+
+fn expect_empty(tab: BrowserTab, ids: MachineIds) {
+  wait(1s)
+  expect Verdict.all.all(verdict => not tab.is_checked(verdict.label))
+  expect entries_on(tab) == (false, ids.knee_mill, "") and not tab.has_text(css("main"), notice)
+}
+
+fn select_by_the_list(tab: BrowserTab, grid_title: Str) {
+  tab.click("Grids")
+  tab.click(grid_title)
+  tab.click(square_at(2000, 20))
+}
+
+test "a half-filled rating waits on its own grid, until it's discarded" with scenarios, test_tabs {
+  set_time_limit(120s)
+  in_shop_with_machines((shop, ids) => {
+    _ = shop.add_grid(Setup { ..shop.setup, tool: "Drill" })
+    tab = shop.open_grid(shop.ann, machine_id: ids.knee_mill, selected: at(2000, 20))
+    half_fill(tab)
+    select_by_the_list(tab, "Drill in Brass")
+    expect_empty(tab, ids)
+    select_by_the_list(tab, "End mill in Brass")
+    expect_back(tab, ids.vmc)
+
+    tab.click("Discard")
+    expect_empty(tab, ids)
+    tab.reload()
+    expect_empty(tab, ids)
+  })
+}
+
+test "a half-filled rating outlasts a sign-out, for its author alone" with scenarios, test_tabs {
+  set_time_limit(120s)
+  in_shop_with_machines((shop, ids) => {
+    address = shop.address(machine_id: ids.knee_mill, selected: at(2000, 20))
+    tab = open_tab(address)
+    sign_in_by_form(tab, "ann", "a-password")
+    half_fill(tab)
+    for name in ["bo", "ann"] {
+      tab.click("Sign out")
+      sign_in_by_form(tab, name, "a-password")
+      tab.visit(address)
+      if name == "bo" { expect_empty(tab, ids) } else { expect_back(tab, ids.vmc) }
+    }
+  })
+}
+
+test "trimming keeps a half-filled rating, unless that closes its square"
+    with scenarios, test_tabs {
+  set_time_limit(120s)
+  in_shop_with_machines((shop, ids) => {
+    tab = shop.open_grid(shop.ann, machine_id: ids.knee_mill, selected: at(2000, 20))
+    half_fill(tab)
+    for (button, squares) in [("Show whole grid", 25), ("Trim to this machine", 12)] {
+      tab.click(button)
+      expect tab.count(css(".square")) == squares and entries_on(tab) == (true, ids.vmc, "squeal")
+    }
+
+    tab.click("Show whole grid")
+    tab.click(square_at(4000, 40))
+    expect_empty(tab, ids)
+    half_fill(tab)
+    tab.click("Trim to this machine")
+    expect tab.count(css(".square")) == 12 and tab.count(css(".panel, [aria-pressed=true]")) == 0
+    for setting in [at(4000, 40), at(2000, 20)] {
+      tab.visit(shop.address(machine_id: ids.knee_mill, selected: setting))
+      expect_empty(tab, ids)
+    }
+
+    expect shop.bo.send(Server.logbook.page(Query {})).total == 10
+  })
+}
+
+// What an earlier version of the page stored for a rough rating of 20 in/min at 2,000 RPM.
+const stored_earlier: Str = embed "fixtures/half_filled_rating.json"
+
+test "a half-filled rating that an earlier version stored still opens" with scenarios, test_tabs {
+  set_time_limit(120s)
+  machine: Text? = each(none, some("VMC"))
+  in_shop_with_machines((shop, ids) => {
+    machine_id: Text = if machine is none { "" } else { ids.vmc }
+    stored = stored_earlier.replace("GRID_ID", shop.grid_id).replace("MACHINE_ID", machine_id)
+    tab = shop.ann.open_tab("/")
+    tab.store(:unsent, "stet-draft/66680324-5c7b-4fcc-ad97-f7dd1ea360d2", stored)
+    tab.visit(shop.address(machine_id: ids.knee_mill, selected: at(2000, 20)))
+    expect_back(tab, machine_id)
+    tab.click("Save rating")
+    expect anns_ratings(shop) == [(:rough, machine, "squeal")]
   })
 }
 

@@ -3,6 +3,7 @@ import test_tabs { BrowserTab, css, wait }
 import server/scenarios
 import ./board { at }
 import ./machine_setup { MachineSetup }
+import ./setup { Setup }
 import ./shop { in_shop, in_shop_with_machines, knee_mill, picture_on }
 
 const mills_best = "20 in/min at 2,000 RPM"
@@ -143,6 +144,40 @@ test "the whole shop can still be picked once the only machine is deleted"
   })
 }
 
+test "a link that picks a retired machine says only what a square is" with scenarios, test_tabs {
+  in_shop_with_machines((shop, ids) => {
+    shop.retire_machine(ids.knee_mill)
+    tab = shop.open_grid(shop.ann, machine_id: ids.knee_mill, selected: at(2000, 20))
+    expect tab.count(css(".square")) == 25
+    expect tab.texts(css(".recommendation > *"))
+      == ["No advice", "The machine that was picked is no longer in use."]
+    expect tab.texts(css(".standing")) == ["It's clean."]
+    expect tab.value("Machine (optional)") == ids.knee_mill
+    expect tab.texts(css(".panel option")) == ["None", "Router", "VMC", "Knee mill (retired)"]
+  })
+}
+
+test "a rating's links open its square on a retired grid, and keep the picked machine"
+    with scenarios, test_tabs {
+  in_shop_with_machines((shop, ids) => {
+    reamer = Setup { ..shop.setup, tool: "Reamer", feeds: "5, 7.5, 10" }
+    first = shop.add_grid(reamer)
+    _ = first.rate(shop.bo, 2000, 7.5, :damaging)
+    fresh = first.replace_grid(reamer)
+    tab = fresh.open_grid(shop.ann, machine_id: ids.knee_mill, selected: at(2000, 7.5))
+    if each(false, true) {
+      tab.click("From another grid")
+    } else {
+      tab.click("Logbook")
+      tab.click("7.5 in/min at 2,000 RPM")
+    }
+
+    expect tab.address().starts_with(first.address()) and tab.is_visible("Retired")
+    expect tab.texts(css(".panel h2")) == ["7.5 in/min at 2,000 RPM"]
+    expect tab.value("Advice for") == ids.knee_mill and tab.count(css(".square")) == 9
+  })
+}
+
 test "the rating form starts with the picked machine" with scenarios, test_tabs {
   in_shop_with_machines((shop, ids) => {
     tab = shop.open_grid(shop.ann, selected: at(3000, 30))
@@ -207,6 +242,22 @@ test "the screen says when a machine's limits leave it no lead or no recommendat
     expect tab.texts(css(".advice p")) == ["No recommendation for this machine"]
     tab.click("Wall chart")
     expect tab.is_visible("No grid has a recommendation for this machine.")
+  })
+}
+
+test "a machine that's too slow for any recommendation is told why" with scenarios, test_tabs {
+  in_shop_with_machines((shop, _) => {
+    drill = shop.add_grid(Setup { ..shop.setup, tool: "Drill" })
+    press = shop.add_machine(MachineSetup { ..knee_mill, name: "Drill press", top_speed: "1,500" })
+    for (grid, lacking) in [(copy shop, "room for error"), (drill, "four neighbors")] {
+      tab = grid.open_grid(shop.ann, machine_id: press)
+      expect tab.count(css(".square")) == 4
+      expect tab.texts(css(".recommendation > *, .leads p")) == [
+        "No recommendation for this machine",
+        "Its limits rule out every square that has {lacking}.",
+        "There's no lead because of this machine's limits: 60 to 1,500 RPM, up to 40 in/min.",
+      ]
+    }
   })
 }
 

@@ -56,10 +56,15 @@ pub fn Shop.change_grid(self, setup: Setup, is_confirmed: Bool = false) {
   _ = @dale.send(Server.setup.update(@grid_id, is_confirmed, Edit.of(saved.setup, setup)))
 }
 
-// Retires the grid and sets up another. Returns the same shop, acting on the new grid.
+// Returns the same shop, acting on the new grid.
+pub fn Shop.add_grid(self, setup: Setup) -> Shop {
+  Shop { ..self, grid_id: @dale.send(Server.setup.add(setup)), setup }
+}
+
+// Retires the grid first.
 pub fn Shop.replace_grid(self, setup: Setup) -> Shop {
   @dale.send(Server.setup.set_retired(@grid_id, true))
-  Shop { ..self, grid_id: @dale.send(Server.setup.add(setup)), setup }
+  @add_grid(setup)
 }
 
 pub fn Shop.grid_name(self) -> GridName {
