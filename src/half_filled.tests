@@ -304,6 +304,22 @@ test "trimming keeps a half-filled rating, unless that closes its square"
   })
 }
 
+test "a rating that's continued from another tab is saved for the machine that it shows"
+    with scenarios, test_tabs {
+  set_time_limit(120s)
+  in_shop_with_machines((shop, ids) => {
+    tab = shop.open_grid(shop.ann, selected: at(2000, 20))
+    tab.type(machine_field, "Knee mill")
+    half_fill(shop.open_grid(shop.ann, selected: at(2000, 20)))
+    wait(2s)
+    tab.click("Continue here")
+    wait(2s)
+    expect entries_on(tab) == (true, ids.vmc, "squeal")
+    tab.click("Save rating")
+    expect anns_ratings(shop) == [(:rough, "VMC", "squeal")]
+  })
+}
+
 // What an earlier version of the page stored for a rough rating of 20 in/min at 2,000 RPM.
 const stored_earlier: Str = embed "fixtures/half_filled_rating.json"
 

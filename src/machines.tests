@@ -85,6 +85,8 @@ test "a form's machine that's retired or deleted isn't quietly dropped" with sce
     if not is_on_its_way { tab.click("Save rating") }
     wait(6s)
     expect tab.texts(css(".field-error")) == [why] and shop.ratings_at(2000, 20).is_empty()
+    expect tab.is_focused("Machine (optional)")
+    expect tab.attribute("Machine (optional)", "aria-invalid") == "true"
 
     tab.type("Machine (optional)", "None")
     tab.click("Save rating")

@@ -7,12 +7,12 @@ import ../../src/board { Board, Square }
 import ../../src/grids
 import ../../src/machines
 import ../../src/ratings
+import ./half_filled
 import ./layout { Shell }
 import ./lead_list { LeadList }
 import ./machine_picker { MachinePicker }
 import ./matrix { Matrix }
 import ./picking { link }
-import ./rating_form
 import ./rating_list { RatingList }
 import ./recommendation { Recommendation }
 import ./square_panel { SquarePanel }
@@ -59,7 +59,7 @@ view GridScreen(
   }
 
   fn pick(setting: Setting?) {
-    if setting != @picked?.setting { rating_form.discard_draft() }
+    if setting != @picked?.setting { half_filled.discard() }
     (@speed, @feed) = (setting?.speed, setting?.feed)
   }
 

@@ -5,8 +5,8 @@ import ./picking
 // `choice` is the one that came with the advice, so this never names a machine beside another's.
 pub view MachinePicker(choice: Choice, all_machines: List<ShownMachine>) {
   live in_use = all_machines.filter(it => not it.is_retired)
-  live shown: Text = match choice {
-    :whole_shop => ""
+  live shown: Text? = match choice {
+    :whole_shop => none
     :machine(machine) => machine.id
     :retired(_) | :deleted => "gone"
   }

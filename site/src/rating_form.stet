@@ -9,50 +9,55 @@ import ../../share/reach { ShownMachine }
 import ../../share/verdicts { Verdict }
 import ../../src/board { GridName }
 import ../../src/ratings
-import ../../src/state { RatingNote }
+import ./half_filled { Entry, Subject }
 import ./layout { Field }
 import ./picking { picked_id }
 import ./squares { square_id }
 import ./verdict_views { VerdictIcon, paint }
 import ./words { grid_title, setting_text }
 
-// `subject` is none until the rating is begun.
-data Entry { verdict: Verdict, note: RatingNote, subject: Subject? }
-
-// What a rating is for, besides its square. An empty id is for no machine.
-data Subject { grid: GridName, machine_id: Text, is_machine_chosen: Bool = false }
-
 pub view RatingForm(grid: GridName, setting: Setting, all_machines: List<ShownMachine>) {
   var draft = Draft<Entry>.blank()
-  var seen_grid = grid
-  var last_picked = picked_id()
-  live subject = @draft.subject.value() else Subject { grid: @seen_grid, machine_id: picked_id() }
+
+  // A rating that's begun has its subject in the draft. Until then it's for the grid as the
+  // machinist first saw it, and the picked machine.
+  var subject_if_empty = Subject { grid, machine_id: picked_id() }
+  live subject = @draft.subject.value()?.to_subject() else @subject_if_empty
   live offered = machines_to_offer(all_machines, @subject.machine_id)
+
+  // This is what makes a subject outlast a reload or Back. Otherwise the rating would come back for
+  // whatever the grid's metal and the picked machine were by then.
+  fn keep_in_draft(kept: Subject) { @draft.subject.set(kept.to_stored()) }
 
   // Until the machinist chooses a machine, it follows each pick that's made in sight of the form.
   // One that was made on another screen, before Back, doesn't count.
   task follow_picker {
-    run while @last_picked != picked_id()
+    run while @subject_if_empty.machine_id != picked_id()
 
-    @last_picked = picked_id()
+    @subject_if_empty.machine_id = picked_id()
     if @draft.subject.is_on() and not @subject.is_machine_chosen {
-      @draft.subject.machine_id.set(picked_id())
+      keep_in_draft(Subject { ..@subject, machine_id: picked_id() })
     }
   }
 
-  fn choose_machine(machine_id: Str) {
-    @draft.subject.set(Subject { ..@subject, machine_id, is_machine_chosen: true })
+  fn choose_machine(machine_id: Text?) {
+    keep_in_draft(Subject { ..@subject, machine_id, is_machine_chosen: true })
   }
 
+  // A new tool or metal stops one press. `calls.deciding_on` would forget the old at a reload.
+  fn stop_if_grid_changed() {
+    if @subject.grid == grid { return }
+    @subject_if_empty.grid = grid
+    keep_in_draft(Subject { ..@subject, grid })
+    fail calls.invalid(
+      "That wasn't saved, because this has changed since you opened it. It's now {grid_title(grid)}."
+    )
+  }
+
+  // The machine's field always shows the subject's machine. It's still read here, because the
+  // server's refusal of a machine is only shown at a field that was read.
   fn save(entry: Entry, machine_id: Text?) {
-    // A new tool or metal stops one press. `calls.deciding_on` would forget the old at a reload.
-    if @subject.grid != grid {
-      @seen_grid = grid
-      @draft.subject.grid.set(grid)
-      fail calls.invalid(
-        "That wasn't saved, because this has changed since you opened it. It's now {grid_title(grid)}."
-      )
-    }
+    stop_if_grid_changed()
 
     // allow(unchecked-edit): a change was stopped just above.
     _ = await Server.ratings.add(Seen.of(grid), setting, entry.verdict, entry.note, machine_id)
@@ -61,7 +66,7 @@ pub view RatingForm(grid: GridName, setting: Setting, all_machines: List<ShownMa
   <form
     edits={edit @draft}
     key={setting}
-    on.input={@draft.subject.set(@subject)}
+    on.input={keep_in_draft(@subject)}
     on.submit={
       await save(form)
       form.reset()
@@ -107,18 +112,11 @@ pub view RatingForm(grid: GridName, setting: Setting, all_machines: List<ShownMa
   </form>
 }
 
-// Closing a square gives up the rating that's half filled in there.
-pub fn discard_draft() {
-  for draft in drafts.all {
-    if draft.has_form and draft.status is :editing | :restored { drafts.discard(draft) }
-  }
-}
-
 // A machine that goes while it's in the form stays there, so that the rating is refused, and isn't
 // quietly saved for another or for none.
-fn machines_to_offer(all_machines: [ShownMachine], held_id: Str) -> List<Text> {
+fn machines_to_offer(all_machines: [ShownMachine], held_id: Text?) -> List<Text> {
   var ids = all_machines.filter(it => not it.is_retired).map(it => it.id)
-  if held_id != "" and not ids.has(held_id) { ids.push(held_id) }
+  if held_id is some(id) and not ids.has(id) { ids.push(id) }
   ids
 }
 
