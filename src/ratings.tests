@@ -116,7 +116,7 @@ test "a square explains why it's recommended, or isn't" with scenarios, test_tab
   })
 }
 
-test "the keys move among the squares, and a reload keeps the picked one"
+test "the keys move among the squares, and a reload keeps the selected one"
     with scenarios, test_tabs {
   in_shop(shop => {
     tab = shop.open_grid(shop.ann)

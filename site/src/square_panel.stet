@@ -1,4 +1,4 @@
-// The square that has been picked: where it stands, a form to rate it, and its ratings so far.
+// The selected square: where it stands, a form to rate it, and its ratings so far.
 import icons { Icon }
 import ../../share/axes { Setting }
 import ../../share/reach { ShownMachine }
