@@ -28,7 +28,6 @@ h1, .notes { overflow-wrap: anywhere }
 .sign-in-again[open] { display: grid; gap: 1rem }
 .sign-in-again > .row { order: -1 }
 .sign-in-again::backdrop { background: var(--background) }
-fieldset[name=code] { display: contents }
 .sign-in { margin-top: 8vh }
 .sign-in .logo { width: 3rem; height: 3rem; margin-bottom: 0.75rem }
 

@@ -87,7 +87,8 @@ test "no request breaks a rule" (seed: request_search.Seed) with scenarios {
   request_search.run(play, seed, set_up_users)
 }
 
-// List what a lower role may use after `except`, so that a route that's added later is refused too.
+// What a lower role may use comes after `except`, so that a route that's added later is refused
+// too.
 const only_for_admins = """
   /_calls/people/* except /_calls/people/list /_calls/people/invite /_calls/people/withdraw
   /_calls/people/set_disabled

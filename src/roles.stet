@@ -4,7 +4,7 @@ import calls
 
 pub type Role = machinist | foreman | admin
 
-// The gap is for roles that you add later, since a saved rank can't change its meaning.
+// The gap leaves room for other roles, since a saved rank can't change its meaning.
 pub table Role.rank(self) -> Int {
   :machinist => 0
   :foreman   => 1
