@@ -4,7 +4,7 @@ part proofs/board
 import ../share/axes { Feed, Setting, Speed }
 import ../share/reach { Choice }
 import ../share/verdicts { Verdict }
-import ./chart { Chart }
+import ./coloring { Coloring }
 import ./leads { Lead }
 import ./promises {
   count_standing, is_clean_run_on, is_lead_to, is_promising, is_worst, may_advise, may_precede,
@@ -155,13 +155,13 @@ pub fn board_of(id: Str, grid: Grid, ratings: [Rating], choice: Choice) -> Board
   claim if grid.is_retired { result.recommended is none and result.leads.is_empty() }
 
   proof axes.steps_are_in_order(grid.axes)
-  chart = Chart.of(grid.axes, ratings)
+  coloring = Coloring.of(grid.axes, ratings)
   gives_advice = not grid.is_retired and not choice.is_gone()
-  roomy: List<Setting> = if gives_advice { room.with_room(chart) } else { [] }
+  roomy: List<Setting> = if gives_advice { room.with_room(coloring) } else { [] }
   prove every column in 1..speeds.size - 1 {
     every row in 1..feeds.size - 1 {
       qualifies(grid.axes, ratings, column, row)
-        == room.is_all_clean(chart, room.cross_at(grid.axes, column, row))
+        == room.is_all_clean(coloring, room.cross_at(grid.axes, column, row))
     }
   }
 
@@ -180,21 +180,21 @@ pub fn board_of(id: Str, grid: Grid, ratings: [Rating], choice: Choice) -> Board
     prove roomy.has(room.cross_at(grid.axes, column, row).center)
   }
 
-  found: List<Lead> = if gives_advice { leads.find(chart, recommended) } else { [] }
+  found: List<Lead> = if gives_advice { leads.find(coloring, recommended) } else { [] }
   prove every column in 1..speeds.size - 1 {
     every row in 1..feeds.size - 1 {
       is_promising(grid.axes, ratings, column, row)
-        == leads.is_open(chart, room.cross_at(grid.axes, column, row))
+        == leads.is_open(coloring, room.cross_at(grid.axes, column, row))
     }
   } by {
-    // The chart shows each square's worst rating, so the two say the same.
-    open_means_promising(chart, ratings, column, row)
+    // The coloring shows each square's worst rating, so the two say the same.
+    open_means_promising(coloring, ratings, column, row)
   }
 
   prove every lead in found {
     every column in 1..speeds.size - 1 {
       every row in 1..feeds.size - 1 {
-        if leads.completes(lead, chart, room.cross_at(grid.axes, column, row)) {
+        if leads.completes(lead, coloring, room.cross_at(grid.axes, column, row)) {
           is_lead_to(lead, grid.axes, ratings, column, row)
             and lead.target == Setting { speed: speeds[column], feed: feeds[row] }
             and (if may_pursue(choice, grid.axes, ratings, column, row) {
@@ -205,7 +205,7 @@ pub fn board_of(id: Str, grid: Grid, ratings: [Rating], choice: Choice) -> Board
       }
     }
   } by {
-    completing_means_leading(lead, chart, ratings, column, row)
+    completing_means_leading(lead, coloring, ratings, column, row)
     pursuing_means_reaching(lead, choice, grid.axes, ratings, column, row)
   }
 
@@ -214,7 +214,7 @@ pub fn board_of(id: Str, grid: Grid, ratings: [Rating], choice: Choice) -> Board
     notes: grid.notes,
     is_retired: grid.is_retired,
     speeds: grid.axes.speeds,
-    rows: rows_of(chart, standing_counts(ratings), roomy),
+    rows: rows_of(coloring, standing_counts(ratings), roomy),
     choice,
     recommended,
     is_not_yet_run: choice is :machine(machine)
@@ -269,17 +269,17 @@ pub proof fn running_a_lead_clean_pays_off(
   }
 }
 
-fn rows_of(chart: Chart, counts: Map<Setting, Int>, roomy: [Setting]) -> List<Row> {
+fn rows_of(coloring: Coloring, counts: Map<Setting, Int>, roomy: [Setting]) -> List<Row> {
   claim every row in result {
-    every square in row.squares { square.verdict == chart.verdicts.get(square.setting) }
+    every square in row.squares { square.verdict == coloring.verdicts.get(square.setting) }
   }
 
-  chart.axes.feeds.reversed().map(feed => {
-    squares = chart.axes.speeds.map(speed => {
+  coloring.axes.feeds.reversed().map(feed => {
+    squares = coloring.axes.speeds.map(speed => {
       setting = Setting { speed, feed }
       Square {
         setting,
-        verdict: chart.verdicts.get(setting),
+        verdict: coloring.verdicts.get(setting),
         standing_ratings: counts.get(setting) else 0,
         has_room: roomy.has(setting),
       }

@@ -2,7 +2,7 @@
 import server/saved_state { Tx }
 import ./roles { Role }
 import ./state { Grid, Rating, State }
-import ./warnings
+import ./trouble
 
 pub fn only_foremen_rename_others(before: State, after: State, tx: Tx) -> Bool {
   tx.role >= Role.foreman.rank()
@@ -56,7 +56,7 @@ pub fn grids_keep_their_ratings(before: State, after: State) -> Bool {
     previous = old_grid else return true
     if after.ratings_of(id).is_empty() { return true }
     grid = new_grid else return false
-    warnings.ratings_for(after, id, previous).all(rating => survives(rating, previous, grid))
+    trouble.ratings_for(after, id, previous).all(rating => survives(rating, previous, grid))
   })
 }
 

@@ -14,7 +14,7 @@ import ./promises {
 }
 import ./state { Grid, Rating, State }
 import ./summary { Summary, summary_of }
-import ./warnings { ratings_for }
+import ./trouble { ratings_for }
 
 // The choice comes with the advice, so that a screen can't head one machine's with another's name.
 pub data Listing { choice: Choice, grids: List<Summary> }

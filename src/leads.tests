@@ -16,7 +16,7 @@ test "among equally short leads, the fastest is first" {
   expect board.leads.map(lead => lead.target) == [at(2000, 3), at(2000, 2)]
 }
 
-test "a square isn't pointed out if a bad rating would spoil it anyway" {
+test "a square isn't pointed out if trouble would spoil it anyway" {
   expect board_from(["...", "{each("r", "d")}cc", "ccc", ".c."]).leads.is_empty()
 }
 

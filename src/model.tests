@@ -13,17 +13,17 @@ import ./shop { Shop, end_mill, in_shop, vmc }
 
 type Alloy = brass | steel
 type Who = ann | dale
-type Pick = Int where 0 <= it <= 2
+type Position = Int where 0 <= it <= 2
 
 // A narrow grid lacks 5,000 RPM, which is where an outer rating goes.
 type Step =
   | add(Alloy)
-  | update(Pick, Alloy, is_narrow: Bool)
-  | set_retired(Pick, Bool)
-  | replace(Pick)
-  | delete(Pick)
-  | rate(Who, Pick, Verdict, is_outer: Bool)
-  | withdraw(Who, Pick)
+  | update(Position, Alloy, is_narrow: Bool)
+  | set_retired(Position, Bool)
+  | replace(Position)
+  | delete(Position)
+  | rate(Who, Position, Verdict, is_outer: Bool)
+  | withdraw(Who, Position)
   | machine(MachineStep)
   | restart
 

@@ -55,7 +55,7 @@ pub spec fn is_untried(ratings: [Rating], speed: Speed, feed: Feed) -> Bool {
   every rating in ratings { not stands_at(rating, speed, feed) }
 }
 
-spec fn is_spoiled(ratings: [Rating], speed: Speed, feed: Feed) -> Bool {
+spec fn has_trouble(ratings: [Rating], speed: Speed, feed: Feed) -> Bool {
   any rating in ratings {
     stands_at(rating, speed, feed) and rating.verdict is not :clean
   }
@@ -71,11 +71,11 @@ pub spec fn is_promising(axes: Axes, ratings: [Rating], column: Int, row: Int) -
       or runs_clean(ratings, axes.speeds[column + 1], axes.feeds[row])
       or runs_clean(ratings, axes.speeds[column], axes.feeds[row - 1])
       or runs_clean(ratings, axes.speeds[column], axes.feeds[row + 1]))
-    and not is_spoiled(ratings, axes.speeds[column], axes.feeds[row])
-    and not is_spoiled(ratings, axes.speeds[column - 1], axes.feeds[row])
-    and not is_spoiled(ratings, axes.speeds[column + 1], axes.feeds[row])
-    and not is_spoiled(ratings, axes.speeds[column], axes.feeds[row - 1])
-    and not is_spoiled(ratings, axes.speeds[column], axes.feeds[row + 1])
+    and not has_trouble(ratings, axes.speeds[column], axes.feeds[row])
+    and not has_trouble(ratings, axes.speeds[column - 1], axes.feeds[row])
+    and not has_trouble(ratings, axes.speeds[column + 1], axes.feeds[row])
+    and not has_trouble(ratings, axes.speeds[column], axes.feeds[row - 1])
+    and not has_trouble(ratings, axes.speeds[column], axes.feeds[row + 1])
 }
 
 spec fn is_at_or_beside(setting: Setting, axes: Axes, column: Int, row: Int) -> Bool {
@@ -120,7 +120,7 @@ pub spec fn carries_over(db: State, rating: Rating, grid_id: Str, grid: Grid) ->
 
 // No saved rating, on any grid for this tool and metal, still says that the setting is rough or
 // damaging.
-pub spec fn nobody_warns_of(db: State, grid: Grid, speed: Speed, feed: Feed) -> Bool {
+pub spec fn is_free_of_trouble(db: State, grid: Grid, speed: Speed, feed: Feed) -> Bool {
   every id: Text {
     if db.ratings.row(id) is some(rating)
         and db.grids.row(rating.grid_id) is some(rated)
@@ -131,9 +131,9 @@ pub spec fn nobody_warns_of(db: State, grid: Grid, speed: Speed, feed: Feed) -> 
   }
 }
 
-// The setting ran clean on this very grid, and nobody warns of it on any.
+// The setting ran clean on this very grid, and has no trouble on any.
 pub spec fn is_trusted(db: State, grid_id: Str, grid: Grid, speed: Speed, feed: Feed) -> Bool {
-  nobody_warns_of(db, grid, speed, feed) and any id: Text {
+  is_free_of_trouble(db, grid, speed, feed) and any id: Text {
     db.ratings.row(id) is some(run)
       and run.grid_id == grid_id
       and run.verdict is :clean
@@ -159,8 +159,8 @@ pub spec fn is_safe_to_recommend(db: State, grid_id: Str, best: Setting) -> Bool
 pub spec fn is_safe_to_try(db: State, grid_id: Str, lead: Lead) -> Bool {
   opaque
   db.grids.row(grid_id) is some(grid)
-    and nobody_warns_of(db, grid, lead.target.speed, lead.target.feed)
-    and every setting in lead.to_try { nobody_warns_of(db, grid, setting.speed, setting.feed) }
+    and is_free_of_trouble(db, grid, lead.target.speed, lead.target.feed)
+    and every setting in lead.to_try { is_free_of_trouble(db, grid, setting.speed, setting.feed) }
 }
 
 // ## Machines

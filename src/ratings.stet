@@ -9,7 +9,7 @@ import ./board { GridName }
 import ./machines
 import ./promises { can_run }
 import ./state { Rating, RatingNote, State }
-import ./warnings
+import ./trouble
 
 pub data ShownRating {
   key id: Text,
@@ -51,15 +51,15 @@ export query at_square(
 ) -> List<ShownRating> {
   grid = db.grids.get(grid_id) else return []
   own = db.ratings.all_with_key(it => it.grid, grid_id).to_list()
-  all = own + warnings.carried_to(db, grid_id, grid)
+  all = own + trouble.carried_to(db, grid_id, grid)
   worst_first(db, user, all.filter(((_, rating)) => rating.setting == setting))
 }
 
-// Lists the warnings from other grids that color nothing here, since this grid lacks their speed or
-// their feed.
+// Lists the trouble from other grids that colors nothing here, since this grid lacks its speed or
+// its feed.
 export query without_square(user: User, db: State, grid_id: Text) -> List<ShownRating> {
   grid = access.grid(db, grid_id)
-  carried = warnings.carried_to(db, grid_id, grid)
+  carried = trouble.carried_to(db, grid_id, grid)
   worst_first(db, user, carried.filter(((_, rating)) => not grid.axes.has(rating.setting)))
 }
 

@@ -1,7 +1,7 @@
 // Which squares have room for error, and which of those to recommend.
 import ../share/axes { Axes, Setting }
 import ../share/reach { Choice }
-import ./chart { Chart }
+import ./coloring { Coloring }
 
 // A square that isn't on an edge, and its four neighbors.
 pub data Cross {
@@ -48,30 +48,30 @@ pub fn crosses(axes: Axes) -> List<Cross> {
   found
 }
 
-pub fn is_all_clean(chart: Chart, cross: Cross) -> Bool {
-  cross.squares().all(setting => chart.verdicts.get(setting) == :clean)
+pub fn is_all_clean(coloring: Coloring, cross: Cross) -> Bool {
+  cross.squares().all(setting => coloring.verdicts.get(setting) == :clean)
 }
 
 // Returns the settings that are clean and have four clean neighbors.
-pub fn with_room(chart: Chart) -> List<Setting> {
+pub fn with_room(coloring: Coloring) -> List<Setting> {
   claim every setting in result {
-    any column in 1..chart.axes.speeds.size - 1 {
-      any row in 1..chart.axes.feeds.size - 1 {
-        setting == cross_at(chart.axes, column, row).center
-          and is_all_clean(chart, cross_at(chart.axes, column, row))
+    any column in 1..coloring.axes.speeds.size - 1 {
+      any row in 1..coloring.axes.feeds.size - 1 {
+        setting == cross_at(coloring.axes, column, row).center
+          and is_all_clean(coloring, cross_at(coloring.axes, column, row))
       }
     }
   }
 
-  claim every column in 1..chart.axes.speeds.size - 1 {
-    every row in 1..chart.axes.feeds.size - 1 {
-      if is_all_clean(chart, cross_at(chart.axes, column, row)) {
-        result.has(cross_at(chart.axes, column, row).center)
+  claim every column in 1..coloring.axes.speeds.size - 1 {
+    every row in 1..coloring.axes.feeds.size - 1 {
+      if is_all_clean(coloring, cross_at(coloring.axes, column, row)) {
+        result.has(cross_at(coloring.axes, column, row).center)
       }
     }
   }
 
-  crosses(chart.axes).filter(cross => is_all_clean(chart, cross)).map(cross => cross.center)
+  crosses(coloring.axes).filter(cross => is_all_clean(coloring, cross)).map(cross => cross.center)
 }
 
 // Returns the setting within reach that has the fastest feed. Among equals, the lowest spindle

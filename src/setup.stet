@@ -10,7 +10,7 @@ import ../share/typed_steps
 import ./access
 import ./board { GridName }
 import ./state { Grid, Metal, Rating, SetupNotes, State, Tool }
-import ./warnings
+import ./trouble
 
 // A grid as the foreman's form has it, with the speeds and feeds as they were typed.
 pub data Setup { tool: Tool, metal: Metal, notes: SetupNotes, speeds: Text, feeds: Text }
@@ -73,7 +73,7 @@ export mutation update(
   previous = access.grid(db, id)
   grid = Grid { ..grid_from(change.over(setup_of(previous))), is_retired: previous.is_retired }
   if not db.ratings_of(id).is_empty() {
-    check_ratings_fit(warnings.ratings_for(db, id, previous), previous, grid)
+    check_ratings_fit(trouble.ratings_for(db, id, previous), previous, grid)
   }
 
   check_no_twin(db, id, grid)

@@ -90,19 +90,19 @@ pub data Rating {
 
 pub fn Rating.is_standing(self) -> Bool { @withdrawn_at is none }
 
-pub fn Rating.is_warning(self) -> Bool { @is_standing() and @verdict is not :clean }
+pub fn Rating.is_trouble(self) -> Bool { @is_standing() and @verdict is not :clean }
 
 // The first two are by the id of the grid where a rating was given.
 pub data RatingIndexes {
   grid: store.Index<Text>,
-  warning: store.Index<Text>,
+  trouble: store.Index<Text>,
   machine: store.Index<Text>,
 }
 
 pub RatingIndexes is store.Indexes<Text, Rating> {
   fn add_keys(edit self, _id: Text, rating: Rating) {
     @grid.add(rating.grid_id)
-    if rating.is_warning() { @warning.add(rating.grid_id) }
+    if rating.is_trouble() { @trouble.add(rating.grid_id) }
     if rating.machine_id is some(machine_id) { @machine.add(machine_id) }
   }
 }

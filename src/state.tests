@@ -158,13 +158,13 @@ fn may_drop_feed(elsewhere: Rating, metal: Metal = "brass", is_rated: Bool = tru
 }
 
 test "a rated grid keeps a square that another grid's rating counts on" {
-  warning = Rating { ..anns_rating(), grid_id: "other", verdict: each(Verdict.rough, :damaging) }
-  expect not may_drop_feed(warning)
+  trouble = Rating { ..anns_rating(), grid_id: "other", verdict: each(Verdict.rough, :damaging) }
+  expect not may_drop_feed(trouble)
 
-  expect may_drop_feed(warning, is_rated: false) and may_drop_feed(warning, metal: "Bronze")
-  expect may_drop_feed(Rating { ..warning, verdict: :clean })
-  expect may_drop_feed(Rating { ..warning, withdrawn_at: Moment.epoch() })
-  expect may_drop_feed(Rating { ..warning, setting: Setting { speed: 2500, feed: 10 } })
+  expect may_drop_feed(trouble, is_rated: false) and may_drop_feed(trouble, metal: "Bronze")
+  expect may_drop_feed(Rating { ..trouble, verdict: :clean })
+  expect may_drop_feed(Rating { ..trouble, withdrawn_at: Moment.epoch() })
+  expect may_drop_feed(Rating { ..trouble, setting: Setting { speed: 2500, feed: 10 } })
 }
 
 test "a tool and a metal have only one grid in use" {

@@ -46,12 +46,12 @@ fn trim_row(row: Row, limits: Limits) -> Row {
   Row { feed: row.feed, squares }
 }
 
-// Picking a machine never hides a rough or damaging rating, so a trimmed screen lists these.
+// Picking a machine never hides trouble, so a trimmed screen lists these.
 pub fn trouble_left_out(board: Board) -> List<Square> {
   claim every square: Square {
     result.has(square)
       == (has_square(board, square)
-        and is_trouble(square)
+        and shows_trouble(square)
         and not is_in_reach(board.choice, square.setting))
   }
 
@@ -64,7 +64,7 @@ pub fn trouble_left_out(board: Board) -> List<Square> {
 
 // Whatever the machine, a rough or damaging square is either in the trimmed grid or in the list.
 pub proof fn trimming_hides_no_trouble(board: Board, square: Square) {
-  require is_lined_up(board) and has_square(board, square) and is_trouble(square)
+  require is_lined_up(board) and has_square(board, square) and shows_trouble(square)
   claim has_square(trim(board), square) or trouble_left_out(board).has(square)
 }
 
@@ -83,7 +83,7 @@ spec fn is_in_reach(choice: Choice, setting: Setting) -> Bool {
   can_spin(choice, setting.speed) and can_feed(choice, setting.feed)
 }
 
-spec fn is_trouble(square: Square) -> Bool {
+spec fn shows_trouble(square: Square) -> Bool {
   square.verdict is some(verdict) and verdict is not :clean
 }
 

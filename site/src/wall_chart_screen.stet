@@ -6,7 +6,7 @@ import ../../share/axes { Feed, Speed }
 import ../../src/grids
 import ../../src/machines
 import ../../src/summary { Summary }
-import ./chart_time { ChartTime }
+import ./wall_chart_time { WallChartTime }
 import ./layout { Shell }
 import ./machine_picker { MachinePicker, NotYetRun }
 import ./picking { link }
@@ -66,7 +66,7 @@ view WallChartScreen(machine: Text? = none) at "/wall-chart" in Shell {
         } else {
           <h1>"Wall chart"</h1>
         }
-        <ChartTime listing={@listing} machine_id={machine}/>
+        <WallChartTime listing={@listing} machine_id={machine}/>
       </hgroup>
       <button class="primary print" on.click={Window.print()}>
         <Icon name={icons.printer}/>"Print"

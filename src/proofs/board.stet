@@ -1,36 +1,36 @@
-// Lemmas that carry facts about a chart over to the ratings that it was made from.
+// Lemmas that carry facts about a coloring over to the ratings that it was made from.
 part of board
 
-spec fn shows(chart: Chart, ratings: [Rating]) -> Bool {
+spec fn shows(coloring: Coloring, ratings: [Rating]) -> Bool {
   every setting: Setting {
-    is_worst(chart.verdicts.get(setting), ratings, setting.speed, setting.feed)
+    is_worst(coloring.verdicts.get(setting), ratings, setting.speed, setting.feed)
   }
 }
 
-proof fn open_means_promising(chart: Chart, ratings: [Rating], column: Int, row: Int) {
-  require shows(chart, ratings)
-  require 1 <= column < chart.axes.speeds.size - 1 and 1 <= row < chart.axes.feeds.size - 1
+proof fn open_means_promising(coloring: Coloring, ratings: [Rating], column: Int, row: Int) {
+  require shows(coloring, ratings)
+  require 1 <= column < coloring.axes.speeds.size - 1 and 1 <= row < coloring.axes.feeds.size - 1
 
-  claim leads.is_open(chart, room.cross_at(chart.axes, column, row))
-    == is_promising(chart.axes, ratings, column, row)
+  claim leads.is_open(coloring, room.cross_at(coloring.axes, column, row))
+    == is_promising(coloring.axes, ratings, column, row)
 }
 
 proof fn completing_means_leading(
   lead: Lead,
-  chart: Chart,
+  coloring: Coloring,
   ratings: [Rating],
   column: Int,
   row: Int,
 ) {
-  require shows(chart, ratings)
-  require 1 <= column < chart.axes.speeds.size - 1 and 1 <= row < chart.axes.feeds.size - 1
-  require leads.completes(lead, chart, room.cross_at(chart.axes, column, row))
+  require shows(coloring, ratings)
+  require 1 <= column < coloring.axes.speeds.size - 1 and 1 <= row < coloring.axes.feeds.size - 1
+  require leads.completes(lead, coloring, room.cross_at(coloring.axes, column, row))
 
-  claim is_lead_to(lead, chart.axes, ratings, column, row)
-  claim lead.target.feed == chart.axes.feeds[row]
-  claim if lead.to_try.is_empty() { qualifies(chart.axes, ratings, column, row) }
+  claim is_lead_to(lead, coloring.axes, ratings, column, row)
+  claim lead.target.feed == coloring.axes.feeds[row]
+  claim if lead.to_try.is_empty() { qualifies(coloring.axes, ratings, column, row) }
 
-  open_means_promising(chart, ratings, column, row)
+  open_means_promising(coloring, ratings, column, row)
 }
 
 proof fn pursuing_means_reaching(

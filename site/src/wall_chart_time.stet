@@ -9,7 +9,7 @@ const time_between_tries = 3s
 
 // `listing` may be left over from an earlier screen, so the device's clock says nothing about it.
 // It only gets a time once the server has sent the same listing with one.
-pub view ChartTime(listing: Listing, machine_id: Text?) {
+pub view WallChartTime(listing: Listing, machine_id: Text?) {
   var dated: DatedListing? = none
   live as_of = if @dated?.listing == listing { @dated?.as_of } else { none }
   live is_page_behind = notices.all.any(notice => notice.kind is :out_of_date)

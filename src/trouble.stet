@@ -1,8 +1,8 @@
-// A warning is a standing rough or damaging rating. It counts on every grid for its tool and metal.
+// Trouble is a standing rough or damaging rating. It counts on every grid for its tool and metal.
 import ./promises { carries_over }
 import ./state { Grid, Rating, State }
 
-// Returns the warnings that were given on the other grids for this tool and metal, with their ids.
+// Returns the trouble from the other grids for this tool and metal, with each rating's id.
 // This grid may lack the speed or the feed of some.
 pub fn carried_to(db: State, grid_id: Str, grid: Grid) -> List<(Text, Rating)> {
   claim every id: Text {
@@ -42,13 +42,13 @@ pub fn carried_to(db: State, grid_id: Str, grid: Grid) -> List<(Text, Rating)> {
     }
 
     if other_id == grid_id { continue }
-    found.append(db.ratings.all_with_key(it => it.warning, other_id).to_list())
+    found.append(db.ratings.all_with_key(it => it.trouble, other_id).to_list())
   }
 
   found
 }
 
-// A grid's colors and advice come from its own ratings, and the warnings that carry over to it.
+// A grid's colors and advice come from its own ratings, and the trouble that carries over to it.
 pub fn ratings_for(db: State, grid_id: Str, grid: Grid) -> List<Rating> {
   claim every id: Text {
     if db.ratings.row(id) is some(rating)

@@ -3,9 +3,9 @@ import ../share/axes { Axes, Setting }
 import ../share/verdicts { Verdict }
 import ./state { Rating }
 
-pub data Chart { axes: Axes, verdicts: Map<Setting, Verdict> }
+pub data Coloring { axes: Axes, verdicts: Map<Setting, Verdict> }
 
-pub fn Chart.of(axes: Axes, ratings: [Rating]) -> Chart {
+pub fn Coloring.of(axes: Axes, ratings: [Rating]) -> Coloring {
   claim result.axes == axes
 
   // No standing rating is worse than what its square shows.
@@ -32,5 +32,5 @@ pub fn Chart.of(axes: Axes, ratings: [Rating]) -> Chart {
     verdicts[rating.setting] = rating.verdict
   }
 
-  Chart { axes, verdicts }
+  Coloring { axes, verdicts }
 }
