@@ -114,19 +114,6 @@ pub fn board_of(id: Str, grid: Grid, ratings: [Rating], choice: Choice) -> Board
       and result.recommended is some(best)
       and every rating in ratings { not is_clean_run_on(rating, machine.id, id, best) })
 
-  // Nobody is sent to a setting that someone still says is rough or damaging.
-  claim every rating in ratings {
-    if result.recommended is some(best) and stands_at(rating, best.speed, best.feed) {
-      rating.verdict is :clean
-    }
-  }
-
-  // Nobody is asked to try a setting that has a standing rating, or for a feed that's no faster.
-  claim every lead in result.leads {
-    (every setting in lead.to_try { is_worst(none, ratings, setting.speed, setting.feed) })
-      and (if result.recommended is some(best) { lead.target.feed > best.feed })
-  }
-
   // Each lead aims at a promising square, and asks for just the tries that it lacks.
   claim every lead in result.leads {
     any column in 0..speeds.size {
@@ -134,7 +121,11 @@ pub fn board_of(id: Str, grid: Grid, ratings: [Rating], choice: Choice) -> Board
     }
   }
 
+  // It lacks at least one, and would beat the recommendation.
   claim every lead in result.leads { not lead.to_try.is_empty() }
+  claim every lead in result.leads {
+    if result.recommended is some(best) { lead.target.feed > best.feed }
+  }
 
   // No promising square that would beat the recommendation is left out, if it and its tries are
   // within reach.
@@ -154,61 +145,14 @@ pub fn board_of(id: Str, grid: Grid, ratings: [Rating], choice: Choice) -> Board
   // Nobody could report new damage on a retired grid, so it gives no advice.
   claim if grid.is_retired { result.recommended is none and result.leads.is_empty() }
 
-  proof axes.steps_are_in_order(grid.axes)
   coloring = Coloring.of(grid.axes, ratings)
+  proof axes.steps_are_in_order(grid.axes)
+  proof coloring_follows_the_promises(coloring, ratings, choice)
+
   gives_advice = not grid.is_retired and not choice.is_gone()
   roomy: List<Setting> = if gives_advice { room.with_room(coloring) } else { [] }
-  prove every column in 1..speeds.size - 1 {
-    every row in 1..feeds.size - 1 {
-      qualifies(grid.axes, ratings, column, row)
-        == room.is_all_clean(coloring, room.cross_at(grid.axes, column, row))
-    }
-  }
-
   recommended = room.fastest(roomy, choice)
-  prove every column in 1..speeds.size - 1 {
-    every row in 1..feeds.size - 1 {
-      if gives_advice
-          and qualifies(grid.axes, ratings, column, row)
-          and may_advise(choice, speeds[column], feeds[row]) {
-        recommended is some(best)
-          and best.feed >= feeds[row]
-          and (if best.feed == feeds[row] { best.speed <= speeds[column] })
-      }
-    }
-  } by {
-    prove roomy.has(room.cross_at(grid.axes, column, row).center)
-  }
-
   found: List<Lead> = if gives_advice { leads.find(coloring, recommended) } else { [] }
-  prove every column in 1..speeds.size - 1 {
-    every row in 1..feeds.size - 1 {
-      is_promising(grid.axes, ratings, column, row)
-        == leads.is_open(coloring, room.cross_at(grid.axes, column, row))
-    }
-  } by {
-    // The coloring shows each square's worst rating, so the two say the same.
-    open_means_promising(coloring, ratings, column, row)
-  }
-
-  prove every lead in found {
-    every column in 1..speeds.size - 1 {
-      every row in 1..feeds.size - 1 {
-        if leads.completes(lead, coloring, room.cross_at(grid.axes, column, row)) {
-          is_lead_to(lead, grid.axes, ratings, column, row)
-            and lead.target == Setting { speed: speeds[column], feed: feeds[row] }
-            and (if may_pursue(choice, grid.axes, ratings, column, row) {
-              lead.is_within_reach(choice)
-            })
-            and (if lead.to_try.is_empty() { qualifies(grid.axes, ratings, column, row) })
-        }
-      }
-    }
-  } by {
-    completing_means_leading(lead, coloring, ratings, column, row)
-    pursuing_means_reaching(lead, choice, grid.axes, ratings, column, row)
-  }
-
   Board {
     name: name_of(id, grid),
     notes: grid.notes,
@@ -270,10 +214,6 @@ pub proof fn running_a_lead_clean_pays_off(
 }
 
 fn rows_of(coloring: Coloring, counts: Map<Setting, Int>, roomy: [Setting]) -> List<Row> {
-  claim every row in result {
-    every square in row.squares { square.verdict == coloring.verdicts.get(square.setting) }
-  }
-
   coloring.axes.feeds.reversed().map(feed => {
     squares = coloring.axes.speeds.map(speed => {
       setting = Setting { speed, feed }

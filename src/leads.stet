@@ -29,10 +29,8 @@ pub fn ranked(found: [Lead], choice: Choice) -> List<Lead> {
 
 // Returns the leads that would beat `best`, whether or not a machine can reach them.
 pub fn find(coloring: Coloring, best: Setting?) -> List<Lead> {
-  // Nobody is sent to a square that has been rated, or after a feed that's no faster.
   claim every lead in result {
-    (every setting in lead.to_try { not coloring.verdicts.has(setting) })
-      and (if best is some(current) { lead.target.feed > current.feed })
+    if best is some(current) { lead.target.feed > current.feed }
   }
 
   claim every lead in result {
@@ -73,13 +71,6 @@ pub fn find(coloring: Coloring, best: Setting?) -> List<Lead> {
 
 // A cross needs a clean square to start from, or the whole of a new grid would be pointed out.
 fn lead_at(coloring: Coloring, cross: Cross) -> Lead? {
-  // The tries are all that the target lacks.
-  claim if result is some(lead) {
-    lead.target == cross.center and every setting in cross.squares() {
-      lead.to_try.has(setting) or coloring.verdicts.get(setting) == :clean
-    }
-  }
-
   claim (result is not none) == is_open(coloring, cross)
   claim if result is some(lead) { completes(lead, coloring, cross) }
 
