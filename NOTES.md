@@ -29,7 +29,7 @@ Machines:
 Advice:
 - No grid recommends a setting, or asks anyone to try it, while there's trouble at that setting on any grid for that tool and metal.
 - A recommended square and its four neighbors each ran clean on that very grid, and none has trouble. So it's never on an edge, or beside an untried square. Its neighbors may be out of reach.
-- If any square within reach has that much room, one is recommended, and none of them has a faster feed.
+- On a grid in use, if any square within reach has that much room, one is recommended, and none of them has a faster feed.
 - A square that's pointed out is untried. If it and the rest of its lead ran clean, a faster feed would be recommended, or a first one.
 - With a machine picked, the recommendation, each lead and its tries are all within its reach, and are the same whether the grid is trimmed or whole. While that machine is retired or deleted, the screens say so and give no advice.
 - A machine's recommendation is marked “Not yet run on this machine” unless that square has a standing clean rating, on that grid, that names the machine.
@@ -38,9 +38,8 @@ Advice:
 ## Other rules that you'd notice
 Names and numbers:
 - Two names of tools, metals, machines or people are the same if they differ only in capitals, in the number or kind of spaces between their words, in the style of a quote, an inch mark or a dash, or in characters that can't be seen, apart from the blanks that README.md names. So ½ and 1/2 differ.
-- People can change their own name, and their earlier ratings then show the new one. Someone who has left keeps theirs. A foreman can still invite two people under one name.
+- People can change their own name, and their earlier ratings then show the new one. Someone who has left keeps theirs.
 - A machine's name has up to 80 characters. A longer one that's already saved stays, even if its limits change, until it's renamed. Machines are listed by name.
-- Speeds are in RPM, and feeds in inches per minute. A square's neighbors are at the next speeds and feeds on the grid, however far apart those are, so adding or removing one can move or create the recommendation.
 - A grid has 3 to 15 speeds and 3 to 15 feeds. A speed is a whole number up to 200,000, and a feed has up to three decimals and goes up to 10,000. Each of a machine's limits is one such number, typed in the same way.
 - In typed speeds and feeds, a word's only comma marks thousands if it has one to three digits before it, not starting with 0, and exactly three after. So “2,500” and “1,250.5” are each one number, and so is the start of “100,150, 200”. Any other comma separates numbers, as in “100,200,300”.
 - A word with several commas is refused as unclear if one could mark thousands, and its parts either leap two digits, as in “1,500,2000”, or dip out of the hundreds and back, as in “800,12,500”.
