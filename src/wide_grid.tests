@@ -176,10 +176,14 @@ fn expect_all_in_line(tab: BrowserTab) {
     expect squares.size == 3 and squares.all(square => (square.x - label.x).abs() < 2.0)
   }
 
+  // Chromium scrolls the whole page a frame after it's set to print, so a label and its squares
+  // have to be measured at once.
+  feeds = tab.texts(css(".matrix tbody th"))
   for feed in [10, 20, 30] {
-    label = tab.bounding_box(css(".matrix tbody th", text: "{feed}"))
-    squares = tab.bounding_boxes(css(".square[id$='-{feed * 1000}']"))
-    expect squares.all(square => (square.y - label.y).abs() < 2.0)
+    row = feeds.find("{feed}") else panic("each feed has a label")
+    label = ".matrix tbody tr:nth-child({row + 1}) th"
+    boxes = tab.bounding_boxes(css("{label}, .square[id$='-{feed * 1000}']"))
+    expect boxes.size == 1 + speeds.size and boxes.all(box => (box.y - boxes[0].y).abs() < 2.0)
   }
 }
 
